@@ -1,0 +1,65 @@
+// Ranges of bytes, and sets of them. Offsets count from 0 here, and from 1 in what people read.
+
+// The bytes from `start` up to, but not including, `end`.
+pub data Span { start: Size, end: Size } where start < end
+
+pub fn Span.size(self) -> Size { @end - @start }
+
+pub fn Span.has(self, offset: Int) -> Bool { @start <= offset < @end }
+
+// Returns the bytes that are in both spans, or none if there are none.
+pub fn Span.overlap(self, other: Span) -> Span? {
+  claim every offset: Int {
+    (result is some(both) and both.has(offset)) == (@has(offset) and other.has(offset))
+  }
+
+  start = max(@start, other.start)
+  end = min(@end, other.end)
+  if start < end { Span { start, end } } else { none }
+}
+
+// Returns the spans that overlap `within`, out of some that are in order and don't overlap.
+pub fn overlapping(runs: [Span], within: Span) -> [Span] {
+  rest = runs[runs.partition_point(run => run.end <= within.start)..]
+  rest[..rest.partition_point(run => run.start < within.end)]
+}
+
+// A set of offsets, kept as its unbroken runs in order, so that a long run costs no more than a
+// short one.
+pub type SpanSet { pub readonly runs: List<Span> = [] }
+
+pub fn SpanSet.new() -> SpanSet { SpanSet {} }
+
+pub fn SpanSet.has_any(self, span: Span) -> Bool { not overlapping(@runs, span).is_empty() }
+
+pub fn SpanSet.has_all(self, span: Span) -> Bool {
+  overlapping(@runs, span) is [run] and run.start <= span.start and span.end <= run.end
+}
+
+pub fn SpanSet.add(edit self, span: Span) {
+  first = @runs.partition_point(run => run.end < span.start)
+  past = @runs.partition_point(run => run.start <= span.end)
+  if first == past { return @runs.insert(first, span) }
+
+  start = min(span.start, @runs[first].start)
+  end = max(span.end, @runs[past - 1].end)
+  @runs[first] = Span { start, end }
+  @runs.remove_range(first + 1, past)
+}
+
+// Removes the span's offsets, and calls `on_removed` with each run of them that was in the set.
+pub fn SpanSet.remove(edit self, span: Span, on_removed: fn(Span)) {
+  first = @runs.partition_point(run => run.end <= span.start)
+  past = @runs.partition_point(run => run.start < span.end)
+  if first == past { return }
+
+  for run in @runs[first..past] {
+    on_removed(Span { start: max(run.start, span.start), end: min(run.end, span.end) })
+  }
+
+  start = @runs[first].start
+  end = @runs[past - 1].end
+  @runs.remove_range(first, past)
+  if span.end < end { @runs.insert(first, Span { start: span.end, end }) }
+  if start < span.start { @runs.insert(first, Span { start, end: span.start }) }
+}
