@@ -26,7 +26,28 @@ pub fn Record.fields_in(self, span: Span) -> [Field] {
 // Some bytes of one record.
 pub data Area { record: RecordId, span: Span }
 
-pub data Inventory { records: List<Record> = [], areas_by_name: Map<(Str, Str?), Area> = Map() }
+// A move copies its source to its target, cutting it short or padding it with blanks at the end.
+// An overlay makes its source another view of the first bytes of its target.
+pub type Kind = move | overlay
+
+pub data Operation { line: Int, text: Str, kind: Kind, source: Area, target: Area }
+
+// The bytes that an operation carries from one side to the other.
+pub fn Operation.size(self) -> Size { min(@source.span.size(), @target.span.size()) }
+
+// Bytes that a program picks by their position, in the record, group or field called `base_name`,
+// which begins at `base_start`.
+pub data FixedSlice { line: Int, base_name: Str, base_start: Size, area: Area }
+
+pub data DataFile { name: Str, record: RecordId }
+
+pub data Inventory {
+  records: List<Record> = [],
+  operations: List<Operation> = [],
+  slices: List<FixedSlice> = [],  // Both those that stand alone and those in operations.
+  files: List<DataFile> = [],
+  areas_by_name: Map<(Str, Str?), Area> = Map(),
+}
 
 // Finds a record by its name, or a field or a group by a name such as CUSTOMER.NUMBER.
 pub fn Inventory.find(self, name: Str) -> Area? { @areas_by_name.get(name.cut('.')) }

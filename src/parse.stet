@@ -1,5 +1,5 @@
 // Reads an inventory from the text format that README.md describes.
-import ./inventory { Area, Field, Group, Inventory, Record }
+import ./inventory { Area, DataFile, Field, FixedSlice, Group, Inventory, Kind, Operation, Record }
 import ./spans { Span }
 
 pub data Mistake { line: Int, message: Text }
@@ -107,14 +107,88 @@ fn read_record(edit inventory: Inventory, name: Str, lines: [Line]) -> Size {
   fail lines[0].mistake("record {name} has no 'end'")
 }
 
-pub fn parse(text: Str) -> Inventory {
-  lines = read_lines(text)
-  var inventory = Inventory {}, at = 0
-  while at < lines.size {
-    ["record", name] =
-      lines[at].text.words().list() else fail lines[at].mistake("expected 'record NAME'")
-    at += read_record(edit inventory, name, lines[at..])
+// Reads a place, such as WORK, WORK.BODY or WORK.BODY(3:8), and notes it if it's a slice.
+fn read_place(edit inventory: Inventory, line: Line, word: Str) -> Area {
+  from word
+
+  (name, after_name) = word.cut('(')
+  base = inventory.find(name) else fail line.mistake("no record, group or field is named '{name}'")
+  bounds = after_name else return base
+  (first, some(length)) = (bounds.strip_suffix(")") else "").cut(':')
+    else fail line.mistake("expected a slice such as {name}(1:8), not '{word}'")
+
+  start = base.span.start + line.read_count(first, "position") - 1
+  end = start + line.read_count(length, "length")
+  if end > base.span.end {
+    fail line.mistake("{word} goes past the end of {name}, whose width is {base.span.size()}")
   }
 
+  area = Area { record: base.record, span: Span { start, end } }
+  inventory.slices.push(FixedSlice {
+    line: line.number,
+    base_name: name,
+    base_start: base.span.start,
+    area,
+  })
+
+  area
+}
+
+fn read_operation(edit inventory: Inventory, line: Line, kind: Kind, first: Str, second: Str) {
+  from line, first, second
+
+  source = read_place(edit inventory, line, first)
+  target = read_place(edit inventory, line, second)
+
+  // The view would spill onto bytes that the line doesn't name, and we'd miss what they share.
+  if kind is :overlay and source.span.size() > target.span.size() {
+    fail line.mistake("{first} is longer than {second}, so it can't be an overlay on it")
+  }
+
+  inventory.operations.push(Operation { line: line.number, text: line.text, kind, source, target })
+}
+
+fn read_statement(edit inventory: Inventory, edit file_names: Set<Text>, line: Line) {
+  from line
+
+  match line.text.words().list() {
+    ["move", source, "to", target] => read_operation(edit inventory, line, :move, source, target)
+    ["overlay", view, "on", base] => read_operation(edit inventory, line, :overlay, view, base)
+    ["slice", place] if place.has('(') => _ = read_place(edit inventory, line, place)
+    ["file", name, "of", record] => {
+      area = inventory.areas_by_name.get((record, none))
+        else fail line.mistake("no record is named '{record}'")
+      if name.chars.any(c => c.is_unsafe_to_print()) {
+        fail line.mistake("a file's name can't have control characters")
+      }
+
+      if not file_names.add(name) { fail line.mistake("file {name} is declared twice") }
+      inventory.files.push(DataFile { name, record: area.record })
+    }
+    ["record", ..] => fail line.mistake("expected 'record NAME'")
+    ["move", ..] => fail line.mistake("expected 'move PLACE to PLACE'")
+    ["overlay", ..] => fail line.mistake("expected 'overlay PLACE on PLACE'")
+    ["slice", ..] => fail line.mistake("expected 'slice PLACE(POSITION:LENGTH)'")
+    ["file", ..] => fail line.mistake("expected 'file NAME of RECORD'")
+    else => fail line.mistake("expected 'record', 'move', 'overlay', 'slice' or 'file'")
+  }
+}
+
+pub fn parse(text: Str) -> Inventory {
+  lines = read_lines(text)
+
+  // Records are read first, so that a statement can name one that's declared below it.
+  var inventory = Inventory {}, statements = List<Line>(), at = 0
+  while at < lines.size {
+    if lines[at].text.starts_with("record") and lines[at].text.words().list() is ["record", name] {
+      at += read_record(edit inventory, name, lines[at..])
+    } else {
+      statements.push(lines[at])
+      at += 1
+    }
+  }
+
+  var file_names = Set<Text>()
+  for line in statements { read_statement(edit inventory, edit file_names, line) }
   inventory
 }

@@ -57,3 +57,41 @@ test "a mistake in a layout is reported with its line" {
   expect mistake_in("record A\nX {width}\nend")
     == "2: a width is a whole number from 1 to 72057594037927936, not '{width}'"
 }
+
+test "statements name places, above or below their layouts" {
+  inventory = parse(
+    "move CUSTOMER to WORK.NUMBER  # copy\n{layouts}\n"
+      + "overlay CUSTOMER.KEY(2:3) on WORK\nslice WORK(30:1)\nfile BANK.MASTER of CUSTOMER"
+  )
+
+  [move, overlay] = inventory.operations else panic("two operations")
+  expect move.line == 1 and move.text == "move CUSTOMER to WORK.NUMBER" and move.kind is :move
+  expect move.source == area(0, 0, 15) and move.target == area(1, 0, 30) and move.size() == 15
+  expect overlay.kind is :overlay and overlay.source == area(0, 2, 5)
+  expect inventory.slices.map(slice => slice.area) == [area(0, 2, 5), area(1, 29, 30)]
+  expect inventory.slices[0].base_name == "CUSTOMER.KEY" and inventory.slices[0].base_start == 1
+  expect inventory.files == [DataFile { name: "BANK.MASTER", record: 0 }]
+}
+
+fn mistake_in_statement(line: Str) -> Text { mistake_in("{line}\n{layouts}") }
+
+test "a mistake in a statement is reported with its line" {
+  expect mistake_in_statement("move WORK to X") == "1: no record, group or field is named 'X'"
+  expect mistake_in_statement("move WORK CUSTOMER") == "1: expected 'move PLACE to PLACE'"
+  expect mistake_in_statement("copy WORK").starts_with("1: expected 'record', 'move'")
+  expect mistake_in_statement("slice WORK") == "1: expected 'slice PLACE(POSITION:LENGTH)'"
+  expect mistake_in_statement("slice WORK(0:1)").starts_with("1: a position is a whole number")
+  expect mistake_in_statement("slice WORK(1:0)").starts_with("1: a length is a whole number")
+  expect mistake_in_statement("slice CUSTOMER.NUMBER(2:8)")
+    == "1: CUSTOMER.NUMBER(2:8) goes past the end of CUSTOMER.NUMBER, whose width is 8"
+  expect mistake_in_statement("overlay WORK on CUSTOMER")
+    == "1: WORK is longer than CUSTOMER, so it can't be an overlay on it"
+  expect mistake_in_statement("file F of WORK.NUMBER") == "1: no record is named 'WORK.NUMBER'"
+  expect mistake_in_statement("file F of WORK\nfile F of CUSTOMER") == "2: file F is declared twice"
+  expect mistake_in_statement("file \u{1b}[2J of WORK")
+    == "1: a file's name can't have control characters"
+
+  slice = each("WORK(", "WORK(1)", "WORK(1:2")
+  expect mistake_in_statement("slice {slice}")
+    == "1: expected a slice such as WORK(1:8), not '{slice}'"
+}
