@@ -1,0 +1,26 @@
+import ./parse { parse }
+import ./samples { Place, for_samples }
+
+fn touches(side: Place, place: Place) -> Bool {
+  side.record == place.record and side.start < place.end and place.start < side.end
+}
+
+test "the index finds what a look at every operation finds" (seed: u32, sides: Sides) {
+  for_samples(seed, sample => {
+    index = OperationIndex(parse(sample.text), sides)
+    var found = List<Size>()
+    for place in sample.named_places + sample.slices {
+      var expected = List<Size>()
+      for id, operation in sample.operations {
+        if touches(operation.source, place) { expected.push(id) }
+        if (sides is :both or operation.is_overlay) and touches(operation.target, place) {
+          expected.push(id)
+        }
+      }
+
+      span = Span { start: place.start, end: place.end }
+      index.find(Area { record: place.record, span }, edit found)
+      expect found.sorted() == expected
+    }
+  })
+}

@@ -1,0 +1,125 @@
+// Makes small random inventories. Each comes both as text and as plain numbers, so that the tests'
+// models share nothing with the program, not even its parser.
+import random
+
+pub data SampleField { is_named: Bool, start: Int, end: Int }
+pub data Place { text: Text, record: Int, start: Int, end: Int, is_slice: Bool = false }
+pub data SampleOperation { is_overlay: Bool, source: Place, target: Place }
+
+pub data Sample {
+  text: Text = "",
+  records: List<List<SampleField>> = [],
+  operations: List<SampleOperation> = [],
+  slices: List<Place> = [],
+  named_places: List<Place> = [],
+  extra: Size,  // How many bytes the number gains.
+}
+
+// Each sample traces this field.
+pub const number_name = "R0.F0"
+
+pub fn Place.size(self) -> Int { @end - @start }
+
+pub fn Sample.number(self) -> Place {
+  @named_places.first_where(place => place.text == number_name) else panic("R0 has an F0")
+}
+
+pub fn Sample.record_size(self, record: Int) -> Int {
+  (@records[record].last() else panic("a record has fields")).end
+}
+
+// The pairs of bytes that an operation joins, as (source, target), each as (record, offset).
+pub fn SampleOperation.byte_pairs(self) -> List<((Int, Int), (Int, Int))> {
+  List.filled_by(
+    min(@source.size(), @target.size()),
+    k => ((@source.record, @source.start + k), (@target.record, @target.start + k)),
+  )
+}
+
+// Most records embed the same few widths as a group, so that moves between them often line up.
+fn Sample.add_record(edit self, edit rng: random.Rng, body: [Int]) {
+  record = @records.size
+  var widths = List.filled_by(rng.below(3), _ => 1 + rng.below(3))
+  body_first = widths.size
+  widths.extend(if rng.chance(0.8) { body } else { body[rng.below(body.size)..] })
+  body_last = widths.size - 1
+  for _ in 0..rng.below(3) { widths.push(1 + rng.below(5)) }
+
+  @text.add("record R{record}\n")
+  var fields = List<SampleField>(), start = 0
+  for i, width in widths {
+    // Fields are numbered from the body's first, and its odd ones are usually filler.
+    number = (i - body_first).floor_mod(widths.size)
+    is_named = (record == 0 and number == 0) or rng.chance(if number % 2 == 0 { 0.8 } else { 0.1 })
+    if i == body_first { @text.add("group BODY\n") }
+    @text.add(if is_named { "F{number} {width}\n" } else { "filler {width}\n" })
+    if i == body_last { @text.add("end\n") }
+
+    end = start + width
+    if is_named {
+      @named_places.push(Place { text: "R{record}.F{number}", record, start, end })
+    }
+
+    fields.push(SampleField { is_named, start, end })
+    start = end
+  }
+
+  @text.add("end\nfile FILE{record} of R{record}\n")
+  @named_places.push(Place { text: "R{record}", record, start: 0, end: start })
+  @named_places.push(Place {
+    text: "R{record}.BODY",
+    record,
+    start: fields[body_first].start,
+    end: fields[body_last].end,
+  })
+
+  @records.push(fields)
+}
+
+fn Sample.pick(self, edit rng: random.Rng, suffix: Str) -> Place {
+  rng.choice(@named_places.filter(place => place.text.ends_with(suffix))) else panic("R0 has one")
+}
+
+fn Sample.add_slice(edit self, edit rng: random.Rng) -> Place {
+  base = @pick(edit rng, "")
+  start = base.start + rng.below(base.size())
+  end = start + 1 + rng.below(base.end - start)
+  text = "{base.text}({start - base.start + 1}:{end - start})"
+  slice = Place { text, record: base.record, start, end, is_slice: true }
+  @slices.push(slice)
+  slice
+}
+
+fn Sample.add_operation(edit self, edit rng: random.Rng) {
+  suffix = ["BODY", "BODY", "F0", "", ""][rng.below(5)]
+  source = if rng.chance(0.1) { @add_slice(edit rng) } else { @pick(edit rng, suffix) }
+  target = if rng.chance(0.1) {
+    @add_slice(edit rng)
+  } else {
+    @pick(edit rng, if rng.chance(0.8) { suffix } else { "" })
+  }
+
+  is_overlay = rng.chance(0.3) and source.size() <= target.size()
+  (verb, preposition) = if is_overlay { ("overlay", "on") } else { ("move", "to") }
+  @text.add("{verb} {source.text} {preposition} {target.text}\n")
+  @operations.push(SampleOperation { is_overlay, source, target })
+}
+
+pub fn make_sample(seed: Int) -> Sample {
+  var rng = random.new(seed)
+  var sample = Sample { extra: 1 + rng.below(3) }
+  body = List.filled_by(1 + rng.below(5), _ => 1 + rng.below(4))
+  for _ in 0..2 + rng.below(4) { sample.add_record(edit rng, body) }
+  for _ in 0..1 + rng.below(7) { sample.add_operation(edit rng) }
+  for _ in 0..rng.below(2) {
+    slice = sample.add_slice(edit rng)
+    sample.text.add("slice {slice.text}\n")
+  }
+
+  sample
+}
+
+// Runs a check on many samples. Small ones are cheap, and some cases come up once in hundreds.
+pub fn for_samples<E>(seed: u32, check: fn(Sample) fails E) {
+  for i in 0..20 { check(make_sample(Int(seed) * 20 + i)) }
+}
