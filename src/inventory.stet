@@ -26,6 +26,17 @@ pub fn Record.fields_in(self, span: Span) -> [Field] {
 // Some bytes of one record.
 pub data Area { record: RecordId, span: Span }
 
+// Returns where these bytes land when `source` is laid over `target`, first byte on first byte.
+// Returns none if none of them is carried.
+pub fn Area.carried(self, source: Area, target: Area) -> Area? {
+  if @record != source.record { return none }
+
+  shift = target.span.start - source.span.start
+  start = max(@span.start, source.span.start) + shift
+  end = min(min(@span.end, source.span.end) + shift, target.span.end)
+  if start < end { Area { record: target.record, span: Span { start, end } } } else { none }
+}
+
 // A move copies its source to its target, cutting it short or padding it with blanks at the end.
 // An overlay makes its source another view of the first bytes of its target.
 pub type Kind = move | overlay

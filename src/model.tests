@@ -1,0 +1,33 @@
+// The spec's rules, a byte at a time, as slowly and plainly as we can write them.
+import ./samples { Sample }
+
+// Returns each (record, offset, byte of the number) that the operations can bring about.
+pub fn reachable(sample: Sample) -> Set<(Int, Int, Int)> {
+  number = sample.number()
+  var facts = Set<(Int, Int, Int)>()
+  for digit in 0..number.size() { facts.add((number.record, number.start + digit, digit)) }
+
+  loop {
+    before = facts.size
+    for operation in sample.operations {
+      for (source, target) in operation.byte_pairs() {
+        for digit in 0..number.size() {
+          if facts.has((source.0, source.1, digit)) { facts.add((target.0, target.1, digit)) }
+          if operation.is_overlay and facts.has((target.0, target.1, digit)) {
+            facts.add((source.0, source.1, digit))
+          }
+        }
+      }
+    }
+
+    if facts.size == before { return facts }
+  }
+}
+
+// Returns the offsets in a record at which the whole number can start, in order.
+pub fn whole_starts(sample: Sample, facts: Set<(Int, Int, Int)>, record: Int) -> List<Int> {
+  digits = List.filled_by(sample.number().size(), digit => digit)
+  List
+    .filled_by(sample.record_size(record), start => start)
+    .filter(start => digits.all(digit => facts.has((record, start + digit, digit))))
+}

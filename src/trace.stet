@@ -1,0 +1,96 @@
+// Follows the number's bytes through moves and overlays, until they reach nothing new.
+import ./inventory { Area, Inventory, Operation, RecordId }
+import ./operation_index { OperationIndex }
+import ./spans { Span, SpanSet }
+
+// The operation that brought some bytes, and the earlier step that it took them from.
+pub data Cause { step: Size, operation: Size }
+
+// Some bytes that hold the number, or a part of it.
+pub data Step {
+  area: Area,
+  number_start: Int,  // Where the number's first byte is, or would be if it had come too.
+  cause: Cause?,      // The original has none.
+}
+
+// A place that all of the number's bytes reach, in order, even if they come by different routes.
+// `step` brought the last of them.
+pub data WholeCopy { span: Span, step: Size }
+
+// `copies` and `parts` have an item for each record. Its copies are in order, and may overlap.
+pub data Trace {
+  width: Size,
+  steps: List<Step>,
+  copies: List<List<WholeCopy>>,
+  parts: List<SpanSet>,  // The bytes that get a part of the number without the rest.
+}
+
+// The bytes reached so far, for each record and `number_start`.
+type Reached = Map<(RecordId, Int), SpanSet>
+
+pub fn trace(inventory: Inventory, original: Area) -> Trace {
+  var reached = Reached()
+  steps = find_steps(inventory, original, edit reached)
+
+  width = original.span.size()
+  var copies = List.filled(inventory.records.size, List<WholeCopy>())
+  var parts = List.filled(inventory.records.size, SpanSet())
+  for id, step in steps {
+    record = step.area.record
+    runs = (reached.get((record, step.number_start)) else panic("each step is recorded")).runs
+    if runs[0].size() < width {
+      parts[record].add(step.area.span)
+    } else if step.area.span.end == runs[0].end {
+      copies[record].push(WholeCopy { span: runs[0], step: id })
+    }
+  }
+
+  for edit list in copies {
+    list.sort_by_int(whole => whole.span.start)
+    list.dedup_by(whole => whole.span.start)
+  }
+
+  Trace { width, steps, copies, parts }
+}
+
+// Searches breadth first, so that each chain is as short as it can be.
+fn find_steps(inventory: Inventory, original: Area, edit reached: Reached) -> List<Step> {
+  index = OperationIndex(inventory, :where_data_leaves)
+  var steps = List<Step>(), found = List<Size>(), next: Size = 0
+  first = Step { area: original, number_start: original.span.start, cause: none }
+  add_if_new(edit steps, edit reached, first)
+
+  while next < steps.size {
+    step = steps[next]
+    index.find(step.area, edit found)
+    for id in found {
+      operation = inventory.operations[id]
+      cause = Cause { step: next, operation: id }
+      if step.follow(operation.source, operation.target, cause) is some(after) {
+        add_if_new(edit steps, edit reached, after)
+      }
+
+      if operation.kind is :move { continue }
+      if step.follow(operation.target, operation.source, cause) is some(after) {
+        add_if_new(edit steps, edit reached, after)
+      }
+    }
+
+    next += 1
+  }
+
+  steps
+}
+
+fn Step.follow(self, source: Area, target: Area, cause: Cause) -> Step? {
+  area = try @area.carried(source, target)
+  Step { area, number_start: @number_start + (target.span.start - source.span.start), cause }
+}
+
+fn add_if_new(edit steps: List<Step>, edit reached: Reached, step: Step) {
+  edit bytes = reached.get_or_insert((step.area.record, step.number_start), SpanSet())
+  if bytes.has_all(step.area.span) { return }
+
+  bytes.add(step.area.span)
+  steps.push(step)
+}
