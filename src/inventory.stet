@@ -62,3 +62,10 @@ pub data Inventory {
 
 // Finds a record by its name, or a field or a group by a name such as CUSTOMER.NUMBER.
 pub fn Inventory.find(self, name: Str) -> Area? { @areas_by_name.get(name.cut('.')) }
+
+// Like `find`, but only for a field.
+pub fn Inventory.find_field(self, name: Str) -> Area? {
+  area = try @find(name)
+  member = try name.cut('.').1
+  if @records[area.record].fields_in(area.span)[0].name == member { area } else { none }
+}

@@ -1,0 +1,55 @@
+// Writes the findings for people. Positions count from 1, as they do in a slice.
+import ./inventory { Inventory }
+import ./spans { Span }
+import ./trace { Step, Trace }
+
+pub fn report(inventory: Inventory, trace: Trace) -> Text {
+  var out = ""
+  add_places(edit out, inventory, trace)
+  out
+}
+
+fn slice_text(name: Str, span: Span) -> Text { "{name}({span.start + 1}:{span.size()})" }
+
+// Places are numbered from 1, in the order of the trace's steps.
+fn add_places(edit out: Text, inventory: Inventory, trace: Trace) {
+  out.add("Where the number goes\n")
+  for id, step in trace.steps {
+    record = inventory.records[step.area.record]
+    fields = record.fields_in(step.area.span).map(field => field.name else "filler").join(", ")
+    out.add("  [{id + 1}] {slice_text(record.name, step.area.span)} in {fields}: ")
+    out.add("{contents(step, trace.width)}\n")
+    add_chain(edit out, inventory, trace, id)
+  }
+}
+
+fn contents(step: Step, width: Size) -> Text {
+  if step.cause is none { return "the original" }
+  if step.area.span.size() == width { return "the whole number" }
+
+  first = step.area.span.start - step.number_start + 1
+  last = step.area.span.end - step.number_start
+  if first == last { "byte {first} of the number" } else { "bytes {first} to {last} of the number" }
+}
+
+// A longer chain refers to an earlier one, or the report would grow with the square of its length.
+const longest_chain_shown = 6
+
+fn add_chain(edit out: Text, inventory: Inventory, trace: Trace, last: Size) {
+  var backward = List<(Size, Size, Size)>(), at = last
+  while trace.steps[at].cause is some(cause) {
+    if backward.size == longest_chain_shown {
+      backward.truncate(1)
+      out.add("      the chain of [{backward[0].0 + 1}], and then\n")
+      break
+    }
+
+    backward.push((cause.step, at, cause.operation))
+    at = cause.step
+  }
+
+  for (from, to, id) in reverse backward {
+    operation = inventory.operations[id]
+    out.add("      [{from + 1}] -> [{to + 1}] by line {operation.line}: {operation.text}\n")
+  }
+}
