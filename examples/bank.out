@@ -1,3 +1,5 @@
+CUSTOMER.NUMBER grows from 8 to 10 bytes.
+
 Where the number goes
   [1] CUSTOMER(2:8) in NUMBER: the original
   [2] WORK(2:8) in filler: the whole number
@@ -11,3 +13,27 @@ Where the number goes
       [1] -> [2] by line 38: move CUSTOMER to WORK
       [2] -> [4] by line 39: move WORK to STATEMENT
       [4] -> [5] by line 40: move STATEMENT.ACCOUNT to LETTER.ADDRESSEE
+
+New layouts
+  CUSTOMER, length 44 -> 46
+    field    position  width
+    KIND     1         1
+    NUMBER   2         8 -> 10  holds [1]
+    NAME     10 -> 12  20
+    filler   30 -> 32  6
+    BALANCE  36 -> 38  9
+  WORK, length 44 -> 46
+    field   position  width
+    filler  1         44 -> 46  holds [2]
+  STATEMENT, length 44 -> 46
+    field    position  width
+    KIND     1         1
+    ACCOUNT  2         8 -> 10  holds [4]
+    NAME     10 -> 12  20
+    filler   30 -> 32  6
+    BALANCE  36 -> 38  9
+  LETTER, length 18 -> 20
+    field      position  width
+    ADDRESSEE  1         8 -> 10  holds [5]
+    filler     9 -> 11   4
+    SALUTE     13 -> 15  6

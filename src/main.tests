@@ -1,6 +1,7 @@
 // These tests run the real main on a simulated machine.
 import tasks
 import server/scenarios { CommandResult, run_command, start_command, write_file }
+import ./samples
 
 const bank: [u8] = embed "../examples/bank.txt"
 const bank_report: [u8] = embed "../examples/bank.out"
@@ -16,22 +17,28 @@ fn failure(exit_code: u8, message: Str) -> CommandResult {
 test "the bank example, from a file and from standard input" with scenarios {
   expected = CommandResult { stdout: bank_report.utf8_lossy() }
   with_tool(() => {
-    expect run_command("bank CUSTOMER.NUMBER") == expected
-    expect run_command("- CUSTOMER.NUMBER", input: bank.utf8_lossy()) == expected
+    expect run_command("bank CUSTOMER.NUMBER --to 10") == expected
+    expect run_command("- CUSTOMER.NUMBER --to 10", input: bank.utf8_lossy()) == expected
   })
 }
 
 test "each failure has its message and exit code" with scenarios {
   with_tool(() => {
     write_file("latin", [0xe9])
-    expect run_command("latin A.X") == failure(1, "the inventory isn't UTF-8 text")
-    expect run_command("- A.X", input: "\nrecord A") == failure(1, "line 2: record A has no 'end'")
-    expect run_command("absent A.X") == failure(2, "\"absent\": no such file or folder")
+    expect run_command("latin A.X --to 2") == failure(1, "the inventory isn't UTF-8 text")
+    expect run_command("- A.X --to 2", input: "\nrecord A")
+      == failure(1, "line 2: record A has no 'end'")
+    expect run_command("absent A.X --to 2") == failure(2, "\"absent\": no such file or folder")
     for name in ["A", "A.G", "A.Y", "X"] {
-      expect run_command("- {name}", input: "record A\ngroup G\nX 1\nend\nend")
+      expect run_command("- {name} --to 2", input: "record A\ngroup G\nX 1\nend\nend")
         == failure(2, "no field is named '{name}': expected RECORD.FIELD")
     }
 
+    expect run_command("bank CUSTOMER.NUMBER --to 8")
+      == failure(2, "--to must be above 8, the width of CUSTOMER.NUMBER")
+    expect run_command("bank CUSTOMER.NUMBER --to 72057594037927936")
+      == failure(2, "record CUSTOMER would be longer than 72057594037927936 bytes")
+    expect run_command("bank CUSTOMER.NUMBER").exit_code == 2
     expect run_command("--help").stdout.contains("usage")
   })
 }
@@ -41,12 +48,27 @@ test "a long chain refers to the chain before it" {
   for i in 0..=7 { text.add("record R{i}\nX 1\nend\n") }
   for i in 0..7 { text.add("move R{i} to R{i + 1}\n") }
 
-  output = analyze(text, "R0.X")
+  output = analyze(text, "R0.X", 2)
   expect output.contains("[7] R6(1:1) in X: the whole number\n      [1] -> [2] by line 25")
   expect output.contains(
     "[8] R7(1:1) in X: the whole number\n      the chain of [7], and then\n"
       + "      [7] -> [8] by line 31: move R6 to R7\n"
   )
+}
+
+test "a layout shows its groups, and a number that lies across fields" {
+  text = samples.expand("A N:8; B K:1 G[ H[ X:3 ] Y:5 ] T[ Z:1 ]; move A to B.G")
+  expect analyze(text, "A.N", 10).contains("""
+      B, length 10 -> 12
+        field    position  width
+        K        1         1
+        group G  2         8 -> 10
+        group H  2         3
+        X        2         3
+        Y        5         5 -> 7   holds the end of [2]
+        group T  10 -> 12  1
+        Z        10 -> 12  1
+    """)
 }
 
 test "damaged input doesn't hang or crash the program" (position: u16, new_byte: u8?) {
@@ -55,13 +77,13 @@ test "damaged input doesn't hang or crash the program" (position: u16, new_byte:
   if new_byte is some(byte) { input[index] = byte } else { input.truncate(index) }
   _ = tasks.isolated(
     limits: tasks.Limits { cpu: :total(5s), memory: 1 << 28 },
-    () => analyze(input.utf8_lossy(), "CUSTOMER.NUMBER").size catch _ { 0 },
+    () => analyze(input.utf8_lossy(), "CUSTOMER.NUMBER", 10).size catch _ { 0 },
   )
 }
 
 test "a reader that goes away ends the tool with 141" with scenarios {
   with_tool(() => {
-    process = start_command("bank CUSTOMER.NUMBER")
+    process = start_command("bank CUSTOMER.NUMBER --to 10")
     process.close_output()
     expect process.wait_for_exit(1m) == 141
   })

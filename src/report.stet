@@ -1,11 +1,21 @@
 // Writes the findings for people. Positions count from 1, as they do in a slice.
-import ./inventory { Inventory }
+import unicode
+import ./inventory { Inventory, Record }
+import ./resize { Resize }
 import ./spans { Span }
-import ./trace { Step, Trace }
+import ./trace { Step, Trace, WholeCopy }
 
-pub fn report(inventory: Inventory, trace: Trace) -> Text {
+pub fn report(inventory: Inventory, trace: Trace, resizes: [Resize]) -> Text {
   var out = ""
   add_places(edit out, inventory, trace)
+
+  out.add("\nNew layouts\n")
+  for id, record in inventory.records {
+    if not resizes[id].is_unchanged() {
+      add_layout(edit out, record, trace.copies[id], resizes[id])
+    }
+  }
+
   out
 }
 
@@ -52,4 +62,45 @@ fn add_chain(edit out: Text, inventory: Inventory, trace: Trace, last: Size) {
     operation = inventory.operations[id]
     out.add("      [{from + 1}] -> [{to + 1}] by line {operation.line}: {operation.text}\n")
   }
+}
+
+fn change_text(before: Int, after: Int) -> Text {
+  if before == after { "{before}" } else { "{before} -> {after}" }
+}
+
+fn add_layout(edit out: Text, record: Record, copies: [WholeCopy], resize: Resize) {
+  out.add("  {record.name}, length {change_text(record.size, resize.moved(record.size))}\n")
+
+  var rows: List<List<Text>> = [["    field", "position", "width"]], groups = record.groups[..]
+  for field in record.fields {
+    while groups is [group, ..] and group.span.start == field.span.start {
+      rows.push(layout_row("group {group.name}", group.span, resize))
+      groups = groups[1..]
+    }
+
+    var row = layout_row(field.name else "filler", field.span, resize)
+    notes = field_notes(field.span, copies)
+    if not notes.is_empty() { row.push(notes.join(", ")) }
+    rows.push(row)
+  }
+
+  out.add(unicode.format_table(rows, []))
+}
+
+fn layout_row(name: Str, span: Span, resize: Resize) -> List<Text> {
+  position = change_text(span.start + 1, resize.moved(span.start) + 1)
+  ["    {name}", position, change_text(span.size(), resize.new_size(span))]
+}
+
+// Says why a field's width changes, by the numbers of the places that end in it.
+fn field_notes(field: Span, copies: [WholeCopy]) -> List<Text> {
+  var notes = List<Text>()
+  for whole in copies[copies.partition_point(whole => whole.span.end <= field.start)..] {
+    if whole.span.end > field.end { break }
+
+    is_split = whole.span.start < field.start
+    notes.push("holds {if is_split { "the end of " } else { "" }}[{whole.step + 1}]")
+  }
+
+  notes
 }

@@ -123,3 +123,29 @@ pub fn make_sample(seed: Int) -> Sample {
 pub fn for_samples<E>(seed: u32, check: fn(Sample) fails E) {
   for i in 0..20 { check(make_sample(Int(seed) * 20 + i)) }
 }
+
+// Expands a short form, in which "A N:8 filler:2; move A to B" is a record and a statement. In a
+// record, "G[" opens a group and "]" ends it. Statements come first, so the first is on line 1.
+pub fn expand(short: Str) -> Text {
+  var statements = "", records = ""
+  for item in short.split(';') {
+    words = item.words().list()
+    if words[0] is "move" | "overlay" | "slice" | "file" {
+      statements.add("{item}\n")
+      continue
+    }
+
+    records.add("record {words[0]}\n")
+    for word in words[1..] {
+      if word.strip_suffix("[") is some(group) {
+        records.add("group {group}\n")
+      } else {
+        records.add(if word == "]" { "end\n" } else { word.replace(":", " ") + "\n" })
+      }
+    }
+
+    records.add("end\n")
+  }
+
+  statements + records
+}

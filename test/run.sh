@@ -19,14 +19,14 @@ expect_text() {
 }
 
 examples=$(dirname "$0")/../examples
-expect_exit 0 "$PROGRAM" "$examples/bank.txt" CUSTOMER.NUMBER
+expect_exit 0 "$PROGRAM" "$examples/bank.txt" CUSTOMER.NUMBER --to 10
 diff "$examples/bank.out" out
 
 echo 'move A to B' > broken
-expect_exit 1 "$PROGRAM" broken A.X
+expect_exit 1 "$PROGRAM" broken A.X --to 2
 expect_text err "line 1: no record, group or field is named 'A'"
 
-expect_exit 2 "$PROGRAM" missing A.X
+expect_exit 2 "$PROGRAM" missing A.X --to 2
 expect_text err 'no such file or folder'
 
 expect_exit 0 "$PROGRAM" --help
