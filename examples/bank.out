@@ -37,3 +37,17 @@ New layouts
     ADDRESSEE  1         8 -> 10  holds [5]
     filler     9 -> 11   4
     SALUTE     13 -> 15  6
+
+Moves and overlays that need attention
+  line 42: move CUSTOMER(2:3) to TALLY.BRANCH: covers only part of the number at CUSTOMER(2:8)
+
+Slices that need attention
+  line 41: LETTER(9:4) becomes LETTER(11:4)
+  line 42: CUSTOMER(2:3) cuts the number at CUSTOMER(2:8): choose its new bounds by hand
+  line 44: STATEMENT(10:20) becomes STATEMENT(12:20)
+  line 45: STATEMENT(36:9) becomes STATEMENT(38:9)
+
+Files that need attention
+  CUSTMAST: convert to the new layout of CUSTOMER, length 44 -> 46
+  LETTERS: convert to the new layout of LETTER, length 18 -> 20
+  TALLIES: TALLY keeps its layout, but holds part of the number

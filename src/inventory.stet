@@ -43,12 +43,24 @@ pub type Kind = move | overlay
 
 pub data Operation { line: Int, text: Str, kind: Kind, source: Area, target: Area }
 
-// The bytes that an operation carries from one side to the other.
-pub fn Operation.size(self) -> Size { min(@source.span.size(), @target.span.size()) }
+// Returns the source and the target, both cut to the length of the shorter one.
+pub fn Operation.carried_areas(self) -> (Area, Area) {
+  size = min(@source.span.size(), @target.span.size())
+  (@source.first_bytes(size), @target.first_bytes(size))
+}
+
+fn Area.first_bytes(self, size: Size) -> Area {
+  Area { record: @record, span: Span { start: @span.start, end: @span.start + size } }
+}
 
 // Bytes that a program picks by their position, in the record, group or field called `base_name`,
 // which begins at `base_start`.
 pub data FixedSlice { line: Int, base_name: Str, base_start: Size, area: Area }
+
+// The slice's bytes, counted from the start of its base.
+pub fn FixedSlice.bounds(self) -> Span {
+  Span { start: @area.span.start - @base_start, end: @area.span.end - @base_start }
+}
 
 pub data DataFile { name: Str, record: RecordId }
 

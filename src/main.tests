@@ -71,6 +71,22 @@ test "a layout shows its groups, and a number that lies across fields" {
     """)
 }
 
+test "a move that feeds the number, and a slice of a part of it, are listed" {
+  text = samples.expand("A N:8; IN X:8; B X:4; move IN to A; move A to B; slice B.X(4:1)")
+  expect analyze(text, "A.N", 10).ends_with("""
+    Moves and overlays that need attention
+      line 1: move IN to A: fills the number at A(1:8) from bytes that aren't widened
+      line 2: move A to B: covers only part of the number at A(1:8)
+
+    Slices that need attention
+      line 3: B.X(4:1) stays where it is, but holds part of the number
+
+    Files that need attention
+      none
+
+    """)
+}
+
 test "damaged input doesn't hang or crash the program" (position: u16, new_byte: u8?) {
   var input = copy bank
   index = Int(position) % input.size

@@ -66,7 +66,8 @@ test "statements name places, above or below their layouts" {
 
   [move, overlay] = inventory.operations else panic("two operations")
   expect move.line == 1 and move.text == "move CUSTOMER to WORK.NUMBER" and move.kind is :move
-  expect move.source == area(0, 0, 15) and move.target == area(1, 0, 30) and move.size() == 15
+  expect move.source == area(0, 0, 15) and move.target == area(1, 0, 30)
+  expect move.carried_areas() == (area(0, 0, 15), area(1, 0, 15))
   expect overlay.kind is :overlay and overlay.source == area(0, 2, 5)
   expect inventory.slices.map(slice => slice.area) == [area(0, 2, 5), area(1, 29, 30)]
   expect inventory.slices[0].base_name == "CUSTOMER.KEY" and inventory.slices[0].base_start == 1

@@ -1,6 +1,7 @@
 // Writes the findings for people. Positions count from 1, as they do in a slice.
 import unicode
-import ./inventory { Inventory, Record }
+import ./attention { file_concern, operation_concern, slice_concern }
+import ./inventory { Area, Inventory, Record, RecordId }
 import ./resize { Resize }
 import ./spans { Span }
 import ./trace { Step, Trace, WholeCopy }
@@ -11,11 +12,12 @@ pub fn report(inventory: Inventory, trace: Trace, resizes: [Resize]) -> Text {
 
   out.add("\nNew layouts\n")
   for id, record in inventory.records {
-    if not resizes[id].is_unchanged() {
-      add_layout(edit out, record, trace.copies[id], resizes[id])
-    }
+    if not resizes[id].is_unchanged() { add_layout(edit out, id, record, trace, resizes[id]) }
   }
 
+  add_section(edit out, "Moves and overlays that need attention", operation_lines(inventory, trace))
+  add_section(edit out, "Slices that need attention", slice_lines(inventory, trace, resizes))
+  add_section(edit out, "Files that need attention", file_lines(inventory, trace, resizes))
   out
 }
 
@@ -68,7 +70,7 @@ fn change_text(before: Int, after: Int) -> Text {
   if before == after { "{before}" } else { "{before} -> {after}" }
 }
 
-fn add_layout(edit out: Text, record: Record, copies: [WholeCopy], resize: Resize) {
+fn add_layout(edit out: Text, id: RecordId, record: Record, trace: Trace, resize: Resize) {
   out.add("  {record.name}, length {change_text(record.size, resize.moved(record.size))}\n")
 
   var rows: List<List<Text>> = [["    field", "position", "width"]], groups = record.groups[..]
@@ -79,7 +81,7 @@ fn add_layout(edit out: Text, record: Record, copies: [WholeCopy], resize: Resiz
     }
 
     var row = layout_row(field.name else "filler", field.span, resize)
-    notes = field_notes(field.span, copies)
+    notes = field_notes(Area { record: id, span: field.span }, trace)
     if not notes.is_empty() { row.push(notes.join(", ")) }
     rows.push(row)
   }
@@ -93,14 +95,58 @@ fn layout_row(name: Str, span: Span, resize: Resize) -> List<Text> {
 }
 
 // Says why a field's width changes, by the numbers of the places that end in it.
-fn field_notes(field: Span, copies: [WholeCopy]) -> List<Text> {
-  var notes = List<Text>()
-  for whole in copies[copies.partition_point(whole => whole.span.end <= field.start)..] {
-    if whole.span.end > field.end { break }
+fn field_notes(field: Area, trace: Trace) -> List<Text> {
+  trace.copies_ending_in(field).map(whole => {
+    is_split = whole.span.start < field.span.start
+    "holds {if is_split { "the end of " } else { "" }}[{whole.step + 1}]"
+  })
+}
 
-    is_split = whole.span.start < field.start
-    notes.push("holds {if is_split { "the end of " } else { "" }}[{whole.step + 1}]")
-  }
+fn add_section(edit out: Text, title: Str, lines: [Text]) {
+  out.add("\n{title}\n")
+  if lines.is_empty() { out.add("  none\n") }
+  for line in lines { out.add("  {line}\n") }
+}
 
-  notes
+fn copy_text(inventory: Inventory, trace: Trace, whole: WholeCopy) -> Text {
+  record = inventory.records[trace.steps[whole.step].area.record]
+  "the number at {slice_text(record.name, whole.span)}"
+}
+
+fn operation_lines(inventory: Inventory, trace: Trace) -> List<Text> {
+  inventory.operations.filter_map(operation => {
+    reason = match try operation_concern(operation, trace) {
+      :splits(whole) => "covers only part of {copy_text(inventory, trace, whole)}"
+      :feeds(whole) => "fills {copy_text(inventory, trace, whole)} from bytes that aren't widened"
+    }
+
+    "line {operation.line}: {operation.text}: {reason}"
+  })
+}
+
+fn slice_lines(inventory: Inventory, trace: Trace, resizes: [Resize]) -> List<Text> {
+  inventory.slices.filter_map(slice => {
+    advice = match try slice_concern(slice, trace, resizes) {
+      :splits(whole) => "cuts {copy_text(inventory, trace, whole)}: choose its new bounds by hand"
+      :becomes(bounds) => "becomes {slice_text(slice.base_name, bounds)}"
+      :holds_part => "stays where it is, but holds part of the number"
+    }
+
+    "line {slice.line}: {slice_text(slice.base_name, slice.bounds())} {advice}"
+  })
+}
+
+fn file_lines(inventory: Inventory, trace: Trace, resizes: [Resize]) -> List<Text> {
+  inventory.files.filter_map(file => {
+    record = inventory.records[file.record]
+    advice = match try file_concern(file, trace, resizes) {
+      :new_layout => {
+        length = change_text(record.size, resizes[file.record].moved(record.size))
+        "convert to the new layout of {record.name}, length {length}"
+      }
+      :holds_part => "{record.name} keeps its layout, but holds part of the number"
+    }
+
+    "{file.name}: {advice}"
+  })
 }

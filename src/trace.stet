@@ -25,6 +25,13 @@ pub data Trace {
   parts: List<SpanSet>,  // The bytes that get a part of the number without the rest.
 }
 
+// Returns the copies whose last byte is in the area.
+pub fn Trace.copies_ending_in(self, area: Area) -> [WholeCopy] {
+  copies = @copies[area.record][..]
+  rest = copies[copies.partition_point(whole => whole.span.end <= area.span.start)..]
+  rest[..rest.partition_point(whole => whole.span.end <= area.span.end)]
+}
+
 // The bytes reached so far, for each record and `number_start`.
 type Reached = Map<(RecordId, Int), SpanSet>
 

@@ -1,0 +1,63 @@
+// Decides which operations, slices and files someone has to look at once the layouts change.
+import ./inventory { Area, DataFile, FixedSlice, Operation }
+import ./resize { Resize }
+import ./spans { Span }
+import ./trace { Trace, WholeCopy }
+
+pub type OperationConcern =
+  | splits(WholeCopy)  // It takes or overwrites only a part of this number.
+  | feeds(WholeCopy)   // It fills this number from bytes that weren't widened.
+
+// Returns none if the operation will carry the same data as before, and the new bytes with it.
+pub fn operation_concern(operation: Operation, trace: Trace) -> OperationConcern? {
+  (source, target) = operation.carried_areas()
+  if (split_copy(source, trace) else split_copy(target, trace)) is some(whole) {
+    return :splits(whole)
+  }
+
+  // Each number in the source is in the target too, so the first difference is one that only the
+  // target has.
+  sent = trace.copies_ending_in(source)
+  for i, whole in trace.copies_ending_in(target) {
+    offset = whole.span.start - target.span.start
+    if i == sent.size or sent[i].span.start - source.span.start != offset { return :feeds(whole) }
+  }
+
+  none
+}
+
+// Finds a whole number that has bytes both inside and outside the area.
+fn split_copy(area: Area, trace: Trace) -> WholeCopy? {
+  copies = trace.copies[area.record]
+  for edge in [area.span.start, area.span.end] {
+    next = copies.get(copies.partition_point(whole => whole.span.end <= edge))
+    if next is some(whole) and whole.span.start < edge { return whole }
+  }
+
+  none
+}
+
+pub type SliceConcern =
+  | splits(WholeCopy)  // We can't tell which of the longer number's bytes it should have.
+  | becomes(Span)      // Its new bounds, counted from the start of its base.
+  | holds_part
+
+pub fn slice_concern(slice: FixedSlice, trace: Trace, resizes: [Resize]) -> SliceConcern? {
+  if split_copy(slice.area, trace) is some(whole) { return :splits(whole) }
+
+  Area { record, span } = slice.area
+  resize = resizes[record]
+  base = resize.moved(slice.base_start)
+  bounds = Span { start: resize.moved(span.start) - base, end: resize.moved(span.end) - base }
+  if bounds != slice.bounds() { return :becomes(bounds) }
+
+  if trace.parts[record].has_any(span) { :holds_part } else { none }
+}
+
+pub type FileConcern = new_layout | holds_part
+
+pub fn file_concern(file: DataFile, trace: Trace, resizes: [Resize]) -> FileConcern? {
+  if not resizes[file.record].is_unchanged() { return :new_layout }
+
+  if trace.parts[file.record].runs.is_empty() { none } else { :holds_part }
+}

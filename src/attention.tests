@@ -1,0 +1,66 @@
+import ./model
+import ./parse { parse }
+import ./plan { plan }
+import ./samples { Place, Sample, SampleOperation, for_samples, number_name }
+import ./trace { trace }
+
+// Does the place have some of a whole number's bytes, but not all of them?
+fn cuts_a_number(sample: Sample, facts: Set<(Int, Int, Int)>, place: Place, size: Int) -> Bool {
+  width = sample.number().size()
+  model.whole_starts(sample, facts, place.record).any(start => {
+    shared = min(start + width, place.start + size) - max(start, place.start)
+    0 < shared < width
+  })
+}
+
+// Runs the operation on the new layouts. Does each byte, old or new, land where it should?
+fn still_lines_up(operation: SampleOperation, resizes: [Resize]) -> Bool {
+  SampleOperation { source, target, .. } = operation
+  (from, to) = (resizes[source.record], resizes[target.record])
+  operation.byte_pairs().all(((a, b)) => {
+    from.moved(a.1 + 1) - from.moved(source.start) == to.moved(b.1 + 1) - to.moved(target.start)
+  })
+}
+
+test "just what the change would break is listed" (seed: u32) {
+  for_samples(seed, sample => {
+    inventory = parse(sample.text)
+    reach = trace(inventory, inventory.find(number_name) else panic("each sample has it"))
+    resizes = plan(inventory, reach, sample.extra)
+    facts = model.reachable(sample)
+
+    for id, operation in sample.operations {
+      size = operation.byte_pairs().size
+      is_cut = cuts_a_number(sample, facts, operation.source, size)
+        or cuts_a_number(sample, facts, operation.target, size)
+      concern = operation_concern(inventory.operations[id], reach)
+      expect (concern is some(:splits(_))) == is_cut
+      if not is_cut {
+        expect (concern is none) == still_lines_up(operation, resizes)
+      }
+    }
+
+    for id, place in sample.slices {
+      slice = inventory.slices[id]
+      concern = slice_concern(slice, reach, resizes)
+      expect (concern is some(:splits(_))) == cuts_a_number(sample, facts, place, place.size())
+      if concern is some(:splits(_)) { continue }
+
+      // As it's written afterward, the slice has the same data as before.
+      bounds = if concern is some(:becomes(changed)) { changed } else { slice.bounds() }
+      resize = resizes[place.record]
+      expect resize.moved(slice.base_start) + bounds.start == resize.moved(place.start)
+      expect resize.moved(slice.base_start) + bounds.end == resize.moved(place.end)
+      expect (concern is not none)
+        == (bounds != slice.bounds() or facts.any(((record, at, _)) => {
+          record == place.record and place.start <= at < place.end
+        }))
+    }
+
+    for file in inventory.files {
+      concern = file_concern(file, reach, resizes)
+      expect (concern is not none) == facts.any(fact => fact.0 == file.record)
+      expect (concern == :new_layout) == (model.whole_starts(sample, facts, file.record).size > 0)
+    }
+  })
+}
