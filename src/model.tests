@@ -31,3 +31,28 @@ pub fn whole_starts(sample: Sample, facts: Set<(Int, Int, Int)>, record: Int) ->
     .filled_by(sample.record_size(record), start => start)
     .filter(start => digits.all(digit => facts.has((record, start + digit, digit))))
 }
+
+// Returns each (record, offset) that's in a named field or a slice, or is joined to one.
+pub fn in_use(sample: Sample) -> Set<(Int, Int)> {
+  var used = Set<(Int, Int)>()
+  for record, fields in sample.records {
+    for field in fields.filter(field => field.is_named) {
+      for offset in field.start..field.end { used.add((record, offset)) }
+    }
+  }
+
+  for slice in sample.slices {
+    for offset in slice.start..slice.end { used.add((slice.record, offset)) }
+  }
+
+  loop {
+    before = used.size
+    for operation in sample.operations {
+      for (source, target) in operation.byte_pairs() {
+        if used.has(source) or used.has(target) { used.extend([source, target]) }
+      }
+    }
+
+    if used.size == before { return used }
+  }
+}

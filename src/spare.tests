@@ -1,0 +1,35 @@
+import ./model
+import ./parse { parse }
+import ./samples { expand, for_samples }
+
+fn spare_in(text: Str) -> List<SpanSet> {
+  inventory = parse(text)
+  find_spare(inventory, OperationIndex(inventory, :both))
+}
+
+// The first record's spare runs, each as (start, end).
+fn first_spare(short: Str) -> List<(Int, Int)> {
+  spare_in(expand(short))[0].runs.map(run => (Int(run.start), Int(run.end)))
+}
+
+test first_spare {
+  "A N:2 filler:3 filler:1"                                  => [(2, 6)]
+  "A N:2 filler:4; B N:2 filler:4; move A to B; move B to A" => [(2, 6)]
+  "A N:2 filler:4; B X:3; move B to A"                       => [(3, 6)]
+  "A N:2 filler:4; B filler:5 X:1; move A to B"              => [(2, 5)]
+  "A N:2 filler:4; W filler:9; B filler:3 X:1; move B to W; move W to A" => [(2, 3), (4, 6)]
+  "A N:2 G[ filler:4 ]; B X:1 filler:3; overlay B on A.G"    => [(3, 6)]
+  "A N:2 filler:4; slice A(4:1)"                             => [(2, 3), (4, 6)]
+  "A N:2 filler:4; B filler:4; move A(3:4) to B"             => []
+}
+
+test "spare bytes are just those that following single bytes leaves" (seed: u32) {
+  for_samples(seed, sample => {
+    used = model.in_use(sample)
+    for record, spare in spare_in(sample.text) {
+      for offset in 0..sample.record_size(record) {
+        expect spare.runs.any(run => run.has(offset)) == not used.has((record, offset))
+      }
+    }
+  })
+}
