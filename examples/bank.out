@@ -15,23 +15,23 @@ Where the number goes
       [4] -> [5] by line 40: move STATEMENT.ACCOUNT to LETTER.ADDRESSEE
 
 New layouts
-  CUSTOMER, length 44 -> 46
+  CUSTOMER, length 44
     field    position  width
     KIND     1         1
     NUMBER   2         8 -> 10  holds [1]
     NAME     10 -> 12  20
-    filler   30 -> 32  6
-    BALANCE  36 -> 38  9
-  WORK, length 44 -> 46
+    filler   30 -> 32  6 -> 4   gives up spare CUSTOMER(30:2)
+    BALANCE  36        9
+  WORK, length 44
     field   position  width
-    filler  1         44 -> 46  holds [2]
-  STATEMENT, length 44 -> 46
+    filler  1         44     holds [2], gives up spare WORK(30:2)
+  STATEMENT, length 44
     field    position  width
     KIND     1         1
     ACCOUNT  2         8 -> 10  holds [4]
     NAME     10 -> 12  20
-    filler   30 -> 32  6
-    BALANCE  36 -> 38  9
+    filler   30 -> 32  6 -> 4   gives up spare STATEMENT(30:2)
+    BALANCE  36        9
   LETTER, length 18 -> 20
     field      position  width
     ADDRESSEE  1         8 -> 10  holds [5]
@@ -45,9 +45,8 @@ Slices that need attention
   line 41: LETTER(9:4) becomes LETTER(11:4)
   line 42: CUSTOMER(2:3) cuts the number at CUSTOMER(2:8): choose its new bounds by hand
   line 44: STATEMENT(10:20) becomes STATEMENT(12:20)
-  line 45: STATEMENT(36:9) becomes STATEMENT(38:9)
 
 Files that need attention
-  CUSTMAST: convert to the new layout of CUSTOMER, length 44 -> 46
+  CUSTMAST: convert to the new layout of CUSTOMER, length 44
   LETTERS: convert to the new layout of LETTER, length 18 -> 20
   TALLIES: TALLY keeps its layout, but holds part of the number

@@ -1,21 +1,26 @@
 // Proposes a new layout for each record.
+import ./cuts { choose_cuts }
 import ./inventory { Inventory }
+import ./operation_index { OperationIndex }
 import ./resize { Resize }
+import ./spare { find_spare }
 import ./trace { Trace }
 
 pub data TooLong { record: Text }
 
-// Returns a Resize for each record, which makes room for `extra` bytes after each whole number.
+// Returns a Resize for each record, which adds `extra` bytes after each whole number, and takes out
+// as much spare filler as it can to make up for them.
 pub fn plan(inventory: Inventory, trace: Trace, extra: Size) -> List<Resize> {
-  var resizes = List<Resize>()
   for id, record in inventory.records {
-    gaps = trace.copies[id].map(whole => whole.span.end)
-    if i128(extra) * gaps.size > Size.largest() - record.size {
+    if i128(extra) * trace.copies[id].size > Size.largest() - record.size {
       fail TooLong { record: record.name }
     }
-
-    resizes.push(Resize { extra, gaps })
   }
 
-  resizes
+  index = OperationIndex(inventory, :both)
+  cuts = choose_cuts(inventory, index, trace, find_spare(inventory, index), extra)
+  List.filled_by(
+    inventory.records.size,
+    id => Resize(extra, trace.copies[id].map(whole => whole.span.end), cuts[id].runs),
+  )
 }

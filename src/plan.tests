@@ -52,3 +52,57 @@ test "a named field grows just by the numbers that end in it" (seed: u32) {
     }
   })
 }
+
+test "spare filler makes room: first after the number, and then before it" {
+  expect widths_of("A filler:4 N:8 X:5 filler:4 Y:1 filler:4") == [[4, 10, 5, 2, 1, 4]]
+  expect widths_of("A filler:4 K:1 filler:4 N:8 X:5 filler:1") == [[4, 1, 3, 10, 5, 0]]
+  expect widths_of("A N:8 filler:1") == [[10, 0]]
+}
+
+test "each of two numbers uses the filler next to it" {
+  expect widths_of("A N:8 filler:9 X:1 M:8 filler:9; move A.N to A.M") == [[10, 7, 1, 10, 7]]
+}
+
+test "filler that carries data is left alone" {
+  expect widths_of("A N:8 filler:4; B M:8 X:4; move A to B") == [[10, 4], [10, 4]]
+  expect widths_of("A N:8 filler:4; B M:8 X:3 filler:1; move A to B") == [[10, 3], [10, 3, 0]]
+  expect widths_of("A N:8; B filler:8; move A to B") == [[10], [10]]
+}
+
+test "a buffer gives up the same bytes as the record that it carries" {
+  expect widths_of("W filler:99; A filler:4 N:8; C filler:4 M:8; move A to W; move W to C")
+    == [[99], [2, 10], [2, 10]]
+}
+
+test "filler stays if cutting it would break a move to a record that doesn't change" {
+  expect widths_of("A N:8 G[ X:1 filler:4 Y:1 ] filler:1; B X:1 filler:4 Y:1; move A.G to B")
+    == [[10, 1, 4, 1, 0], [1, 4, 1]]
+}
+
+test "filler is still used if the move has to be rewritten anyway" {
+  expect widths_of("A N:8 filler:4 X:1; IN N:8 filler:4 X:1; move IN to A")
+    == [[10, 2, 1], [8, 4, 1]]
+}
+
+test "no byte in use is cut, and no record gets shorter" (seed: u32) {
+  for_samples(seed, sample => {
+    inventory = parse(sample.text)
+    original = inventory.find_field(number_name) else panic("each sample has it")
+    used = model.in_use(sample)
+    for record, resize in plan(inventory, trace(inventory, original), sample.extra) {
+      size = sample.record_size(record)
+      expect resize.moved(size) >= size
+      for offset in 0..size {
+        if resize.cuts.any(cut => cut.has(offset)) { expect not used.has((record, offset)) }
+      }
+
+      // A record that no operation ties to another grows only when its spare bytes run out.
+      if sample.operations.all(
+        each => record != each.source.record and record != each.target.record
+      ) {
+        spare = size - used.count(byte => byte.0 == record)
+        expect resize.moved(size) == size + max(0, sample.extra * resize.gaps.size - spare)
+      }
+    }
+  })
+}

@@ -3,7 +3,7 @@ import unicode
 import ./attention { file_concern, operation_concern, slice_concern }
 import ./inventory { Area, Inventory, Record, RecordId }
 import ./resize { Resize }
-import ./spans { Span }
+import ./spans { Span, overlapping }
 import ./trace { Step, Trace, WholeCopy }
 
 pub fn report(inventory: Inventory, trace: Trace, resizes: [Resize]) -> Text {
@@ -81,7 +81,7 @@ fn add_layout(edit out: Text, id: RecordId, record: Record, trace: Trace, resize
     }
 
     var row = layout_row(field.name else "filler", field.span, resize)
-    notes = field_notes(Area { record: id, span: field.span }, trace)
+    notes = field_notes(record.name, Area { record: id, span: field.span }, trace, resize)
     if not notes.is_empty() { row.push(notes.join(", ")) }
     rows.push(row)
   }
@@ -94,12 +94,19 @@ fn layout_row(name: Str, span: Span, resize: Resize) -> List<Text> {
   ["    {name}", position, change_text(span.size(), resize.new_size(span))]
 }
 
-// Says why a field's width changes, by the numbers of the places that end in it.
-fn field_notes(field: Area, trace: Trace) -> List<Text> {
-  trace.copies_ending_in(field).map(whole => {
+// Says why a field's width changes: the places that end in it, and the old bytes that it gives up.
+fn field_notes(record_name: Str, field: Area, trace: Trace, resize: Resize) -> List<Text> {
+  var notes = List<Text>()
+  for whole in trace.copies_ending_in(field) {
     is_split = whole.span.start < field.span.start
-    "holds {if is_split { "the end of " } else { "" }}[{whole.step + 1}]"
-  })
+    notes.push("holds {if is_split { "the end of " } else { "" }}[{whole.step + 1}]")
+  }
+
+  for cut in overlapping(resize.cuts, field.span).filter_map(cut => cut.overlap(field.span)) {
+    notes.push("gives up spare {slice_text(record_name, cut)}")
+  }
+
+  notes
 }
 
 fn add_section(edit out: Text, title: Str, lines: [Text]) {

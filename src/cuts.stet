@@ -1,0 +1,112 @@
+// Chooses the spare bytes that each record gives up, to make room for its longer numbers.
+//
+// A record can't choose alone. If a move lines up today, a byte that's cut from one side has to be
+// cut from the other, or everything after it would land in the wrong place. So spare bytes are cut
+// from all the records that such operations join them to, or from none.
+import ./attention { operation_concern }
+import ./inventory { Area, Inventory, RecordId }
+import ./operation_index { OperationIndex }
+import ./spans { Span, SpanSet }
+import ./trace { Trace }
+
+// The operations that will still line up, which are all but those that are listed for attention.
+data Joins { inventory: read Inventory, index: read OperationIndex, lines_up: List<Bool> }
+
+// Runs of `size` bytes that don't overlap, each given by its record and start, in order. No
+// operation that lines up joins a byte of one to anything but the same byte of another.
+data JoinedRuns { starts: List<(RecordId, Size)>, size: Size }
+
+// Each list has an item for each record. `owed` is how much it would still grow, and `offered` has
+// its spare bytes that haven't been decided yet.
+data Ledger { owed: List<Size>, offered: List<SpanSet>, cuts: List<SpanSet> }
+
+// Returns the bytes to cut from each record, out of its `spare` ones. No record gets shorter.
+pub fn choose_cuts(
+  inventory: Inventory,
+  index: OperationIndex,
+  trace: Trace,
+  take spare: List<SpanSet>,
+  extra: Size,
+) -> List<SpanSet> {
+  lines_up = inventory.operations.map(operation => operation_concern(operation, trace) is none)
+  joins = Joins { inventory, index, lines_up }
+  var ledger = Ledger {
+    owed: trace.copies.map(copies => Size(extra * copies.size)),
+    offered: spare,
+    cuts: List.filled(inventory.records.size, SpanSet()),
+  }
+
+  // Short records choose first. They have the least choice, and those that hold them can follow.
+  var order = List.filled_by(inventory.records.size, record => record)
+  order.sort_by_int(record => inventory.records[record].size)
+  for record in order {
+    copies = trace.copies[record]
+    for i, whole in copies {
+      owed_later = extra * (copies.size - 1 - i)
+      while ledger.owed[record] > owed_later {
+        run = best_run(ledger.offered[record].runs, whole.span.end) else break
+        end = min(run.end, run.start + (ledger.owed[record] - owed_later))
+        ledger.decide(joins.runs_joined_to(Area { record, span: Span { start: run.start, end } }))
+      }
+    }
+  }
+
+  ledger.cuts
+}
+
+// Prefers the first run after the number, which leaves the number where it is, and then the last
+// one before it.
+fn best_run(runs: [Span], number_end: Size) -> Span? {
+  runs.get(runs.partition_point(run => run.start < number_end)) else runs.last()
+}
+
+// Cuts as much of the runs as all their records can use. If one of them can't use any, it never
+// will, so the runs are withdrawn.
+fn Ledger.decide(edit self, joined: JoinedRuns) {
+  var usable = joined.size
+  for starts in joined.starts.chunks_by(start => start.0) {
+    usable = min(usable, @owed[starts[0].0] / starts.size)
+  }
+
+  for (record, start) in joined.starts {
+    if usable == 0 {
+      @offered[record].remove(Span { start, end: start + joined.size }, _ => {})
+    } else {
+      @offered[record].remove(Span { start, end: start + usable }, run => @cuts[record].add(run))
+      @owed[record] -= usable
+    }
+  }
+}
+
+// Follows the area's first byte, and keeps as many of the next bytes as go the same ways.
+fn Joins.runs_joined_to(self, first: Area) -> JoinedRuns {
+  var starts: List<(RecordId, Size)> = [(first.record, first.span.start)]
+  var seen = Set.of(starts), size = first.span.size(), found = List<Size>(), next = 0
+  while starts.get(next) is some((record, start)) {
+    next += 1
+    @index.find(Area { record, span: Span { start, end: start + size } }, edit found)
+    for id in found {
+      if not @lines_up[id] { continue }
+
+      (source, target) = @inventory.operations[id].carried_areas()
+      for (near, far) in [(source, target), (target, source)] {
+        if near.record != record or near.span.end <= start { continue }
+
+        if near.span.start > start {
+          size = min(size, near.span.start - start)
+        } else {
+          size = min(size, near.span.end - start)
+          joined: (RecordId, Size) = (far.record, far.span.start + (start - near.span.start))
+          if seen.add(joined) { starts.push(joined) }
+        }
+      }
+    }
+  }
+
+  starts.sort()
+  for i in 1..starts.size {
+    if starts[i - 1].0 == starts[i].0 { size = min(size, starts[i].1 - starts[i - 1].1) }
+  }
+
+  JoinedRuns { starts, size }
+}
