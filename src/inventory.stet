@@ -43,6 +43,11 @@ pub type Kind = move | overlay
 
 pub data Operation { line: Int, text: Str, kind: Kind, source: Area, target: Area }
 
+// Returns the side that data leaves and the side that it reaches.
+pub fn Operation.sides(self, is_reversed: Bool) -> (Area, Area) {
+  if is_reversed { (@target, @source) } else { (@source, @target) }
+}
+
 // Returns the source and the target, both cut to the length of the shorter one.
 pub fn Operation.carried_areas(self) -> (Area, Area) {
   size = min(@source.span.size(), @target.span.size())

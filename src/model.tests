@@ -32,12 +32,15 @@ pub fn whole_starts(sample: Sample, facts: Set<(Int, Int, Int)>, record: Int) ->
     .filter(start => digits.all(digit => facts.has((record, start + digit, digit))))
 }
 
-// Returns each (record, offset) that's in a named field or a slice, or is joined to one.
-pub fn in_use(sample: Sample) -> Set<(Int, Int)> {
+// Returns each (record, offset) that's in a named field or a slice, or is joined to one. A named
+// field's padding isn't in use of itself.
+pub fn in_use(sample: Sample, padding: Set<(Int, Int)>) -> Set<(Int, Int)> {
   var used = Set<(Int, Int)>()
   for record, fields in sample.records {
     for field in fields.filter(field => field.is_named) {
-      for offset in field.start..field.end { used.add((record, offset)) }
+      for offset in field.start..field.end {
+        if not padding.has((record, offset)) { used.add((record, offset)) }
+      }
     }
   }
 
@@ -55,4 +58,36 @@ pub fn in_use(sample: Sample) -> Set<(Int, Int)> {
 
     if used.size == before { return used }
   }
+}
+
+// Returns each (record, offset) that a move's blanks can reach, and that a whole number in the same
+// field would grow into. The program looks at one chain for each number, so it may find fewer.
+pub fn padding(sample: Sample) -> Set<(Int, Int)> {
+  var blanks = Set<(Int, Int)>()
+  for move in sample.operations.filter(operation => not operation.is_overlay) {
+    for offset in move.target.start + move.source.size()..move.target.end {
+      blanks.add((move.target.record, offset))
+    }
+  }
+
+  loop {
+    before = blanks.size
+    for operation in sample.operations {
+      for (source, target) in operation.byte_pairs() {
+        if blanks.has(source) { blanks.add(target) }
+        if operation.is_overlay and blanks.has(target) { blanks.add(source) }
+      }
+    }
+
+    if blanks.size == before { break }
+  }
+
+  facts = reachable(sample)
+  blanks.retain(((record, offset)) => whole_starts(sample, facts, record).any(start => {
+    end = start + sample.number().size()
+    end <= offset < end + sample.extra
+      and sample.records[record].any(field => field.start < end and offset < field.end)
+  }))
+
+  blanks
 }

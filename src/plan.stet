@@ -2,6 +2,7 @@
 import ./cuts { choose_cuts }
 import ./inventory { Inventory }
 import ./operation_index { OperationIndex }
+import ./padding { find_padding }
 import ./resize { Resize }
 import ./spare { find_spare }
 import ./trace { Trace }
@@ -18,7 +19,8 @@ pub fn plan(inventory: Inventory, trace: Trace, extra: Size) -> List<Resize> {
   }
 
   index = OperationIndex(inventory, :both)
-  cuts = choose_cuts(inventory, index, trace, find_spare(inventory, index), extra)
+  spare = find_spare(inventory, index, find_padding(inventory, trace, extra))
+  cuts = choose_cuts(inventory, index, trace, spare, extra)
   List.filled_by(
     inventory.records.size,
     id => Resize(extra, trace.copies[id].map(whole => whole.span.end), cuts[id].runs),

@@ -38,16 +38,19 @@ test "a record that would be too long is refused" {
   expect widths_of("A N:8 X:72057594037927927") fails TooLong { record: "A" }
 }
 
-test "a named field grows just by the numbers that end in it" (seed: u32) {
+test "a named field grows just by the numbers that end in it, less any padding" (seed: u32) {
   for_samples(seed, sample => {
     widths = new_widths(sample.text, number_name, sample.extra)
     facts = model.reachable(sample)
+    padding = model.padding(sample)
     for record, fields in sample.records {
       ends = model.whole_starts(sample, facts, record).map(start => start + sample.number().size())
       for i, field in fields {
         if not field.is_named { continue }
         room = sample.extra * ends.count(end => field.start < end <= field.end)
-        expect widths[record][i] == field.end - field.start + room
+        blanks = padding.count(byte => byte.0 == record and field.start <= byte.1 < field.end)
+        growth = widths[record][i] - (field.end - field.start)
+        expect 0 <= growth and room - blanks <= growth <= room
       }
     }
   })
@@ -88,7 +91,7 @@ test "no byte in use is cut, and no record gets shorter" (seed: u32) {
   for_samples(seed, sample => {
     inventory = parse(sample.text)
     original = inventory.find_field(number_name) else panic("each sample has it")
-    used = model.in_use(sample)
+    used = model.in_use(sample, model.padding(sample))
     for record, resize in plan(inventory, trace(inventory, original), sample.extra) {
       size = sample.record_size(record)
       expect resize.moved(size) >= size
@@ -105,4 +108,21 @@ test "no byte in use is cut, and no record gets shorter" (seed: u32) {
       }
     }
   })
+}
+
+test "a field that pads the number with blanks grows only by what it lacks" {
+  expect widths_of("A N:8; B X:12; move A to B") == [[10], [12]]
+  expect widths_of("A N:8; B X:9; move A to B") == [[10], [10]]
+  expect widths_of("A N:8; B X:8 Y:4; move A to B") == [[10], [10, 4]]
+  expect widths_of(
+    "A N:8; B X:12 Y:1; W filler:13; C X:12 Y:1; move A to B.X; move B to W; overlay C on W"
+  ) == [[10], [12, 1], [13], [12, 1]]
+}
+
+test "a longer field still grows if its other bytes may be in use" {
+  expect widths_of("A N:8; B X:12; move A to B(1:8)") == [[10], [14]]
+  expect widths_of("A N:8; B X:12; overlay A on B") == [[10], [14]]
+  expect widths_of("A N:8 K:4; B X:12; move A to B") == [[10, 4], [14]]
+  expect widths_of("A N:8; B X:12; move A to B; slice B(9:4)") == [[10], [14]]
+  expect widths_of("A N:8; B X:12; C P:8 Q:4; move A to B; overlay C on B") == [[10], [14], [10, 4]]
 }

@@ -11,14 +11,21 @@ import ./spans { Span, SpanSet }
 // neighboring runs, so a buffer that many records fill looks through its operations less often.
 data Search { spare: List<SpanSet>, unspread: List<SpanSet>, queue: Deque<RecordId> }
 
-// Returns each record's spare bytes. `index` has to have both sides of the operations.
-pub fn find_spare(inventory: Inventory, index: OperationIndex) -> List<SpanSet> {
+// Returns each record's spare bytes. `index` has to have both sides of the operations. `padding`
+// has the blanks after each record's numbers, which count as filler even in a named field.
+pub fn find_spare(
+  inventory: Inventory,
+  index: OperationIndex,
+  padding: [SpanSet],
+) -> List<SpanSet> {
   var search = Search { spare: [], unspread: [], queue: Deque() }
   for id, record in inventory.records {
     var filler = SpanSet(), named = SpanSet()
     for field in record.fields {
       if field.is_filler() { filler.add(field.span) } else { named.add(field.span) }
     }
+
+    for blanks in padding[id].runs { named.remove(blanks, run => filler.add(run)) }
 
     if not named.runs.is_empty() { search.queue.push_back(id) }
     search.spare.push(filler)

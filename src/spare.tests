@@ -4,7 +4,7 @@ import ./samples { expand, for_samples }
 
 fn spare_in(text: Str) -> List<SpanSet> {
   inventory = parse(text)
-  find_spare(inventory, OperationIndex(inventory, :both))
+  find_spare(inventory, OperationIndex(inventory, :both), inventory.records.map(_ => SpanSet()))
 }
 
 // The first record's spare runs, each as (start, end).
@@ -25,7 +25,7 @@ test first_spare {
 
 test "spare bytes are just those that following single bytes leaves" (seed: u32) {
   for_samples(seed, sample => {
-    used = model.in_use(sample)
+    used = model.in_use(sample, padding: Set())
     for record, spare in spare_in(sample.text) {
       for offset in 0..sample.record_size(record) {
         expect spare.runs.any(run => run.has(offset)) == not used.has((record, offset))

@@ -3,8 +3,9 @@ import ./inventory { Area, Inventory, Operation, RecordId }
 import ./operation_index { OperationIndex }
 import ./spans { Span, SpanSet }
 
-// The operation that brought some bytes, and the earlier step that it took them from.
-pub data Cause { step: Size, operation: Size }
+// The operation that brought some bytes, and the earlier step that it took them from. They only go
+// in reverse, from target to source, through an overlay.
+pub data Cause { step: Size, operation: Size, is_reversed: Bool }
 
 // Some bytes that hold the number, or a part of it.
 pub data Step {
@@ -72,13 +73,11 @@ fn find_steps(inventory: Inventory, original: Area, edit reached: Reached) -> Li
     index.find(step.area, edit found)
     for id in found {
       operation = inventory.operations[id]
-      cause = Cause { step: next, operation: id }
-      if step.follow(operation.source, operation.target, cause) is some(after) {
-        add_if_new(edit steps, edit reached, after)
-      }
+      for is_reversed in [false, true] {
+        if is_reversed and operation.kind is :move { continue }
 
-      if operation.kind is :move { continue }
-      if step.follow(operation.target, operation.source, cause) is some(after) {
+        after =
+          step.follow(operation, Cause { step: next, operation: id, is_reversed }) else continue
         add_if_new(edit steps, edit reached, after)
       }
     }
@@ -89,9 +88,10 @@ fn find_steps(inventory: Inventory, original: Area, edit reached: Reached) -> Li
   steps
 }
 
-fn Step.follow(self, source: Area, target: Area, cause: Cause) -> Step? {
-  area = try @area.carried(source, target)
-  Step { area, number_start: @number_start + (target.span.start - source.span.start), cause }
+fn Step.follow(self, operation: Operation, cause: Cause) -> Step? {
+  (near, far) = operation.sides(cause.is_reversed)
+  area = try @area.carried(near, far)
+  Step { area, number_start: @number_start + (far.span.start - near.span.start), cause }
 }
 
 fn add_if_new(edit steps: List<Step>, edit reached: Reached, step: Step) {
