@@ -29,6 +29,15 @@ pub data Area { record: RecordId, span: Span }
 // Returns where these bytes land when `source` is laid over `target`, first byte on first byte.
 // Returns none if none of them is carried.
 pub fn Area.carried(self, source: Area, target: Area) -> Area? {
+  claim if result is some(landed) { landed.record == target.record }
+  claim every k: Size {
+    (result is some(landed) and landed.span.has(target.span.start + k))
+      == (@record == source.record
+        and k < source.span.size()
+        and k < target.span.size()
+        and @span.start <= source.span.start + k < @span.end)
+  }
+
   if @record != source.record { return none }
 
   shift = target.span.start - source.span.start

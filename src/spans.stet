@@ -27,6 +27,13 @@ pub fn overlapping(runs: [Span], within: Span) -> [Span] {
 // A set of offsets, kept as its unbroken runs in order, so that a long run costs no more than a
 // short one.
 pub type SpanSet { pub readonly runs: List<Span> = [] }
+  claim every i in 0..@runs.size {
+    every j in i + 1..@runs.size { @runs[i].end < @runs[j].start }
+  }
+
+pub spec fn SpanSet.has(self, offset: Int) -> Bool {
+  any run in @runs { run.start <= offset < run.end }
+}
 
 pub fn SpanSet.new() -> SpanSet { SpanSet {} }
 
@@ -37,6 +44,8 @@ pub fn SpanSet.has_all(self, span: Span) -> Bool {
 }
 
 pub fn SpanSet.add(edit self, span: Span) {
+  claim every offset: Size { @has(offset) == ((old self).has(offset) or span.has(offset)) }
+
   first = @runs.partition_point(run => run.end < span.start)
   past = @runs.partition_point(run => run.start <= span.end)
   if first == past { return @runs.insert(first, span) }
@@ -49,6 +58,10 @@ pub fn SpanSet.add(edit self, span: Span) {
 
 // Removes the span's offsets, and calls `on_removed` with each run of them that was in the set.
 pub fn SpanSet.remove(edit self, span: Span, on_removed: fn(Span)) {
+  claim every offset: Size {
+    @has(offset) == ((old self).has(offset) and not span.has(offset))
+  }
+
   first = @runs.partition_point(run => run.end <= span.start)
   past = @runs.partition_point(run => run.start < span.end)
   if first == past { return }

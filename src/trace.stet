@@ -36,7 +36,40 @@ pub fn Trace.copies_ending_in(self, area: Area) -> [WholeCopy] {
 // The bytes reached so far, for each record and `number_start`.
 type Reached = Map<(RecordId, Int), SpanSet>
 
+// Laying `near` over `far` puts a byte of `before` on each byte of `after`, and it's the byte of
+// the number that `after` says it is.
+spec fn is_carried(before: Step, near: Area, far: Area, after: Step) -> Bool {
+  shift = far.span.start - near.span.start
+  before.area.record == near.record
+    and after.area.record == far.record
+    and after.number_start == before.number_start + shift
+    and far.span.start <= after.area.span.start
+    and after.area.span.end <= far.span.end
+    and after.area.span.end - shift <= near.span.end
+    and before.area.span.start <= after.area.span.start - shift
+    and after.area.span.end - shift <= before.area.span.end
+}
+
+// The step is the original, or a listed operation brings it from one of the `earlier` steps.
+spec fn is_real(step: Step, earlier: [Step], operations: [Operation], original: Area) -> Bool {
+  cause = step.cause else return step.area == original and step.number_start == original.span.start
+  before = earlier.get(cause.step) else return false
+  operation = operations.get(cause.operation) else return false
+  if cause.is_reversed {
+    operation.kind is :overlay and is_carried(before, operation.target, operation.source, step)
+  } else {
+    is_carried(before, operation.source, operation.target, step)
+  }
+}
+
+spec fn are_real(steps: [Step], operations: [Operation], original: Area) -> Bool {
+  every i in 0..steps.size { is_real(steps[i], steps[..i], operations, original) }
+}
+
 pub fn trace(inventory: Inventory, original: Area) -> Trace {
+  // Every place has a real chain of operations that leads from the original.
+  claim are_real(result.steps, inventory.operations, original)
+
   var reached = Reached()
   steps = find_steps(inventory, original, edit reached)
 
@@ -63,6 +96,8 @@ pub fn trace(inventory: Inventory, original: Area) -> Trace {
 
 // Searches breadth first, so that each chain is as short as it can be.
 fn find_steps(inventory: Inventory, original: Area, edit reached: Reached) -> List<Step> {
+  claim are_real(result, inventory.operations, original)
+
   index = OperationIndex(inventory, :where_data_leaves)
   var steps = List<Step>(), found = List<Size>(), next: Size = 0
   first = Step { area: original, number_start: original.span.start, cause: none }
