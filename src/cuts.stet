@@ -16,42 +16,60 @@ data Joins { inventory: read Inventory, index: read OperationIndex, lines_up: Li
 // operation that lines up joins a byte of one to anything but the same byte of another.
 data JoinedRuns { starts: List<(RecordId, Size)>, size: Size }
 
-// Each list has an item for each record. `owed` is how much it would still grow, and `offered` has
-// its spare bytes that haven't been decided yet.
-data Ledger { owed: List<Size>, offered: List<SpanSet>, cuts: List<SpanSet> }
+// One record's share. `owed` is how much it would still grow, and `offered` has its spare bytes
+// that haven't been decided yet.
+data Account { owed: Size, offered: SpanSet, cuts: SpanSet }
 
-// Returns the bytes to cut from each record, out of its `spare` ones. No record gets shorter.
+spec fn Account.is_within(self, spare: SpanSet) -> Bool {
+  @offered.is_within(spare) and @cuts.is_within(spare)
+}
+
+spec fn are_within(accounts: [Account], spare: [SpanSet]) -> Bool {
+  accounts.size == spare.size and every i in 0..spare.size { accounts[i].is_within(spare[i]) }
+}
+
+// Returns the bytes to cut from each record. No record gets shorter.
 pub fn choose_cuts(
   inventory: Inventory,
   index: OperationIndex,
   trace: Trace,
-  take spare: List<SpanSet>,
+  spare: [SpanSet],
   extra: Size,
 ) -> List<SpanSet> {
+  // Nothing is cut but spare bytes.
+  claim result.size == spare.size and every i in 0..spare.size { result[i].is_within(spare[i]) }
+
   lines_up = inventory.operations.map(operation => operation_concern(operation, trace) is none)
   joins = Joins { inventory, index, lines_up }
-  var ledger = Ledger {
-    owed: trace.copies.map(copies => Size(extra * copies.size)),
-    offered: spare,
-    cuts: List.filled(inventory.records.size, SpanSet()),
-  }
+  var accounts = List.filled_by(spare.size, record => Account {
+    owed: extra * trace.copies[record].size,
+    offered: spare[record],
+    cuts: SpanSet(),
+  })
 
   // Short records choose first. They have the least choice, and those that hold them can follow.
-  var order = List.filled_by(inventory.records.size, record => record)
+  var order = List.filled_by(spare.size, record => record)
   order.sort_by_int(record => inventory.records[record].size)
   for record in order {
+    invariant are_within(accounts, spare)
+
     copies = trace.copies[record]
     for i, whole in copies {
+      invariant are_within(accounts, spare)
+
       owed_later = extra * (copies.size - 1 - i)
-      while ledger.owed[record] > owed_later {
-        run = best_run(ledger.offered[record].runs, whole.span.end) else break
-        end = min(run.end, run.start + (ledger.owed[record] - owed_later))
-        ledger.decide(joins.runs_joined_to(Area { record, span: Span { start: run.start, end } }))
+      while accounts[record].owed > owed_later {
+        invariant are_within(accounts, spare)
+
+        run = best_run(accounts[record].offered.runs, whole.span.end) else break
+        end = min(run.end, run.start + (accounts[record].owed - owed_later))
+        wanted = Area { record, span: Span { start: run.start, end } }
+        decide(edit accounts, joins.runs_joined_to(wanted), proof_only(spare))
       }
     }
   }
 
-  ledger.cuts
+  accounts.map(account => account.cuts)
 }
 
 // Prefers the first run after the number, which leaves the number where it is, and then the last
@@ -62,20 +80,34 @@ fn best_run(runs: [Span], number_end: Size) -> Span? {
 
 // Cuts as much of the runs as all their records can use. If one of them can't use any, it never
 // will, so the runs are withdrawn.
-fn Ledger.decide(edit self, joined: JoinedRuns) {
+fn decide(edit accounts: [Account], joined: JoinedRuns, spare: ProofOnly<[SpanSet]>) {
+  proved require are_within(accounts, spare)
+  claim are_within(accounts, spare)
+
   var usable = joined.size
   for starts in joined.starts.chunks_by(start => start.0) {
-    usable = min(usable, @owed[starts[0].0] / starts.size)
+    usable = min(usable, accounts[starts[0].0].owed / starts.size)
   }
 
   for (record, start) in joined.starts {
+    invariant are_within(accounts, spare)
+
     if usable == 0 {
-      @offered[record].remove(Span { start, end: start + joined.size }, _ => {})
+      accounts[record].offered.remove(Span { start, end: start + joined.size }, _ => {})
     } else {
-      @offered[record].remove(Span { start, end: start + usable }, run => @cuts[record].add(run))
-      @owed[record] -= usable
+      accounts[record].cut(Span { start, end: start + usable })
     }
   }
+}
+
+fn Account.cut(edit self, span: Span) {
+  claim @offered.is_within(old @offered)
+  claim every offset: Size {
+    if @cuts.has(offset) { (old @cuts).has(offset) or (old @offered).has(offset) }
+  }
+
+  @offered.remove(span, run => @cuts.add(run))
+  @owed -= span.size()
 }
 
 // Follows the area's first byte, and keeps as many of the next bytes as go the same ways.

@@ -35,6 +35,12 @@ pub spec fn SpanSet.has(self, offset: Int) -> Bool {
   any run in @runs { run.start <= offset < run.end }
 }
 
+pub spec fn SpanSet.is_within(self, other: SpanSet) -> Bool {
+  every offset: Size {
+    if @has(offset) { other.has(offset) }
+  }
+}
+
 pub fn SpanSet.new() -> SpanSet { SpanSet {} }
 
 pub fn SpanSet.has_any(self, span: Span) -> Bool { not overlapping(@runs, span).is_empty() }

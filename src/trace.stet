@@ -66,9 +66,20 @@ spec fn are_real(steps: [Step], operations: [Operation], original: Area) -> Bool
   every i in 0..steps.size { is_real(steps[i], steps[..i], operations, original) }
 }
 
+spec fn is_reached(whole: WholeCopy, record: Int, steps: [Step]) -> Bool {
+  step = steps.get(whole.step) else return false
+  step.area.record == record and step.area.span.end == whole.span.end
+}
+
 pub fn trace(inventory: Inventory, original: Area) -> Trace {
   // Every place has a real chain of operations that leads from the original.
   claim are_real(result.steps, inventory.operations, original)
+
+  // Sharing a record isn't enough to make a copy: one of those chains has to reach its last byte.
+  claim result.copies.size == inventory.records.size
+  claim every record in 0..result.copies.size {
+    every whole in result.copies[record] { is_reached(whole, record, result.steps) }
+  }
 
   var reached = Reached()
   steps = find_steps(inventory, original, edit reached)
