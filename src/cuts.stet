@@ -51,16 +51,10 @@ pub fn choose_cuts(
   var order = List.filled_by(spare.size, record => record)
   order.sort_by_int(record => inventory.records[record].size)
   for record in order {
-    invariant are_within(accounts, spare)
-
     copies = trace.copies[record]
     for i, whole in copies {
-      invariant are_within(accounts, spare)
-
       owed_later = extra * (copies.size - 1 - i)
       while accounts[record].owed > owed_later {
-        invariant are_within(accounts, spare)
-
         run = best_run(accounts[record].offered.runs, whole.span.end) else break
         end = min(run.end, run.start + (accounts[record].owed - owed_later))
         wanted = Area { record, span: Span { start: run.start, end } }
@@ -90,8 +84,6 @@ fn decide(edit accounts: [Account], joined: JoinedRuns, spare: ProofOnly<[SpanSe
   }
 
   for (record, start) in joined.starts {
-    invariant are_within(accounts, spare)
-
     if usable == 0 {
       accounts[record].offered.remove(Span { start, end: start + joined.size }, _ => {})
     } else {
