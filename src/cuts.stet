@@ -127,10 +127,8 @@ fn Joins.runs_joined_to(self, first: Area) -> JoinedRuns {
     }
   }
 
+  // The runs can't overlap. If one began inside another, the operations that lead there would lead
+  // on again by the same distance, without end.
   starts.sort()
-  for i in 1..starts.size {
-    if starts[i - 1].0 == starts[i].0 { size = min(size, starts[i].1 - starts[i - 1].1) }
-  }
-
   JoinedRuns { starts, size }
 }

@@ -126,3 +126,14 @@ test "a longer field still grows if its other bytes may be in use" {
   expect widths_of("A N:8; B X:12; move A to B; slice B(9:4)") == [[10], [14]]
   expect widths_of("A N:8; B X:12; C P:8 Q:4; move A to B; overlay C on B") == [[10], [14], [10, 4]]
 }
+
+test "a move that ends inside some filler ties only the bytes that it carries" {
+  expect widths_of("A G[ N:8 filler:1 ] filler:1; B M:8 filler:1 X:1 filler:4; move A.G to B")
+    == [[10, 0, 0], [10, 0, 1, 3]]
+}
+
+test "filler that's shifted onto itself is cut whole or not at all" {
+  text = samples.expand("A N:8 H[ filler:1 G[ filler:3 ] ] X:1; move A.H to A.G")
+  expect new_widths(text, "A.N", 3) == [[11, 1, 3, 1]]
+  expect new_widths(text, "A.N", 8) == [[16, 0, 0, 1]]
+}
