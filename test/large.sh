@@ -1,0 +1,48 @@
+#!/bin/sh
+# Runs the built program, $PROGRAM, on large inventories, and checks what it finds.
+set -eu
+
+expect_count() {
+  count=$(grep -c -- "$2" out || true)
+  [ "$count" = "$1" ] || { echo "expected $1 lines with '$2', but got $count"; exit 1; }
+}
+
+# Prints 100,000 records, each with a file and a slice.
+records() {
+  awk 'BEGIN {
+    for (i = 0; i < 100000; i++) {
+      print "record R" i "\nKIND 1\nN 8\nNAME 20\nfiller 6\nBALANCE 9\nend"
+      print "file F" i " of R" i "\nslice R" i "(10:20)"
+    }
+  }'
+}
+
+expect_all_widened() {
+  "$PROGRAM" in R0.N --to 10 > out
+  expect_count 100000 '^    N  *2  *8 -> 10 '
+  expect_count 100000 '^  R[0-9]*, length 44$'
+  expect_count 100000 ' becomes R[0-9]*(12:20)$'
+  expect_count 100000 ': convert to the new layout'
+}
+
+# One chain through all of them, listed from its far end.
+records > in
+awk 'BEGIN { for (i = 99999; i > 0; i--) print "move R" i - 1 " to R" i }' >> in
+expect_all_widened
+
+# One buffer that all of them are moved into and out of.
+records > in
+printf 'record WORK\nfiller 4000\nend\n' >> in
+awk 'BEGIN { for (i = 0; i < 100000; i++) print "move R" i " to WORK\nmove WORK to R" i }' >> in
+expect_all_widened
+
+# A table that's shifted along by one entry, which takes the number to all 100,000 of them.
+printf 'record T\nN 8\nREST 799992\nend\nmove T(1:799992) to T(9:799992)\n' > in
+"$PROGRAM" in T.N --to 10 > out
+expect_count 1 '^  T, length 800000 -> 1000000$'
+
+# A field's width costs nothing.
+printf 'record A\nN 1000000000000\nfiller 9000000000000\nend\n' > in
+printf 'record B\nfiller 10000000000000\nend\nmove A to B\n' >> in
+"$PROGRAM" in A.N --to 2000000000000 > out
+expect_count 2 '^  [AB], length 10000000000000$'
