@@ -21,3 +21,19 @@
 6. Every slice and file that the change would break is listed.
 
 ## Other rules
+- Every move works on bytes from the left, as a text move does. Nothing is aligned on the right or
+  converted, as it would be between numeric fields.
+- A field grows once for each position in it at which a whole number can end, even if two of those
+  numbers overlap and so can't be there at the same time.
+- A slice's bytes are in use even if it only picks out filler in a move. To name a part of a record
+  without putting it in use, make it a group.
+- A named field is in use from end to end, even if it's only a buffer, so the filler that's moved
+  through it isn't spare. Declare such a buffer as filler. The one exception is the blanks that a
+  move pads the number with, on the first chain found to that field.
+- A record takes the first spare bytes after the number, and then the nearest run before it. It takes
+  what there is even if that isn't enough, and never gets shorter.
+- Spare bytes are cut from both sides of an operation or from neither, unless that operation is
+  listed for attention. Short records choose first, and no choice is undone, so the result isn't
+  always the shortest possible.
+- A file has one record, and carries nothing between records. Give its other layouts as overlays.
+- A record can have up to 2^56 bytes, before and after the change.
