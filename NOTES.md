@@ -30,8 +30,8 @@
 - A named field is in use from end to end, even if it's only a buffer, so the filler that's moved
   through it isn't spare. Declare such a buffer as filler. The one exception is the blanks that a
   move pads the number with, on the first chain found to that field.
-- A record takes the first spare bytes after the number, and then the nearest run before it. It takes
-  what there is even if that isn't enough, and never gets shorter.
+- A record takes the first spare bytes after the number, and then the nearest run before it. It
+  takes what there is even if that isn't enough, and never gets shorter.
 - Spare bytes are cut from both sides of an operation or from neither, unless that operation is
   listed for attention. Short records choose first, and no choice is undone, so the result isn't
   always the shortest possible.

@@ -8,8 +8,8 @@ where it can, and lists the operations, slices and files that need attention. It
     stet release -o out/widen
     out/widen examples/bank.txt CUSTOMER.NUMBER --to 10
 
-That prints [examples/bank.out](examples/bank.out). Give `-` to read standard input. The exit code is
-0 for a report, 1 for a mistake in the inventory, 2 for a wrong argument or a file that can't be
+That prints [examples/bank.out](examples/bank.out). Give `-` to read standard input. The exit code
+is 0 for a report, 1 for a mistake in the inventory, 2 for a wrong argument or a file that can't be
 read, and 3 if output was lost.
 
 ## The inventory
