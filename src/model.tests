@@ -89,5 +89,7 @@ pub fn padding(sample: Sample) -> Set<(Int, Int)> {
       and sample.records[record].any(field => field.start < end and offset < field.end)
   }))
 
+  for (record, offset, _) in facts { blanks.swap_remove((record, offset)) }
+
   blanks
 }

@@ -137,3 +137,21 @@ test "filler that's shifted onto itself is cut whole or not at all" {
   expect new_widths(text, "A.N", 3) == [[11, 1, 3, 1]]
   expect new_widths(text, "A.N", 8) == [[16, 0, 0, 1]]
 }
+
+test "blanks that land on the number's own bytes aren't spare" {
+  expect widths_of(
+    "A filler:6 N:8 NAME:20 filler:6; AREA filler:40; move A.N to AREA; move AREA to A"
+  ) == [[6, 12, 20, 2], [40]]
+}
+
+// This has no exception for blanks, so it can't share a mistake in the program's.
+test "no byte that the number can reach is cut" (seed: u32) {
+  for_samples(seed, sample => {
+    inventory = parse(sample.text)
+    original = inventory.find_field(number_name) else panic("each sample has it")
+    resizes = plan(inventory, trace(inventory, original), sample.extra)
+    for (record, offset, _) in model.reachable(sample) {
+      expect not resizes[record].cuts.any(cut => cut.has(offset))
+    }
+  })
+}

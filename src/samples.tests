@@ -99,6 +99,10 @@ fn Sample.add_operation(edit self, edit rng: random.Rng) {
     @pick(edit rng, if rng.chance(0.8) { suffix } else { "" })
   }
 
+  @join(edit rng, source, target)
+}
+
+fn Sample.join(edit self, edit rng: random.Rng, source: Place, target: Place) {
   is_overlay = rng.chance(0.3) and source.size() <= target.size()
   (verb, preposition) = if is_overlay { ("overlay", "on") } else { ("move", "to") }
   @text.add("{verb} {source.text} {preposition} {target.text}\n")
@@ -119,9 +123,31 @@ pub fn make_sample(seed: Int) -> Sample {
   sample
 }
 
+// A few records that have nothing in common, with operations between any of their places. Numbers
+// then overlap, lie across fields and get padded, which they seldom do when records line up.
+pub fn make_tangled_sample(seed: Int) -> Sample {
+  var rng = random.new(seed)
+  var sample = Sample { extra: 1 + rng.below(4) }
+  for _ in 0..2 + rng.below(2) {
+    body = List.filled_by(1 + rng.below(3), i => 1 + rng.below(if i == 0 { 4 } else { 9 }))
+    sample.add_record(edit rng, body)
+  }
+
+  for i in 0..2 + rng.below(3) {
+    source = if i == 0 { sample.number() } else { sample.pick(edit rng, "") }
+    target = if rng.chance(0.1) { sample.add_slice(edit rng) } else { sample.pick(edit rng, "") }
+    sample.join(edit rng, source, target)
+  }
+
+  sample
+}
+
 // Runs a check on many samples. Small ones are cheap, and some cases come up once in hundreds.
 pub fn for_samples<E>(seed: u32, check: fn(Sample) fails E) {
-  for i in 0..20 { check(make_sample(Int(seed) * 20 + i)) }
+  for i in 0..20 {
+    check(make_sample(Int(seed) * 20 + i))
+    check(make_tangled_sample(Int(seed) * 20 + i))
+  }
 }
 
 // Expands a short form, in which "A N:8 filler:2; move A to B" is a record and a statement. In a
