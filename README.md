@@ -47,8 +47,8 @@ Names are made of letters, digits, `-` and `_`, and their case matters.
 - **New layouts** has each record that changes, with `old -> new` positions and widths. A field
   grows only if a whole copy of the number ends in it. The notes say which place that is, and which
   spare bytes are given up, by their old positions.
-- **Moves and overlays** are listed if they cover only part of a number, or fill one from bytes that
-  aren't widened. The others keep working, once their slices are changed.
+- **Moves and overlays** are listed if they copy or blank only part of a number, or fill one from
+  bytes that aren't widened. The others keep working, once their slices are changed.
 - **Slices** are listed with their new bounds. One that cuts through a number is left to you.
 - **Files** are listed if their layout changes, or if they hold a part of the number.
 

@@ -5,13 +5,18 @@ import ./spans { Span }
 import ./trace { Trace, WholeCopy }
 
 pub type OperationConcern =
-  | splits(WholeCopy)  // It takes or overwrites only a part of this number.
+  | splits(WholeCopy)  // It takes, overwrites or blanks only a part of this number.
   | feeds(WholeCopy)   // It fills this number from bytes that weren't widened.
 
 // Returns none if the operation will carry the same data as before, and the new bytes with it.
 pub fn operation_concern(operation: Operation, trace: Trace) -> OperationConcern? {
   (source, target) = operation.carried_areas()
   if (split_copy(source, trace) else split_copy(target, trace)) is some(whole) {
+    return :splits(whole)
+  }
+
+  // A move goes on to blank the rest of its target.
+  if operation.kind is :move and split_copy(operation.target, trace) is some(whole) {
     return :splits(whole)
   }
 

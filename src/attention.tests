@@ -33,6 +33,8 @@ test "just what the change would break is listed" (seed: u32) {
       size = operation.byte_pairs().size
       is_cut = cuts_a_number(sample, facts, operation.source, size)
         or cuts_a_number(sample, facts, operation.target, size)
+        or (not operation.is_overlay
+          and cuts_a_number(sample, facts, operation.target, operation.target.size()))
       concern = operation_concern(inventory.operations[id], reach)
       expect (concern is some(:splits(_))) == is_cut
       if not is_cut {
@@ -61,6 +63,52 @@ test "just what the change would break is listed" (seed: u32) {
       concern = file_concern(file, reach, resizes)
       expect (concern is not none) == facts.any(fact => fact.0 == file.record)
       expect (concern == :new_layout) == (model.whole_starts(sample, facts, file.record).size > 0)
+    }
+  })
+}
+
+// Widens A.N, and returns the lines of the operations that are listed.
+fn listed_lines(short: Str) -> List<Int> {
+  text = samples.expand(short)
+  inventory = parse(text)
+  reach = trace(inventory, inventory.find("A.N") else panic("the test declares it"))
+  inventory.operations
+    .filter(operation => operation_concern(operation, reach) is not none)
+    .map(operation => operation.line)
+}
+
+test "a move that blanks only part of a number is listed" {
+  start = "A N:8; C K:2 N:8; B G[ K:2 P:3 ] Q:5; S X:2; move A.N to C.N; move C to B"
+  expect listed_lines("{start}; move S to B.G") == [3]
+  expect listed_lines("{start}; move S to B") == []
+  expect listed_lines("{start}; move S to B.K") == []
+  expect listed_lines("{start}; overlay S on B.G") == []
+}
+
+// What an operation does to one byte of its target's record.
+type Fate = kept | blanked | copied
+
+fn fate(operation: SampleOperation, offset: Int) -> Fate {
+  SampleOperation { source, target, is_overlay } = operation
+  if not (target.start <= offset < target.end) { return :kept }
+  if offset - target.start < source.size() { return :copied }
+
+  if is_overlay { :kept } else { :blanked }
+}
+
+test "an operation that isn't listed does the same to every byte of a number" (seed: u32) {
+  for_samples(seed, sample => {
+    inventory = parse(sample.text)
+    reach = trace(inventory, inventory.find(number_name) else panic("each sample has it"))
+    facts = model.reachable(sample)
+    for id, operation in sample.operations {
+      if operation_concern(inventory.operations[id], reach) is not none { continue }
+
+      for start in model.whole_starts(sample, facts, operation.target.record) {
+        for digit in 1..sample.number().size() {
+          expect fate(operation, start + digit) == fate(operation, start)
+        }
+      }
     }
   })
 }
