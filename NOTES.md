@@ -29,8 +29,9 @@
   without putting it in use, make it a group.
 - A named field is in use from end to end, even if it's only a buffer, so the filler that's moved
   through it isn't spare. Declare such a buffer as filler. The one exception is the blanks that a
-  move pads the number with, on the first chain found to that field, unless the number itself can
-  reach those bytes too.
+  move pads the number with, on the first chain found to that field. Even those are in use if the
+  number can reach them, or if an operation that's listed for attention carries them or a byte
+  that's joined to them.
 - A record takes the first spare bytes after the number, and then the nearest run before it. It
   takes what there is even if that isn't enough, and never gets shorter.
 - Spare bytes are cut from both sides of an operation or from neither, unless that operation is

@@ -3,14 +3,13 @@
 // A record can't choose alone. If a move lines up today, a byte that's cut from one side has to be
 // cut from the other, or everything after it would land in the wrong place. So spare bytes are cut
 // from all the records that such operations join them to, or from none.
-import ./attention { operation_concern }
 import ./inventory { Area, Inventory, RecordId }
 import ./operation_index { OperationIndex }
 import ./spans { Span, SpanSet }
 import ./trace { Trace }
 
 // The operations that will still line up, which are all but those that are listed for attention.
-data Joins { inventory: read Inventory, index: read OperationIndex, lines_up: List<Bool> }
+data Joins { inventory: read Inventory, index: read OperationIndex, lines_up: [Bool] }
 
 // Runs of `size` bytes that don't overlap, each given by its record and start, in order. No
 // operation that lines up joins a byte of one to anything but the same byte of another.
@@ -34,12 +33,12 @@ pub fn choose_cuts(
   index: OperationIndex,
   trace: Trace,
   spare: [SpanSet],
+  lines_up: [Bool],
   extra: Size,
 ) -> List<SpanSet> {
   // Nothing is cut but spare bytes.
   claim result.size == spare.size and every i in 0..spare.size { result[i].is_within(spare[i]) }
 
-  lines_up = inventory.operations.map(operation => operation_concern(operation, trace) is none)
   joins = Joins { inventory, index, lines_up }
   var accounts = List.filled_by(spare.size, record => Account {
     owed: extra * trace.copies[record].size,

@@ -21,11 +21,6 @@ pub fn find_padding(inventory: Inventory, trace: Trace, extra: Size) -> List<Spa
     }
   }
 
-  // Another chain can bring the number itself to the bytes that this one blanks.
-  for step in trace.steps {
-    padding[step.area.record].remove(step.area.span, _ => {})
-  }
-
   padding
 }
 

@@ -1,4 +1,5 @@
 // Proposes a new layout for each record.
+import ./attention { operation_concern }
 import ./cuts { choose_cuts }
 import ./inventory { Inventory }
 import ./operation_index { OperationIndex }
@@ -19,8 +20,9 @@ pub fn plan(inventory: Inventory, trace: Trace, extra: Size) -> List<Resize> {
   }
 
   index = OperationIndex(inventory, :both)
-  spare = find_spare(inventory, index, find_padding(inventory, trace, extra))
-  cuts = choose_cuts(inventory, index, trace, spare, extra)
+  lines_up = inventory.operations.map(operation => operation_concern(operation, trace) is none)
+  spare = find_spare(inventory, index, trace, find_padding(inventory, trace, extra), lines_up)
+  cuts = choose_cuts(inventory, index, trace, spare, lines_up, extra)
   List.filled_by(
     inventory.records.size,
     id => Resize(extra, trace.copies[id].map(whole => whole.span.end), cuts[id].runs),

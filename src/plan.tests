@@ -155,3 +155,31 @@ test "no byte that the number can reach is cut" (seed: u32) {
     }
   })
 }
+
+test "blanks aren't spare if a listed operation carries them, or a copy of them" {
+  // The number ends inside NAME, and all 20 bytes of NAME go through W's filler.
+  expect widths_of(
+    "A N:8; B K:6 NAME:20; W M:8 G[ filler:20 ]; move A to B; move A to W.M; move B.NAME to W.G"
+  ) == [[10], [6, 22], [10, 20]]
+  expect widths_of("A N:8 G[ filler:12 ]; B X:12; move A.N to B; move A.G to B") == [[10, 12], [14]]
+
+  copied = "A N:8 H[ filler:8 ]; B X:12; C filler:4 G[ filler:8 ]; move A.N to B; move B to C"
+  expect widths_of(copied) == [[10, 6], [12], [4, 8]]
+  expect widths_of("{copied}; move C.G to A.H") == [[10, 8], [14], [4, 10]]
+}
+
+// This has no exception for blanks either: it looks at what the named fields have left.
+test "no byte that a named field keeps, or that a slice has, is joined to a cut one" (seed: u32) {
+  for_samples(seed, sample => {
+    inventory = parse(sample.text)
+    original = inventory.find_field(number_name) else panic("each sample has it")
+    var cut = Set<(Int, Int)>()
+    for record, resize in plan(inventory, trace(inventory, original), sample.extra) {
+      for span in resize.cuts {
+        for offset in span.start..span.end { cut.add((record, offset)) }
+      }
+    }
+
+    expect not model.in_use(sample, padding: cut).has_any(cut)
+  })
+}

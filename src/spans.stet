@@ -82,3 +82,13 @@ pub fn SpanSet.remove(edit self, span: Span, on_removed: fn(Span)) {
   if span.end < end { @runs.insert(first, Span { start: span.end, end }) }
   if start < span.start { @runs.insert(first, Span { start, end: span.start }) }
 }
+
+// Returns the offsets that a span can have and this set doesn't.
+pub fn SpanSet.complement(self) -> SpanSet {
+  var others = SpanSet { runs: [Span { start: 0, end: Size.largest() }] }
+  for run in @runs {
+    others.remove(run, _ => {})
+  }
+
+  others
+}

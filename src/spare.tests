@@ -1,15 +1,22 @@
 import ./model
 import ./parse { parse }
-import ./samples { expand, for_samples }
+import ./samples { expand, for_samples, number_name }
 
-fn spare_in(text: Str) -> List<SpanSet> {
+// Finds the spare bytes as if no number had blanks after it.
+fn spare_in(text: Str, name: Str) -> List<SpanSet> {
   inventory = parse(text)
-  find_spare(inventory, OperationIndex(inventory, :both), inventory.records.map(_ => SpanSet()))
+  find_spare(
+    inventory,
+    OperationIndex(inventory, :both),
+    trace.trace(inventory, inventory.find(name) else panic("the test declares it")),
+    padding: inventory.records.map(_ => SpanSet()),
+    lines_up: inventory.operations.map(_ => true),
+  )
 }
 
 // The first record's spare runs, each as (start, end).
 fn first_spare(short: Str) -> List<(Int, Int)> {
-  spare_in(expand(short))[0].runs.map(run => (Int(run.start), Int(run.end)))
+  spare_in(expand(short), "A.N")[0].runs.map(run => (Int(run.start), Int(run.end)))
 }
 
 test first_spare {
@@ -26,7 +33,7 @@ test first_spare {
 test "spare bytes are just those that following single bytes leaves" (seed: u32) {
   for_samples(seed, sample => {
     used = model.in_use(sample, padding: Set())
-    for record, spare in spare_in(sample.text) {
+    for record, spare in spare_in(sample.text, number_name) {
       for offset in 0..sample.record_size(record) {
         expect spare.runs.any(run => run.has(offset)) == not used.has((record, offset))
       }
