@@ -1,5 +1,5 @@
 // Finds the operations that touch some bytes, without looking at the record's other operations.
-import ./inventory { Area, Inventory, RecordId }
+import ./inventory { Area, Inventory, Operation, RecordId }
 import ./spans { Span }
 
 // One side of an operation. A record's entries are sorted by where they start, and searched as a
@@ -9,14 +9,112 @@ data Entry { record: RecordId, span: Span, operation: Size, furthest_end: Size =
 
 // The entries of record r are those from `firsts[r]` up to `firsts[r + 1]`.
 pub type OperationIndex { entries: List<Entry>, firsts: List<Size> }
+  claim has_trees(@entries, @firsts)
 
 // Which sides of the operations to index. Data leaves a move's source, and both sides of an
 // overlay.
 pub type Sides = where_data_leaves | both
 
+spec fn has_side(entries: [Entry], side: Area, operation: Int) -> Bool {
+  any entry in entries {
+    entry.record == side.record and entry.span == side.span and entry.operation == operation
+  }
+}
+
+spec fn has_sides(entries: [Entry], operations: [Operation], sides: Sides) -> Bool {
+  every id, operation in operations {
+    has_side(entries, operation.source, id)
+      and if sides is :both or operation.kind is :overlay {
+        has_side(entries, operation.target, id)
+      }
+  }
+}
+
+pub spec fn OperationIndex.has(self, side: Area, operation: Int) -> Bool {
+  has_side(@entries, side, operation)
+}
+
+pub spec fn OperationIndex.covers(self, operations: [Operation], sides: Sides) -> Bool {
+  has_sides(@entries, operations, sides)
+}
+
+spec fn is_sorted(entries: [Entry]) -> Bool {
+  every i in 0..entries.size {
+    every j in i + 1..entries.size {
+      entries[i].record < entries[j].record
+        or (entries[i].record == entries[j].record
+          and entries[i].span.start <= entries[j].span.start)
+    }
+  }
+}
+
+spec fn is_tree(tree: [Entry]) -> Bool {
+  if tree.is_empty() { return true }
+
+  root = tree.size / 2
+  (every entry in tree { entry.span.end <= tree[root].furthest_end })
+    and is_tree(tree[..root])
+    and is_tree(tree[root + 1..])
+}
+
+// `firsts` divides the sorted entries by record, and each record's are a tree.
+spec fn has_trees(entries: [Entry], firsts: [Size]) -> Bool {
+  is_sorted(entries)
+    and (every record, first in firsts {
+      first <= entries.size and every i, entry in entries { (i < first) == (entry.record < record) }
+    })
+    and every record in 1..firsts.size {
+      firsts[record - 1] <= firsts[record] and is_tree(entries[firsts[record - 1]..firsts[record]])
+    }
+}
+
+// They differ only in their furthest ends.
+spec fn have_same_sides(a: [Entry], b: [Entry]) -> Bool {
+  a.size == b.size and every i in 0..a.size {
+    a[i].record == b[i].record and a[i].span == b[i].span and a[i].operation == b[i].operation
+  }
+}
+
 pub fn OperationIndex.new(inventory: Inventory, sides: Sides) -> OperationIndex {
+  claim result.covers(inventory.operations, sides)
+
+  var entries = sorted_entries(inventory.operations, sides)
+  spec sorted = entries
+  var firsts: List<Size> = [0], past: Size = 0
+  for record in 0..inventory.records.size {
+    invariant have_same_sides(entries, sorted)
+    invariant firsts.size == record + 1 and firsts[record] == past
+    invariant every first in firsts { first <= past }
+    invariant has_trees(entries, firsts)
+
+    first = past
+    while past < entries.size and entries[past].record == record {
+      invariant first <= past <= entries.size
+        and every i in first..past { entries[i].record == record }
+
+      past += 1
+    }
+
+    spec before = entries
+    _ = set_furthest_ends(edit entries[first..past])
+    prove have_same_sides(entries, before)
+    prove every r in 1..firsts.size {
+      entries[firsts[r - 1]..firsts[r]] == before[firsts[r - 1]..firsts[r]]
+    }
+
+    firsts.push(past)
+  }
+
+  OperationIndex { entries, firsts }
+}
+
+fn sorted_entries(operations: [Operation], sides: Sides) -> List<Entry> {
+  claim has_sides(result, operations, sides) and is_sorted(result)
+
   var entries = List<Entry>()
-  for id, operation in inventory.operations {
+  for id, operation in operations {
+    invariant has_sides(entries, operations[..id], sides)
+
     entries.push(entry_for(operation.source, id))
     if sides is :both or operation.kind is :overlay {
       entries.push(entry_for(operation.target, id))
@@ -25,16 +123,7 @@ pub fn OperationIndex.new(inventory: Inventory, sides: Sides) -> OperationIndex 
 
   entries.sort_by_int(entry => entry.span.start)
   entries.sort_by_int(entry => entry.record)
-
-  var firsts: List<Size> = [0], past: Size = 0
-  for record in 0..inventory.records.size {
-    first = past
-    while past < entries.size and entries[past].record == record { past += 1 }
-    _ = set_furthest_ends(edit entries[first..past])
-    firsts.push(past)
-  }
-
-  OperationIndex { entries, firsts }
+  entries
 }
 
 fn entry_for(side: Area, operation: Size) -> Entry {
@@ -43,6 +132,9 @@ fn entry_for(side: Area, operation: Size) -> Entry {
 
 // Returns the root's furthest end.
 fn set_furthest_ends(edit tree: [Entry]) -> Size {
+  claim have_same_sides(tree, old tree) and is_tree(tree)
+  claim every entry in tree { entry.span.end <= result }
+
   if tree.is_empty() { return 0 }
 
   root = tree.size / 2
@@ -55,11 +147,28 @@ fn set_furthest_ends(edit tree: [Entry]) -> Size {
 // Replaces `found` with the positions of the operations that have an indexed side in `area`. One
 // that has both sides there is listed twice.
 pub fn OperationIndex.find(self, area: Area, edit found: List<Size>) {
+  // No indexed side that touches the area is missed.
+  claim every side: Area, operation: Size {
+    if @has(side, operation) and side.record == area.record and side.span.overlaps(area.span) {
+      found.has(operation)
+    }
+  }
+
   found.clear()
   search(@entries[@firsts[area.record]..@firsts[area.record + 1]], area.span, edit found)
 }
 
 fn search(tree: [Entry], span: Span, edit found: List<Size>) {
+  proved require is_tree(tree)
+  proved require every i in 0..tree.size {
+    every j in i + 1..tree.size { tree[i].span.start <= tree[j].span.start }
+  }
+
+  claim every operation in old found { found.has(operation) }
+  claim every entry in tree {
+    if entry.span.overlaps(span) { found.has(entry.operation) }
+  }
+
   root = tree.size / 2
   if tree.is_empty() or tree[root].furthest_end <= span.start { return }
 

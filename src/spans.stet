@@ -7,6 +7,8 @@ pub fn Span.size(self) -> Size { @end - @start }
 
 pub fn Span.has(self, offset: Int) -> Bool { @start <= offset < @end }
 
+pub spec fn Span.overlaps(self, other: Span) -> Bool { @start < other.end and other.start < @end }
+
 // Returns the bytes that are in both spans, or none if there are none.
 pub fn Span.overlap(self, other: Span) -> Span? {
   claim every offset: Int {
