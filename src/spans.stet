@@ -48,6 +48,10 @@ pub fn SpanSet.new() -> SpanSet { SpanSet {} }
 pub fn SpanSet.has_any(self, span: Span) -> Bool { not overlapping(@runs, span).is_empty() }
 
 pub fn SpanSet.has_all(self, span: Span) -> Bool {
+  claim if result {
+    every offset in span.start..span.end { @has(offset) }
+  }
+
   overlapping(@runs, span) is [run] and run.start <= span.start and span.end <= run.end
 }
 

@@ -1,7 +1,10 @@
 // Follows the number's bytes through moves and overlays, until they reach nothing new.
 import ./inventory { Area, Inventory, Operation, RecordId }
 import ./operation_index { OperationIndex }
+import ./routes { Byte, Route, can_get_digit, is_route, lands_on, sends }
 import ./spans { Span, SpanSet }
+
+part proofs/trace
 
 // The operation that brought some bytes, and the earlier step that it took them from. They only go
 // in reverse, from target to source, through an overlay.
@@ -35,6 +38,9 @@ pub fn Trace.copies_ending_in(self, area: Area) -> [WholeCopy] {
 
 // The bytes reached so far, for each record and `number_start`.
 type Reached = Map<(RecordId, Int), SpanSet>
+
+type Search { steps: List<Step> = [], reached: Reached = Map() }
+  claim is_recorded(@steps, @reached)
 
 // Laying `near` over `far` puts a byte of `before` on each byte of `after`, and it's the byte of
 // the number that `after` says it is.
@@ -71,9 +77,27 @@ spec fn is_reached(whole: WholeCopy, record: Int, steps: [Step]) -> Bool {
   step.area.record == record and step.area.span.end == whole.span.end
 }
 
+spec fn Step.has_digit(self, byte: Byte, digit: Int) -> Bool {
+  byte.is_in(@area) and byte.offset == @number_start + digit
+}
+
+spec fn have_digit(steps: [Step], byte: Byte, digit: Int) -> Bool {
+  any step in steps { step.has_digit(byte, digit) }
+}
+
+// The steps have each digit wherever it can go, and nowhere else.
+spec fn are_exact(steps: [Step], operations: [Operation], original: Area) -> Bool {
+  every byte: Byte, digit: Int {
+    have_digit(steps, byte, digit) == can_get_digit(byte, digit, operations, original)
+  }
+}
+
 pub fn trace(inventory: Inventory, original: Area) -> Trace {
   // Every place has a real chain of operations that leads from the original.
   claim are_real(result.steps, inventory.operations, original)
+
+  // No place is missed.
+  claim are_exact(result.steps, inventory.operations, original)
 
   // Sharing a record isn't enough to make a copy: one of those chains has to reach its last byte.
   claim result.copies.size == inventory.records.size
@@ -81,8 +105,8 @@ pub fn trace(inventory: Inventory, original: Area) -> Trace {
     every whole in result.copies[record] { is_reached(whole, record, result.steps) }
   }
 
-  var reached = Reached()
-  steps = find_steps(inventory, original, edit reached)
+  Search { steps, reached } = find_steps(inventory, original)
+  proof steps_are_exact(steps, inventory.operations, original)
 
   width = original.span.size()
   var copies = List.filled(inventory.records.size, List<WholeCopy>())
@@ -106,44 +130,83 @@ pub fn trace(inventory: Inventory, original: Area) -> Trace {
 }
 
 // Searches breadth first, so that each chain is as short as it can be.
-fn find_steps(inventory: Inventory, original: Area, edit reached: Reached) -> List<Step> {
-  claim are_real(result, inventory.operations, original)
+fn find_steps(inventory: Inventory, original: Area) -> Search {
+  claim are_real(result.steps, inventory.operations, original)
+  claim begin_with(result.steps, original)
+  claim are_followed(result.steps, result.steps.size, inventory.operations)
 
   index = OperationIndex(inventory, :where_data_leaves)
-  var steps = List<Step>(), found = List<Size>(), next: Size = 0
-  first = Step { area: original, number_start: original.span.start, cause: none }
-  add_if_new(edit steps, edit reached, first)
+  var search = Search {}, found = List<Size>(), next: Size = 0
+  search.add(Step { area: original, number_start: original.span.start, cause: none })
 
-  while next < steps.size {
-    step = steps[next]
-    index.find(step.area, edit found)
-    for id in found {
-      operation = inventory.operations[id]
-      for is_reversed in [false, true] {
-        if is_reversed and operation.kind is :move { continue }
+  while next < search.steps.size {
+    invariant are_real(search.steps, inventory.operations, original)
+    invariant begin_with(search.steps, original)
+    invariant are_followed(search.steps, next, inventory.operations)
 
-        after =
-          step.follow(operation, Cause { step: next, operation: id, is_reversed }) else continue
-        add_if_new(edit steps, edit reached, after)
-      }
-    }
-
+    spec before = search.steps
+    index.find(search.steps[next].area, edit found)
+    search.follow_each(next, found, inventory.operations, proof_only(original))
+    proof one_more_is_followed(before, search.steps, next, found, inventory.operations)
     next += 1
   }
 
-  steps
+  search
 }
 
-fn Step.follow(self, operation: Operation, cause: Cause) -> Step? {
-  (near, far) = operation.sides(cause.is_reversed)
-  area = try @area.carried(near, far)
-  Step { area, number_start: @number_start + (far.span.start - near.span.start), cause }
+// Adds the places that the operations in `ids` take one step's bytes to.
+fn Search.follow_each(
+  edit self,
+  from: Size,
+  ids: [Size],
+  operations: [Operation],
+  original: ProofOnly<Area>,
+) {
+  proved require from < @steps.size and are_real(@steps, operations, original)
+  claim are_real(@steps, operations, original) and (old @steps).is_prefix_of(@steps)
+  claim every id in ids {
+    id < operations.size and is_followed(@steps, (old @steps)[from], operations[id])
+  }
+
+  spec step = @steps[from]
+  for done, id in ids {
+    invariant are_real(@steps, operations, original) and (old @steps).is_prefix_of(@steps)
+    invariant every i in 0..done {
+      ids[i] < operations.size and is_followed(@steps, step, operations[ids[i]])
+    }
+
+    @follow(Cause { step: from, operation: id, is_reversed: false }, operations, original)
+    if operations[id].kind is :overlay {
+      @follow(Cause { step: from, operation: id, is_reversed: true }, operations, original)
+    }
+  }
 }
 
-fn add_if_new(edit steps: List<Step>, edit reached: Reached, step: Step) {
-  edit bytes = reached.get_or_insert((step.area.record, step.number_start), SpanSet())
-  if bytes.has_all(step.area.span) { return }
+fn Search.follow(edit self, cause: Cause, operations: [Operation], original: ProofOnly<Area>) {
+  require cause.step < @steps.size and cause.operation < operations.size
+  proved require are_real(@steps, operations, original)
+  proved require if cause.is_reversed { operations[cause.operation].kind is :overlay }
+  claim are_real(@steps, operations, original) and (old @steps).is_prefix_of(@steps)
+  claim is_passed_on(
+    @steps,
+    (old @steps)[cause.step],
+    operations[cause.operation].sides(cause.is_reversed),
+  )
 
-  bytes.add(step.area.span)
-  steps.push(step)
+  before = @steps[cause.step]
+  (near, far) = operations[cause.operation].sides(cause.is_reversed)
+  area = before.area.carried(near, far) else return
+  number_start = before.number_start + (far.span.start - near.span.start)
+  if @reached.get((area.record, number_start)) is some(bytes) and bytes.has_all(area.span) {
+    return
+  }
+
+  @add(Step { area, number_start, cause })
+}
+
+fn Search.add(edit self, step: Step) {
+  claim @steps == old @steps + [step]
+
+  @reached.get_or_insert((step.area.record, step.number_start), SpanSet()).add(step.area.span)
+  @steps.push(step)
 }

@@ -1,0 +1,37 @@
+// What the rules mean, a byte at a time. Only claims use these terms, and they call none of the
+// code that they judge.
+import ./inventory { Area, Operation }
+
+pub spec data Byte { record: Int, offset: Int }
+
+pub spec fn Byte.is_in(self, area: Area) -> Bool {
+  @record == area.record and area.span.start <= @offset < area.span.end
+}
+
+// Laying `near` over `far`, first byte on first byte, puts `from` on `to`.
+pub spec fn lands_on(near: Area, far: Area, from: Byte, to: Byte) -> Bool {
+  from.is_in(near) and to.is_in(far) and from.offset - near.span.start == to.offset - far.span.start
+}
+
+// Data goes forward through a move, and both ways through an overlay.
+pub spec fn sends(operation: Operation, from: Byte, to: Byte) -> Bool {
+  lands_on(operation.source, operation.target, from, to)
+    or (operation.kind is :overlay and lands_on(operation.target, operation.source, from, to))
+}
+
+// The bytes that some data goes through on its way, one operation after another.
+pub spec data Route { bytes: List<Byte> }
+
+pub spec fn is_route(route: [Byte], operations: [Operation], from: Byte, to: Byte) -> Bool {
+  route.size > 0 and route[0] == from and route[route.size - 1] == to and every i in 1..route.size {
+    any operation in operations { sends(operation, route[i - 1], route[i]) }
+  }
+}
+
+// Some route brings this digit of the original to the byte. Digits are bytes, counted from 0.
+pub spec fn can_get_digit(byte: Byte, digit: Int, operations: [Operation], original: Area) -> Bool {
+  opaque
+
+  from = Byte { record: original.record, offset: original.span.start + digit }
+  from.is_in(original) and any route: Route { is_route(route.bytes, operations, from, byte) }
+}
