@@ -1,11 +1,19 @@
 // What the rules mean, a byte at a time. Only claims use these terms, and they call none of the
 // code that they judge.
 import ./inventory { Area, Operation }
+import ./spans { SpanSet }
 
 pub spec data Byte { record: Int, offset: Int }
 
+pub spec fn Byte.plus(self, distance: Int) -> Byte { Byte { ..self, offset: @offset + distance } }
+
 pub spec fn Byte.is_in(self, area: Area) -> Bool {
   @record == area.record and area.span.start <= @offset < area.span.end
+}
+
+// `sets` has an item for each record.
+pub spec fn Byte.is_in_sets(self, sets: [SpanSet]) -> Bool {
+  0 <= @record < sets.size and sets[@record].has(@offset)
 }
 
 // Laying `near` over `far`, first byte on first byte, puts `from` on `to`.
@@ -34,4 +42,11 @@ pub spec fn can_get_digit(byte: Byte, digit: Int, operations: [Operation], origi
 
   from = Byte { record: original.record, offset: original.span.start + digit }
   from.is_in(original) and any route: Route { is_route(route.bytes, operations, from, byte) }
+}
+
+// Every digit of the original can get to its place in a number that begins at `first`.
+pub spec fn can_get_number(first: Byte, operations: [Operation], original: Area) -> Bool {
+  every digit in 0..original.span.end - original.span.start {
+    can_get_digit(first.plus(digit), digit, operations, original)
+  }
 }

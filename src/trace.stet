@@ -1,7 +1,7 @@
 // Follows the number's bytes through moves and overlays, until they reach nothing new.
 import ./inventory { Area, Inventory, Operation, RecordId }
 import ./operation_index { OperationIndex }
-import ./routes { Byte, Route, can_get_digit, is_route, lands_on, sends }
+import ./routes { Byte, Route, can_get_digit, can_get_number, is_route, lands_on, sends }
 import ./spans { Span, SpanSet }
 
 part proofs/trace
@@ -22,11 +22,20 @@ pub data Step {
 pub data WholeCopy { span: Span, step: Size }
 
 // `copies` and `parts` have an item for each record. Its copies are in order, and may overlap.
-pub data Trace {
-  width: Size,
-  steps: List<Step>,
-  copies: List<List<WholeCopy>>,
-  parts: List<SpanSet>,  // The bytes that get a part of the number without the rest.
+pub type Trace {
+  pub readonly width: Size,
+  pub readonly steps: List<Step>,
+  pub readonly copies: List<List<WholeCopy>>,
+  pub readonly parts: List<SpanSet>,  // The bytes that get a part of the number without the rest.
+}
+  claim every copies in @copies { are_in_order(copies, @width) }
+
+// Each has the number's width, and no two are in the same place.
+pub spec fn are_in_order(copies: [WholeCopy], width: Int) -> Bool {
+  every i, whole in copies {
+    whole.span.end == whole.span.start + width
+      and every j in 0..i { copies[j].span.start < whole.span.start }
+  }
 }
 
 // Returns the copies whose last byte is in the area.
@@ -74,7 +83,9 @@ spec fn are_real(steps: [Step], operations: [Operation], original: Area) -> Bool
 
 spec fn is_reached(whole: WholeCopy, record: Int, steps: [Step]) -> Bool {
   step = steps.get(whole.step) else return false
-  step.area.record == record and step.area.span.end == whole.span.end
+  step.area.record == record
+    and step.area.span.end == whole.span.end
+    and step.number_start == whole.span.start
 }
 
 spec fn Step.has_digit(self, byte: Byte, digit: Int) -> Bool {
@@ -92,12 +103,44 @@ spec fn are_exact(steps: [Step], operations: [Operation], original: Area) -> Boo
   }
 }
 
+pub spec fn has_copy_at(copies: [List<WholeCopy>], first: Byte) -> Bool {
+  0 <= first.record < copies.size
+    and any whole in copies[first.record] { whole.span.start == first.offset }
+}
+
+// It has every digit and every whole number that the operations can bring about, and no others.
+pub spec fn Trace.is_exact(self, operations: [Operation], original: Area) -> Bool {
+  @width == original.span.end - original.span.start
+    and are_exact(@steps, operations, original)
+    and every first: Byte {
+      has_copy_at(@copies, first) == can_get_number(first, operations, original)
+    }
+}
+
+// `parts` has just the bytes that get a digit whose number doesn't all arrive.
+spec fn are_parts(parts: [SpanSet], steps: [Step], all_steps: [Step], width: Int) -> Bool {
+  every byte: Byte {
+    byte.is_in_sets(parts) == any step in steps {
+      byte.is_in(step.area) and not have_number(all_steps, step.first_digit(), width)
+    }
+  }
+}
+
+spec fn Step.first_digit(self) -> Byte { Byte { record: @area.record, offset: @number_start } }
+
+spec fn have_number(steps: [Step], first: Byte, width: Int) -> Bool {
+  opaque
+
+  every digit in 0..width { have_digit(steps, first.plus(digit), digit) }
+}
+
 pub fn trace(inventory: Inventory, original: Area) -> Trace {
   // Every place has a real chain of operations that leads from the original.
   claim are_real(result.steps, inventory.operations, original)
 
-  // No place is missed.
-  claim are_exact(result.steps, inventory.operations, original)
+  // No place is missed, and a whole copy has all of the number's bytes.
+  claim result.is_exact(inventory.operations, original)
+  claim are_parts(result.parts, result.steps, result.steps, result.width)
 
   // Sharing a record isn't enough to make a copy: one of those chains has to reach its last byte.
   claim result.copies.size == inventory.records.size
@@ -105,28 +148,78 @@ pub fn trace(inventory: Inventory, original: Area) -> Trace {
     every whole in result.copies[record] { is_reached(whole, record, result.steps) }
   }
 
-  Search { steps, reached } = find_steps(inventory, original)
-  proof steps_are_exact(steps, inventory.operations, original)
-
+  search = find_steps(inventory, original)
   width = original.span.size()
-  var copies = List.filled(inventory.records.size, List<WholeCopy>())
-  var parts = List.filled(inventory.records.size, SpanSet())
-  for id, step in steps {
-    record = step.area.record
-    runs = (reached.get((record, step.number_start)) else panic("each step is recorded")).runs
-    if runs[0].size() < width {
-      parts[record].add(step.area.span)
-    } else if step.area.span.end == runs[0].end {
-      copies[record].push(WholeCopy { span: runs[0], step: id })
+  proof steps_are_exact(search.steps, inventory.operations, original)
+  proof steps_fit(search.steps, inventory.operations, original)
+  (copies, parts) = search.copies_and_parts(width, inventory.records.size)
+  proof numbers_are_exact(search.steps, inventory.operations, original)
+  Trace { width, steps: search.steps, copies, parts }
+}
+
+fn Search.copies_and_parts(
+  self,
+  width: Size,
+  record_count: Size,
+) -> (List<List<WholeCopy>>, List<SpanSet>) {
+  proved require width > 0 and every step in @steps { step.fits(width) }
+  claim result.0.size == record_count and are_parts(result.1, @steps, @steps, width)
+  claim every first: Byte {
+    has_copy_at(result.0, first) == have_number(@steps, first, width)
+  }
+
+  claim every record, copies in result.0 {
+    are_in_order(copies, width) and every whole in copies { is_reached(whole, record, @steps) }
+  }
+
+  var copies = List.filled(record_count, List<WholeCopy>())
+  var parts = List.filled(record_count, SpanSet())
+  for id, step in @steps {
+    invariant copies.size == record_count and are_parts(parts, @steps[..id], @steps, width)
+    invariant are_copies(copies, @steps, id, width)
+
+    match @whole_span(step, width) {
+      none => parts[step.area.record].add(step.area.span)
+      some(span) => if step.area.span.end == span.end {
+        copies[step.area.record].push(WholeCopy { span, step: id })
+      }
     }
   }
 
-  for edit list in copies {
-    list.sort_by_int(whole => whole.span.start)
-    list.dedup_by(whole => whole.span.start)
+  spec unsorted = copies
+  for record in 0..copies.size {
+    invariant copies.size == unsorted.size
+    invariant every r in 0..record { is_tidied(copies[r], unsorted[r]) }
+    invariant every r in record..copies.size { copies[r] == unsorted[r] }
+
+    tidy(edit copies[record])
   }
 
-  Trace { width, steps, copies, parts }
+  proof copies_are_exact(copies, unsorted, @steps, width)
+  (copies, parts)
+}
+
+// Returns where the whole number is, if the rest of it reaches the bytes around the step's.
+fn Search.whole_span(self, step: Step, width: Size) -> Span? {
+  proved require every each in @steps { each.fits(width) }
+  claim (result is not none) == have_number(@steps, step.first_digit(), width)
+  claim if result is some(span) {
+    span.start == step.number_start and span.end == span.start + width
+  }
+
+  bytes = @reached.get((step.area.record, step.number_start)) else panic("each step is recorded")
+  run = bytes.runs[0]
+  proof first_run_decides(bytes, @steps, step.first_digit(), width)
+  if run.size() < width { none } else { run }
+}
+
+// Sorts the copies, and keeps the first that was found in each place.
+fn tidy(edit copies: List<WholeCopy>) {
+  claim is_tidied(copies, old copies)
+
+  copies.sort_by_int(whole => whole.span.start)
+  proof dedup_tidies(copies)
+  copies.dedup_by(whole => whole.span.start)
 }
 
 // Searches breadth first, so that each chain is as short as it can be.

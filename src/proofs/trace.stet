@@ -137,3 +137,120 @@ proof fn digit_is_exact(
     }
   }
 }
+
+spec fn Step.fits(self, width: Int) -> Bool {
+  @number_start <= @area.span.start and @area.span.end <= @number_start + width
+}
+
+proof fn steps_fit(steps: [Step], operations: [Operation], original: Area) {
+  require are_real(steps, operations, original)
+  claim every id in 0..steps.size { steps[id].fits(original.span.size()) } by {
+    step_fits(id, steps, operations, original)
+  }
+}
+
+proof fn step_fits(id: Int, steps: [Step], operations: [Operation], original: Area) {
+  require are_real(steps, operations, original), 0 <= id < steps.size
+  decreases id
+  claim steps[id].fits(original.span.size())
+
+  if steps[id].cause is some(cause) { step_fits(cause.step, steps, operations, original) }
+}
+
+proof fn numbers_are_exact(steps: [Step], operations: [Operation], original: Area) {
+  require are_exact(steps, operations, original)
+  claim every first: Byte {
+    have_number(steps, first, original.span.size()) == can_get_number(first, operations, original)
+  }
+}
+
+// `bytes` are those that one number's digits reach. Runs never touch, so it's whole only if the
+// first run is.
+proof fn first_run_decides(bytes: SpanSet, steps: [Step], first: Byte, width: Size) {
+  require bytes.runs.size > 0, every step in steps { step.fits(width) }
+  require every offset: Size {
+    bytes.has(offset)
+      == have_digit(steps, Byte { record: first.record, offset }, offset - first.offset)
+  }
+
+  claim first.offset <= bytes.runs[0].start and bytes.runs[0].end <= first.offset + width
+  claim (bytes.runs[0].size() == width) == have_number(steps, first, width)
+
+  run = bytes.runs[0]
+  prove bytes.has(run.start) and bytes.has(run.end - 1) and not bytes.has(run.end)
+  prove first.offset <= run.start and run.end <= first.offset + width
+  if have_number(steps, first, width) {
+    prove have_digit(steps, first.plus(0), 0)
+    prove bytes.has(first.offset)
+    prove not have_digit(steps, first.plus(run.end - first.offset), run.end - first.offset)
+  } else if run.size() == width {
+    prove every digit in 0..width { have_digit(steps, first.plus(digit), digit) } by {
+      prove bytes.has(first.offset + digit)
+    }
+  }
+}
+
+// They're the whole numbers whose last bytes the first `count` steps bring.
+spec fn are_copies(copies: [List<WholeCopy>], steps: [Step], count: Int, width: Int) -> Bool {
+  count <= steps.size
+    and (every record, list in copies {
+      every whole in list {
+        whole.span.end == whole.span.start + width
+          and is_reached(whole, record, steps)
+          and have_number(steps, Byte { record, offset: whole.span.start }, width)
+      }
+    })
+    and every id in 0..count {
+      if have_number(steps, steps[id].first_digit(), width)
+          and steps[id].area.span.end == steps[id].number_start + width {
+        has_copy_at(copies, steps[id].first_digit())
+      }
+    }
+}
+
+spec fn is_tidied(after: [WholeCopy], before: [WholeCopy]) -> Bool {
+  (every whole in after {
+    any found in before { found == whole }
+  })
+    and (every found in before {
+      any whole in after { whole.span.start == found.span.start }
+    })
+    and every i in 0..after.size {
+      every j in 0..i { after[j].span.start < after[i].span.start }
+    }
+}
+
+proof fn dedup_tidies(copies: [WholeCopy]) {
+  require every i in 0..copies.size {
+    every j in 0..i { copies[j].span.start <= copies[i].span.start }
+  }
+
+  decreases copies.size
+  claim is_tidied(copies.deduped_by(whole => whole.span.start), copies)
+
+  if copies.size > 0 { dedup_tidies(copies[..copies.size - 1]) }
+}
+
+proof fn copies_are_exact(
+  copies: [List<WholeCopy>],
+  unsorted: [List<WholeCopy>],
+  steps: [Step],
+  width: Size,
+) {
+  require width > 0, every step in steps { step.fits(width) }
+  require are_copies(unsorted, steps, steps.size, width), copies.size == unsorted.size
+  require every record in 0..copies.size { is_tidied(copies[record], unsorted[record]) }
+  claim every first: Byte {
+    has_copy_at(copies, first) == have_number(steps, first, width)
+  } by {
+    prove if have_number(steps, first, width) {
+      have_digit(steps, first.plus(width - 1), width - 1)
+    }
+
+    prove has_copy_at(unsorted, first) == have_number(steps, first, width)
+  }
+
+  claim every record, list in copies {
+    are_in_order(list, width) and every whole in list { is_reached(whole, record, steps) }
+  }
+}
