@@ -96,7 +96,7 @@ test "no byte in use is cut, and no record gets shorter" (seed: u32) {
       size = sample.record_size(record)
       expect resize.moved(size) >= size
       for offset in 0..size {
-        if resize.cuts.any(cut => cut.has(offset)) { expect not used.has((record, offset)) }
+        if resize.cuts.runs.any(cut => cut.has(offset)) { expect not used.has((record, offset)) }
       }
 
       // A record that no operation ties to another grows only when its spare bytes run out.
@@ -151,7 +151,7 @@ test "no byte that the number can reach is cut" (seed: u32) {
     original = inventory.find_field(number_name) else panic("each sample has it")
     resizes = plan(inventory, trace(inventory, original), sample.extra)
     for (record, offset, _) in model.reachable(sample) {
-      expect not resizes[record].cuts.any(cut => cut.has(offset))
+      expect not resizes[record].cuts.runs.any(cut => cut.has(offset))
     }
   })
 }
@@ -175,7 +175,7 @@ test "no byte that a named field keeps, or that a slice has, is joined to a cut 
     original = inventory.find_field(number_name) else panic("each sample has it")
     var cut = Set<(Int, Int)>()
     for record, resize in plan(inventory, trace(inventory, original), sample.extra) {
-      for span in resize.cuts {
+      for span in resize.cuts.runs {
         for offset in span.start..span.end { cut.add((record, offset)) }
       }
     }

@@ -102,7 +102,7 @@ fn field_notes(record_name: Str, field: Area, trace: Trace, resize: Resize) -> L
     notes.push("holds {if is_split { "the end of " } else { "" }}[{whole.step + 1}]")
   }
 
-  for cut in overlapping(resize.cuts, field.span).filter_map(cut => cut.overlap(field.span)) {
+  for cut in overlapping(resize.cuts.runs, field.span).filter_map(cut => cut.overlap(field.span)) {
     notes.push("gives up spare {slice_text(record_name, cut)}")
   }
 

@@ -17,6 +17,6 @@ test "offsets move as they do when the bytes are laid out again" (
     new_offsets.push(size)
   }
 
-  resize = Resize(extra, gaps, cuts.runs)
+  resize = Resize(extra, gaps, cuts)
   for offset, expected in new_offsets { expect resize.moved(offset) == expected }
 }

@@ -50,3 +50,7 @@ pub spec fn can_get_number(first: Byte, operations: [Operation], original: Area)
     can_get_digit(first.plus(digit), digit, operations, original)
   }
 }
+
+pub spec fn can_end_number(last: Byte, operations: [Operation], original: Area) -> Bool {
+  can_get_number(last.plus(original.span.start + 1 - original.span.end), operations, original)
+}

@@ -23,11 +23,13 @@ pub data WholeCopy { span: Span, step: Size }
 
 // `copies` and `parts` have an item for each record. Its copies are in order, and may overlap.
 pub type Trace {
+  pub readonly original: Area,
   pub readonly width: Size,
   pub readonly steps: List<Step>,
   pub readonly copies: List<List<WholeCopy>>,
   pub readonly parts: List<SpanSet>,  // The bytes that get a part of the number without the rest.
 }
+  claim @width == @original.span.end - @original.span.start
   claim every copies in @copies { are_in_order(copies, @width) }
 
 // Each has the number's width, and no two are in the same place.
@@ -109,12 +111,10 @@ pub spec fn has_copy_at(copies: [List<WholeCopy>], first: Byte) -> Bool {
 }
 
 // It has every digit and every whole number that the operations can bring about, and no others.
-pub spec fn Trace.is_exact(self, operations: [Operation], original: Area) -> Bool {
-  @width == original.span.end - original.span.start
-    and are_exact(@steps, operations, original)
-    and every first: Byte {
-      has_copy_at(@copies, first) == can_get_number(first, operations, original)
-    }
+pub spec fn Trace.is_exact(self, operations: [Operation]) -> Bool {
+  are_exact(@steps, operations, @original) and every first: Byte {
+    has_copy_at(@copies, first) == can_get_number(first, operations, @original)
+  }
 }
 
 // `parts` has just the bytes that get a digit whose number doesn't all arrive.
@@ -139,7 +139,7 @@ pub fn trace(inventory: Inventory, original: Area) -> Trace {
   claim are_real(result.steps, inventory.operations, original)
 
   // No place is missed, and a whole copy has all of the number's bytes.
-  claim result.is_exact(inventory.operations, original)
+  claim result.original == original and result.is_exact(inventory.operations)
   claim are_parts(result.parts, result.steps, result.steps, result.width)
 
   // Sharing a record isn't enough to make a copy: one of those chains has to reach its last byte.
@@ -154,7 +154,7 @@ pub fn trace(inventory: Inventory, original: Area) -> Trace {
   proof steps_fit(search.steps, inventory.operations, original)
   (copies, parts) = search.copies_and_parts(width, inventory.records.size)
   proof numbers_are_exact(search.steps, inventory.operations, original)
-  Trace { width, steps: search.steps, copies, parts }
+  Trace { original, width, steps: search.steps, copies, parts }
 }
 
 fn Search.copies_and_parts(
