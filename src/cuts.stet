@@ -84,7 +84,7 @@ fn decide(edit accounts: [Account], joined: JoinedRuns, spare: ProofOnly<[SpanSe
 
   for (record, start) in joined.starts {
     if usable == 0 {
-      accounts[record].offered.remove(Span { start, end: start + joined.size }, _ => {})
+      accounts[record].offered.remove(Span { start, end: start + joined.size })
     } else {
       accounts[record].cut(Span { start, end: start + usable })
     }
@@ -97,7 +97,7 @@ fn Account.cut(edit self, span: Span) {
     if @cuts.has(offset) { (old @cuts).has(offset) or (old @offered).has(offset) }
   }
 
-  @offered.remove(span, run => @cuts.add(run))
+  @offered.move_to(edit @cuts, span)
   @owed -= span.size()
 }
 

@@ -86,6 +86,13 @@ pub data Inventory {
   areas_by_name: Map<(Str, Str?), Area> = Map(),
 }
 
+// The operations name only records that exist.
+pub fn Inventory.has_all_records(self) -> Bool {
+  @operations.all(
+    operation => max(operation.source.record, operation.target.record) < @records.size
+  )
+}
+
 // Finds a record by its name, or a field or a group by a name such as CUSTOMER.NUMBER.
 pub fn Inventory.find(self, name: Str) -> Area? { @areas_by_name.get(name.cut('.')) }
 

@@ -38,6 +38,7 @@ spec fn widens_only_holders(resizes: [Resize], inventory: Inventory, original: A
 // Returns a Resize for each record, which adds `extra` bytes after each whole number, and takes out
 // as much spare filler as it can to make up for them.
 pub fn plan(inventory: Inventory, trace: Trace, extra: Size) -> List<Resize> {
+  require inventory.has_all_records()
   proved require trace.is_exact(inventory.operations), trace.copies.size == inventory.records.size
   claim if succeeds {
     result.size == inventory.records.size and every resize in result { resize.extra == extra }

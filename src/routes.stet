@@ -1,6 +1,6 @@
 // What the rules mean, a byte at a time. Only claims use these terms, and they call none of the
 // code that they judge.
-import ./inventory { Area, Operation }
+import ./inventory { Area, FixedSlice, Operation, Record }
 import ./spans { SpanSet }
 
 pub spec data Byte { record: Int, offset: Int }
@@ -53,4 +53,72 @@ pub spec fn can_get_number(first: Byte, operations: [Operation], original: Area)
 
 pub spec fn can_end_number(last: Byte, operations: [Operation], original: Area) -> Bool {
   can_get_number(last.plus(original.span.start + 1 - original.span.end), operations, original)
+}
+
+pub spec fn joins(operation: Operation, a: Byte, b: Byte) -> Bool {
+  lands_on(operation.source, operation.target, a, b)
+    or lands_on(operation.source, operation.target, b, a)
+}
+
+// Like a route, but it can also run against a move.
+pub spec fn is_link(link: [Byte], operations: [Operation], from: Byte, to: Byte) -> Bool {
+  link.size > 0 and link[0] == from and link[link.size - 1] == to and every i in 1..link.size {
+    any operation in operations { joins(operation, link[i - 1], link[i]) }
+  }
+}
+
+// A byte is linked to itself too.
+pub spec fn are_linked(a: Byte, b: Byte, operations: [Operation]) -> Bool {
+  opaque
+
+  any link: Route { is_link(link.bytes, operations, a, b) }
+}
+
+// The operation joins no byte of the sets to one outside them.
+pub spec fn is_closed(sets: [SpanSet], operation: Operation) -> Bool {
+  every from: Byte, to: Byte {
+    if lands_on(operation.source, operation.target, from, to) {
+      from.is_in_sets(sets) == to.is_in_sets(sets)
+    }
+  }
+}
+
+pub spec fn Byte.is_filler(self, records: [Record]) -> Bool {
+  0 <= @record < records.size and any field in records[@record].fields {
+    field.name is none and field.span.start <= @offset < field.span.end
+  }
+}
+
+pub spec fn Byte.is_sliced(self, slices: [FixedSlice]) -> Bool {
+  any slice in slices { @is_in(slice.area) }
+}
+
+pub proof fn links_stay_inside(sets: [SpanSet], operations: [Operation]) {
+  require every operation in operations { is_closed(sets, operation) }
+  claim every a: Byte, b: Byte {
+    if are_linked(a, b, operations) { a.is_in_sets(sets) == b.is_in_sets(sets) }
+  } by {
+    prove every link: Route {
+      if is_link(link.bytes, operations, a, b) { a.is_in_sets(sets) == b.is_in_sets(sets) }
+    } by {
+      link_stays_inside(link.bytes, a, b, sets, operations)
+    }
+  }
+}
+
+proof fn link_stays_inside(
+  link: [Byte],
+  from: Byte,
+  to: Byte,
+  sets: [SpanSet],
+  operations: [Operation],
+) {
+  require is_link(link, operations, from, to)
+  require every operation in operations { is_closed(sets, operation) }
+  decreases link.size
+  claim from.is_in_sets(sets) == to.is_in_sets(sets)
+
+  if link.size > 1 {
+    link_stays_inside(link[..link.size - 1], from, link[link.size - 2], sets, operations)
+  }
 }

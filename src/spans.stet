@@ -60,7 +60,7 @@ pub fn SpanSet.add(edit self, span: Span) {
 
   first = @runs.partition_point(run => run.end < span.start)
   past = @runs.partition_point(run => run.start <= span.end)
-  if first == past { return @runs.insert(first, span) }
+  if first == past { return @insert(first, span) }
 
   start = min(span.start, @runs[first].start)
   end = max(span.end, @runs[past - 1].end)
@@ -68,8 +68,21 @@ pub fn SpanSet.add(edit self, span: Span) {
   @runs.remove_range(first + 1, past)
 }
 
-// Removes the span's offsets, and calls `on_removed` with each run of them that was in the set.
-pub fn SpanSet.remove(edit self, span: Span, on_removed: fn(Span)) {
+pub fn SpanSet.add_all(edit self, other: SpanSet) {
+  claim every offset: Size {
+    @has(offset) == ((old self).has(offset) or other.has(offset))
+  }
+
+  for done, run in other.runs {
+    invariant every offset: Size {
+      @has(offset) == ((old self).has(offset) or any i in 0..done { other.runs[i].has(offset) })
+    }
+
+    @add(run)
+  }
+}
+
+pub fn SpanSet.remove(edit self, span: Span) {
   claim every offset: Size {
     @has(offset) == ((old self).has(offset) and not span.has(offset))
   }
@@ -78,23 +91,63 @@ pub fn SpanSet.remove(edit self, span: Span, on_removed: fn(Span)) {
   past = @runs.partition_point(run => run.start < span.end)
   if first == past { return }
 
-  for run in @runs[first..past] {
-    on_removed(Span { start: max(run.start, span.start), end: min(run.end, span.end) })
-  }
-
   start = @runs[first].start
   end = @runs[past - 1].end
   @runs.remove_range(first, past)
-  if span.end < end { @runs.insert(first, Span { start: span.end, end }) }
-  if start < span.start { @runs.insert(first, Span { start, end: span.start }) }
+  prove every offset: Size {
+    @has(offset) == ((old self).has(offset) and not (start <= offset < end))
+  }
+
+  if span.end < end { @insert(first, Span { start: span.end, end }) }
+  if start < span.start { @insert(first, Span { start, end: span.start }) }
+}
+
+// Adds a run that touches no other.
+fn SpanSet.insert(edit self, at: Size, run: Span) {
+  proved require at <= @runs.size
+  proved require every i, other in @runs {
+    if i < at { other.end < run.start } else { run.end < other.start }
+  }
+
+  claim @runs == (old @runs)[..at] + [run] + (old @runs)[at..]
+  claim every offset: Size { @has(offset) == ((old self).has(offset) or run.has(offset)) }
+
+  @runs.insert(at, run)
+}
+
+// Removes the span's offsets, and adds those that were in the set to `other`.
+pub fn SpanSet.move_to(edit self, edit other: SpanSet, span: Span) {
+  claim every offset: Size {
+    @has(offset) == ((old self).has(offset) and not span.has(offset))
+  }
+
+  claim every offset: Size {
+    other.has(offset) == ((old other).has(offset) or ((old self).has(offset) and span.has(offset)))
+  }
+
+  first = @runs.partition_point(run => run.end <= span.start)
+  past = @runs.partition_point(run => run.start < span.end)
+  for at in first..past {
+    invariant every offset: Size {
+      other.has(offset)
+        == ((old other).has(offset)
+          or (span.has(offset) and any i in first..at { @runs[i].has(offset) }))
+    }
+
+    other.add(Span { start: max(@runs[at].start, span.start), end: min(@runs[at].end, span.end) })
+  }
+
+  @remove(span)
 }
 
 // Returns the offsets that a span can have and this set doesn't.
 pub fn SpanSet.complement(self) -> SpanSet {
-  var others = SpanSet { runs: [Span { start: 0, end: Size.largest() }] }
-  for run in @runs {
-    others.remove(run, _ => {})
+  claim every offset: Size {
+    result.has(offset) == (offset < Size.largest() and not @has(offset))
   }
+
+  var others = SpanSet { runs: [Span { start: 0, end: Size.largest() }] }
+  for run in @runs { others.remove(run) }
 
   others
 }

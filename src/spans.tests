@@ -11,10 +11,10 @@ test "a SpanSet agrees with a flag for each offset" (changes: List<Change>) {
     if change.is_add {
       set.add(span)
     } else {
-      var removed = List<Span>()
-      set.remove(span, run => removed.push(run))
+      var removed = SpanSet()
+      set.move_to(edit removed, span)
       for offset, flag in flags {
-        expect removed.count(run => run.has(offset)) == Int(flag and span.has(offset))
+        expect removed.runs.count(run => run.has(offset)) == Int(flag and span.has(offset))
       }
     }
 

@@ -3,8 +3,9 @@
 // Named fields, slices and the bytes that the number reaches are in use. So is every byte that an
 // operation joins to one in use, whichever way the data goes: filler that's moved into a named
 // field must have held something.
-import ./inventory { Area, Inventory, Record, RecordId }
+import ./inventory { Area, Inventory, Operation, Record, RecordId }
 import ./operation_index { OperationIndex }
+import ./routes { Byte, is_closed, joins }
 import ./spans { Span, SpanSet }
 import ./trace { Trace }
 
@@ -12,6 +13,21 @@ import ./trace { Trace }
 // been followed yet, and `queue` has the records that have any. Gathering them by record merges
 // neighboring runs, so a buffer that many records fill looks through its operations less often.
 data Search { spare: List<SpanSet>, unspread: List<SpanSet>, queue: Deque<RecordId> }
+
+// No slice has any of these bytes, the number reaches none, and nothing joins them to others.
+pub spec fn is_unused(sets: [SpanSet], inventory: Inventory, trace: Trace) -> Bool {
+  (every operation in inventory.operations { is_closed(sets, operation) }) and every byte: Byte {
+    if byte.is_in_sets(sets) {
+      not byte.is_sliced(inventory.slices) and not any step in trace.steps { byte.is_in(step.area) }
+    }
+  }
+}
+
+spec fn is_within(sets: [SpanSet], others: [SpanSet]) -> Bool {
+  sets.size == others.size and every byte: Byte {
+    if byte.is_in_sets(sets) { byte.is_in_sets(others) }
+  }
+}
 
 // Returns each record's spare bytes. `index` has to have both sides of the operations. `padding`
 // has the blanks after each record's numbers, which can be spare even in a named field. `lines_up`
@@ -23,37 +39,77 @@ pub fn find_spare(
   padding: [SpanSet],
   lines_up: [Bool],
 ) -> List<SpanSet> {
-  var spare = find_unused(inventory, index, trace, inventory.records.map(filler_of))
+  proved require inventory.has_all_records(), index.covers(inventory.operations, :both)
+  claim result.size == inventory.records.size and is_unused(result, inventory, trace)
+  claim every byte: Byte {
+    if byte.is_in_sets(result) {
+      byte.is_filler(inventory.records) or byte.is_in_sets(padding)
+    }
+  }
+
+  var spare = find_unused(inventory, index, trace, find_filler(inventory.records))
   if padding.all(blanks => blanks.runs.is_empty()) { return spare }
 
   // A listed operation's sides are cut separately, so one could lose bytes that a named field on
   // the other still has.
-  var candidates = inventory.records.map(filler_of)
+  var candidates = find_filler(inventory.records)
   add_each(edit candidates, padding)
+  spec all_candidates = candidates
   for id, operation in inventory.operations {
+    invariant is_within(candidates, all_candidates)
+
     if lines_up[id] { continue }
 
     (source, target) = operation.carried_areas()
-    candidates[source.record].remove(source.span, _ => {})
-    candidates[target.record].remove(target.span, _ => {})
+    candidates[source.record].remove(source.span)
+    candidates[target.record].remove(target.span)
   }
 
   add_each(edit spare, find_unused(inventory, index, trace, candidates))
   spare
 }
 
-fn filler_of(record: Record) -> SpanSet {
-  var filler = SpanSet()
-  for field in record.fields {
-    if field.is_filler() { filler.add(field.span) }
+fn find_filler(records: [Record]) -> List<SpanSet> {
+  claim result.size == records.size
+  claim every byte: Byte {
+    if byte.is_in_sets(result) { byte.is_filler(records) }
+  }
+
+  var filler = List.filled(records.size, SpanSet())
+  for id, record in records {
+    invariant filler.size == records.size
+    invariant every byte: Byte {
+      if byte.is_in_sets(filler) { byte.is_filler(records) }
+    }
+
+    for field in record.fields {
+      invariant filler.size == records.size
+      invariant every byte: Byte {
+        if byte.is_in_sets(filler) { byte.is_filler(records) }
+      }
+
+      if field.is_filler() { filler[id].add(field.span) }
+    }
   }
 
   filler
 }
 
-fn add_each(edit sets: [SpanSet], more: [SpanSet]) {
-  for id in 0..sets.size {
-    for run in more[id].runs { sets[id].add(run) }
+fn add_each(edit sets: List<SpanSet>, more: [SpanSet]) {
+  require sets.size == more.size
+  claim sets.size == more.size
+  claim every byte: Byte {
+    byte.is_in_sets(sets) == (byte.is_in_sets(old sets) or byte.is_in_sets(more))
+  }
+
+  for id in 0..more.size {
+    invariant sets.size == more.size
+    invariant every byte: Byte {
+      byte.is_in_sets(sets)
+        == (byte.is_in_sets(old sets) or (byte.record < id and byte.is_in_sets(more)))
+    }
+
+    sets[id].add_all(more[id])
   }
 }
 
@@ -64,34 +120,146 @@ fn find_unused(
   trace: Trace,
   take candidates: List<SpanSet>,
 ) -> List<SpanSet> {
-  var search = Search { spare: candidates, unspread: [], queue: Deque() }
-  for id in 0..search.spare.size {
-    search.unspread.push(search.spare[id].complement())
-    search.queue.push_back(id)
+  proved require inventory.has_all_records(), index.covers(inventory.operations, :both)
+  proved require candidates.size == inventory.records.size
+  claim is_within(result, old candidates) and is_unused(result, inventory, trace)
+
+  spec operations = inventory.operations
+  var search = Search(candidates, proof_only(operations))
+  for done, step in trace.steps {
+    invariant is_within(search.spare, old candidates) and search.is_on_track(operations)
+    invariant every i in 0..done { search.has_marked(trace.steps[i].area) }
+
+    search.mark_in_use(step.area)
   }
 
-  for step in trace.steps { search.mark_in_use(step.area) }
-  for slice in inventory.slices { search.mark_in_use(slice.area) }
+  spec without_steps = search.spare
+  for done, slice in inventory.slices {
+    invariant is_within(search.spare, without_steps) and search.is_on_track(operations)
+    invariant every i in 0..done { search.has_marked(inventory.slices[i].area) }
 
+    search.mark_in_use(slice.area)
+  }
+
+  spec without_slices = search.spare
   var found = List<Size>()
-  while search.queue.pop_front() is some(record) {
-    for span in replace(edit search.unspread[record], SpanSet()).runs {
-      area = Area { record, span }
-      index.find(area, edit found)
-      for id in found {
-        operation = inventory.operations[id]
-        if area.carried(operation.source, operation.target) is some(to) { search.mark_in_use(to) }
-        if area.carried(operation.target, operation.source) is some(to) { search.mark_in_use(to) }
-      }
-    }
+  while not search.queue.is_empty() {
+    invariant is_within(search.spare, without_slices) and search.is_on_track(operations)
+
+    search.spread_next(inventory.operations, index, edit found)
   }
 
   search.spare
 }
 
+spec fn Search.has_marked(self, area: Area) -> Bool {
+  every byte: Byte {
+    if byte.is_in(area) { not byte.is_in_sets(@spare) }
+  }
+}
+
+// The byte is in use, and no longer waits to be followed.
+spec fn Search.is_done_with(self, byte: Byte) -> Bool {
+  not byte.is_in_sets(@spare) and not byte.is_in_sets(@unspread)
+}
+
+spec fn Search.is_queued(self) -> Bool {
+  every record, bytes in @unspread {
+    bytes.runs.size == 0 or any queued in @queue { queued == record }
+  }
+}
+
+spec fn Search.is_on_track(self, operations: [Operation]) -> Bool {
+  @is_queued() and every operation in operations {
+    every a: Byte, b: Byte {
+      if joins(operation, a, b) and @is_done_with(a) { not b.is_in_sets(@spare) }
+    }
+  }
+}
+
+// The only change since `before` is that more bytes are in use, and wait to be followed.
+spec fn Search.only_marked(self, before: Search) -> Bool {
+  @is_queued()
+    and is_within(@spare, before.spare)
+    and every byte: Byte { @is_done_with(byte) == before.is_done_with(byte) }
+}
+
+spec fn Search.has_spread(self, area: Area, operation: Operation) -> Bool {
+  every a: Byte, b: Byte {
+    if a.is_in(area) and joins(operation, a, b) { not b.is_in_sets(@spare) }
+  }
+}
+
+fn Search.new(take spare: List<SpanSet>, operations: ProofOnly<[Operation]>) -> Search {
+  proved require every operation in operations {
+    operation.source.record < spare.size and operation.target.record < spare.size
+  }
+
+  claim result.spare == old spare and result.is_on_track(operations)
+
+  unspread = spare.map(bytes => bytes.complement())
+  var queue = Deque<RecordId>()
+  for record in 0..spare.size {
+    invariant queue.size == record and every i in 0..record { queue[i] == i }
+
+    queue.push_back(record)
+  }
+
+  prove every record in 0..spare.size { queue[record] == record }
+  Search { spare, unspread, queue }
+}
+
+// Follows the bytes of the first record in the queue.
+fn Search.spread_next(
+  edit self,
+  operations: [Operation],
+  index: OperationIndex,
+  edit found: List<Size>,
+) {
+  proved require @is_on_track(operations), index.covers(operations, :both)
+  claim @is_on_track(operations) and is_within(@spare, old @spare)
+
+  record = @queue.pop_front() else return
+  runs = replace(edit @unspread[record], SpanSet()).runs
+  spec before = self
+  for done, span in runs {
+    invariant @only_marked(before)
+    invariant every i in 0..done {
+      every operation in operations { @has_spread(Area { record, span: runs[i] }, operation) }
+    }
+
+    @spread(Area { record, span }, operations, index, edit found)
+  }
+}
+
+fn Search.spread(
+  edit self,
+  area: Area,
+  operations: [Operation],
+  index: OperationIndex,
+  edit found: List<Size>,
+) {
+  proved require @is_queued(), index.covers(operations, :both)
+  claim @only_marked(old self) and every operation in operations { @has_spread(area, operation) }
+
+  index.find(area, edit found)
+  for done, id in found {
+    invariant @only_marked(old self)
+    invariant every i in 0..done {
+      found[i] < operations.size and @has_spread(area, operations[found[i]])
+    }
+
+    operation = operations[id]
+    if area.carried(operation.source, operation.target) is some(to) { @mark_in_use(to) }
+    if area.carried(operation.target, operation.source) is some(to) { @mark_in_use(to) }
+  }
+}
+
 fn Search.mark_in_use(edit self, area: Area) {
-  @spare[area.record].remove(area.span, run => {
-    if @unspread[area.record].runs.is_empty() { @queue.push_back(area.record) }
-    @unspread[area.record].add(run)
-  })
+  proved require @is_queued()
+  claim @only_marked(old self) and @has_marked(area)
+
+  was_queued = not @unspread[area.record].runs.is_empty()
+  @spare[area.record].move_to(edit @unspread[area.record], area.span)
+  if not was_queued and not @unspread[area.record].runs.is_empty() { @queue.push_back(area.record) }
 }
