@@ -3,17 +3,21 @@
 // A record can't choose alone. If a move lines up today, a byte that's cut from one side has to be
 // cut from the other, or everything after it would land in the wrong place. So spare bytes are cut
 // from all the records that such operations join them to, or from none.
-import ./inventory { Area, Inventory, RecordId }
+import ./inventory { Area, Inventory, Operation, RecordId }
 import ./operation_index { OperationIndex }
+import ./routes { Byte, is_closed, lands_on }
 import ./spans { Span, SpanSet }
 import ./trace { Trace }
 
 // The operations that will still line up, which are all but those that are listed for attention.
 data Joins { inventory: read Inventory, index: read OperationIndex, lines_up: [Bool] }
 
-// Runs of `size` bytes that don't overlap, each given by its record and start, in order. No
-// operation that lines up joins a byte of one to anything but the same byte of another.
-data JoinedRuns { starts: List<(RecordId, Size)>, size: Size }
+// A run's record, and the offset of its first byte.
+type RunStart = (RecordId, Size)
+
+// Runs of `size` bytes that don't overlap, in order. No operation that lines up joins a byte of one
+// to anything but the same byte of another.
+data JoinedRuns { starts: List<RunStart>, size: Size }
 
 // One record's share. `owed` is how much it would still grow, and `offered` has its spare bytes
 // that haven't been decided yet.
@@ -27,6 +31,45 @@ spec fn are_within(accounts: [Account], spare: [SpanSet]) -> Bool {
   accounts.size == spare.size and every i in 0..spare.size { accounts[i].is_within(spare[i]) }
 }
 
+spec fn is_offered(byte: Byte, accounts: [Account]) -> Bool {
+  0 <= byte.record < accounts.size and accounts[byte.record].offered.has(byte.offset)
+}
+
+spec fn is_cut(byte: Byte, accounts: [Account]) -> Bool {
+  0 <= byte.record < accounts.size and accounts[byte.record].cuts.has(byte.offset)
+}
+
+spec fn Joins.tie(self, from: Byte, to: Byte) -> Bool {
+  any id, operation in @inventory.operations {
+    @lines_up.get(id) == true and lands_on(operation.source, operation.target, from, to)
+  }
+}
+
+// Bytes that are tied together have been treated alike.
+spec fn are_in_step(accounts: [Account], joins: Joins) -> Bool {
+  every from: Byte, to: Byte {
+    if joins.tie(from, to) {
+      is_offered(from, accounts) == is_offered(to, accounts)
+        and is_cut(from, accounts) == is_cut(to, accounts)
+    }
+  }
+}
+
+spec fn is_in_runs(byte: Byte, starts: [RunStart], size: Int) -> Bool {
+  any start in starts {
+    byte.record == start.0 and start.1 <= byte.offset < start.1 + size
+  }
+}
+
+// However many bytes are taken from the front of each run, none is tied to one that's left.
+spec fn JoinedRuns.is_complete(self, joins: Joins) -> Bool {
+  every size: Size, from: Byte, to: Byte {
+    if size <= @size and joins.tie(from, to) {
+      is_in_runs(from, @starts, size) == is_in_runs(to, @starts, size)
+    }
+  }
+}
+
 // Returns the bytes to cut from each record. No record gets shorter.
 pub fn choose_cuts(
   inventory: Inventory,
@@ -36,8 +79,16 @@ pub fn choose_cuts(
   lines_up: [Bool],
   extra: Size,
 ) -> List<SpanSet> {
+  proved require index.covers(inventory.operations, :both)
+  proved require every operation in inventory.operations { is_closed(spare, operation) }
+
   // Nothing is cut but spare bytes.
   claim result.size == spare.size and every i in 0..spare.size { result[i].is_within(spare[i]) }
+
+  // An operation that lines up loses the same bytes from both sides.
+  claim every id, operation in inventory.operations {
+    if lines_up.get(id) == true { is_closed(result, operation) }
+  }
 
   joins = Joins { inventory, index, lines_up }
   var accounts = List.filled_by(spare.size, record => Account {
@@ -50,14 +101,20 @@ pub fn choose_cuts(
   var order = List.filled_by(spare.size, record => record)
   order.sort_by_int(record => inventory.records[record].size)
   for record in order {
+    invariant are_within(accounts, spare) and are_in_step(accounts, joins)
+
     copies = trace.copies[record]
     for i, whole in copies {
+      invariant are_within(accounts, spare) and are_in_step(accounts, joins)
+
       owed_later = extra * (copies.size - 1 - i)
       while accounts[record].owed > owed_later {
+        invariant are_within(accounts, spare) and are_in_step(accounts, joins)
+
         run = best_run(accounts[record].offered.runs, whole.span.end) else break
         end = min(run.end, run.start + (accounts[record].owed - owed_later))
         wanted = Area { record, span: Span { start: run.start, end } }
-        decide(edit accounts, joins.runs_joined_to(wanted), proof_only(spare))
+        decide(edit accounts, joins.runs_joined_to(wanted), proof_only(spare), proof_only(joins))
       }
     }
   }
@@ -73,22 +130,46 @@ fn best_run(runs: [Span], number_end: Size) -> Span? {
 
 // Cuts as much of the runs as all their records can use. If one of them can't use any, it never
 // will, so the runs are withdrawn.
-fn decide(edit accounts: [Account], joined: JoinedRuns, spare: ProofOnly<[SpanSet]>) {
-  proved require are_within(accounts, spare)
-  claim are_within(accounts, spare)
+fn decide(
+  edit accounts: [Account],
+  joined: JoinedRuns,
+  spare: ProofOnly<[SpanSet]>,
+  joins: ProofOnly<Joins>,
+) {
+  proved require are_within(accounts, spare),
+    are_in_step(accounts, joins),
+    joined.is_complete(joins)
+  claim are_within(accounts, spare) and are_in_step(accounts, joins)
 
   var usable = joined.size
   for starts in joined.starts.chunks_by(start => start.0) {
     usable = min(usable, accounts[starts[0].0].owed / starts.size)
   }
 
-  for (record, start) in joined.starts {
+  spec decided: Size = if usable == 0 { joined.size } else { usable }
+  for done, (record, start) in joined.starts {
+    invariant are_within(accounts, spare)
+    invariant every byte: Byte {
+      is_decided =
+        is_offered(byte, old accounts) and is_in_runs(byte, joined.starts[..done], decided)
+      is_offered(byte, accounts) == (is_offered(byte, old accounts) and not is_decided)
+        and is_cut(byte, accounts) == (is_cut(byte, old accounts) or (usable > 0 and is_decided))
+    }
+
     if usable == 0 {
       accounts[record].offered.remove(Span { start, end: start + joined.size })
     } else {
       accounts[record].cut(Span { start, end: start + usable })
     }
   }
+
+  prove every from: Byte, to: Byte {
+    if joins.tie(from, to) {
+      is_in_runs(from, joined.starts, decided) == is_in_runs(to, joined.starts, decided)
+    }
+  }
+
+  prove joined.starts[..joined.starts.size] == joined.starts
 }
 
 fn Account.cut(edit self, span: Span) {
@@ -103,31 +184,101 @@ fn Account.cut(edit self, span: Span) {
 
 // Follows the area's first byte, and keeps as many of the next bytes as go the same ways.
 fn Joins.runs_joined_to(self, first: Area) -> JoinedRuns {
-  var starts: List<(RecordId, Size)> = [(first.record, first.span.start)]
-  var seen = Set.of(starts), size = first.span.size(), found = List<Size>(), next = 0
-  while starts.get(next) is some((record, start)) {
+  proved require @index.covers(@inventory.operations, :both)
+  claim result.is_complete(self)
+
+  var runs = GrowingRuns { size: first.span.size() }, found = List<Size>(), next: Size = 0
+  runs.add((first.record, first.span.start))
+  while next < runs.starts.size {
+    invariant next <= runs.starts.size
+      and every i in 0..next { runs.has_followed_all(runs.starts[i], self) }
+
+    runs.follow_all(runs.starts[next], self, edit found)
     next += 1
-    @index.find(Area { record, span: Span { start, end: start + size } }, edit found)
-    for id in found {
-      if not @lines_up[id] { continue }
-
-      (source, target) = @inventory.operations[id].carried_areas()
-      for (near, far) in [(source, target), (target, source)] {
-        if near.record != record or near.span.end <= start { continue }
-
-        if near.span.start > start {
-          size = min(size, near.span.start - start)
-        } else {
-          size = min(size, near.span.end - start)
-          joined: (RecordId, Size) = (far.record, far.span.start + (start - near.span.start))
-          if seen.add(joined) { starts.push(joined) }
-        }
-      }
-    }
   }
+
+  proof followed_runs_are_complete(runs, self)
 
   // The runs can't overlap. If one began inside another, the operations that lead there would lead
   // on again by the same distance, without end.
-  starts.sort()
-  JoinedRuns { starts, size }
+  JoinedRuns { starts: runs.starts.sorted(), size: runs.size }
+}
+
+// Joined runs as they're being found: there are more of them, and shorter ones, as the search goes.
+type GrowingRuns { starts: List<RunStart> = [], seen: Set<RunStart> = Set(), size: Size }
+  claim every start in @seen { @starts.has(start) }
+
+spec fn GrowingRuns.grew_from(self, before: GrowingRuns) -> Bool {
+  before.starts.is_prefix_of(@starts) and @size <= before.size
+}
+
+// The run is clear of `near`, or else it's inside it, and its match in `far` is one of the runs.
+spec fn GrowingRuns.has_followed(self, run: RunStart, near: Area, far: Area) -> Bool {
+  (record, start) = run
+  end = min(near.span.end, near.span.start + (far.span.end - far.span.start))
+  near.record != record
+    or end <= start
+    or start + @size <= near.span.start
+    or (near.span.start <= start and any other in @starts {
+      other.0 == far.record and other.1 == far.span.start + (start - near.span.start)
+    })
+}
+
+spec fn GrowingRuns.has_followed_operation(self, run: RunStart, id: Int, joins: Joins) -> Bool {
+  operation = joins.inventory.operations.get(id) else return true
+  if joins.lines_up.get(id) == true {
+    @has_followed(run, operation.source, operation.target)
+      and @has_followed(run, operation.target, operation.source)
+  }
+}
+
+spec fn GrowingRuns.has_followed_all(self, run: RunStart, joins: Joins) -> Bool {
+  every id in 0..joins.inventory.operations.size { @has_followed_operation(run, id, joins) }
+}
+
+fn GrowingRuns.follow_all(edit self, run: RunStart, joins: Joins, edit found: List<Size>) {
+  proved require joins.index.covers(joins.inventory.operations, :both)
+  claim @grew_from(old self) and @has_followed_all(run, joins)
+
+  (record, start) = run
+  joins.index.find(Area { record, span: Span { start, end: start + @size } }, edit found)
+  for done, id in found {
+    invariant @grew_from(old self)
+    invariant every i in 0..done { @has_followed_operation(run, found[i], joins) }
+
+    if not joins.lines_up[id] { continue }
+
+    (source, target) = joins.inventory.operations[id].carried_areas()
+    @follow(run, source, target)
+    @follow(run, target, source)
+  }
+}
+
+fn GrowingRuns.follow(edit self, run: RunStart, near: Area, far: Area) {
+  claim @grew_from(old self) and @has_followed(run, near, far)
+
+  (record, start) = run
+  if near.record != record or near.span.end <= start { return }
+
+  if near.span.start > start {
+    @size = min(@size, near.span.start - start)
+  } else {
+    @size = min(@size, near.span.end - start)
+    @add((far.record, far.span.start + (start - near.span.start)))
+  }
+}
+
+fn GrowingRuns.add(edit self, run: RunStart) {
+  claim @grew_from(old self) and @starts.has(run)
+
+  if @seen.add(run) { @starts.push(run) }
+}
+
+proof fn followed_runs_are_complete(runs: GrowingRuns, joins: Joins) {
+  require every run in runs.starts { runs.has_followed_all(run, joins) }
+  claim every size: Size, from: Byte, to: Byte {
+    if size <= runs.size and joins.tie(from, to) {
+      is_in_runs(from, runs.starts, size) == is_in_runs(to, runs.starts, size)
+    }
+  }
 }

@@ -1,11 +1,15 @@
 // Proposes a new layout for each record.
-import ./attention { operation_concern }
+import ./attention { keeps_numbers_whole, operation_concern }
 import ./cuts { choose_cuts }
-import ./inventory { Area, Inventory }
+import ./inventory { Area, Inventory, Operation }
 import ./operation_index { OperationIndex }
 import ./padding { find_padding }
 import ./resize { Resize }
-import ./routes { Byte, can_end_number }
+import ./routes { Byte, can_end_number, is_closed, lands_on }
+import ./rules {
+  growth, has_exact_gaps, has_gap_after, is_cut, new_width, still_lines_up, widens_only_holders,
+  writes_whole_numbers,
+}
 import ./spans { Span, SpanSet }
 import ./spare { find_spare }
 import ./trace { Trace, has_copy_at }
@@ -13,27 +17,6 @@ import ./trace { Trace, has_copy_at }
 part proofs/plan
 
 pub data TooLong { record: Text }
-
-// New bytes go in after each whole number that the operations can bring about, and nowhere else.
-spec fn has_exact_gaps(resizes: [Resize], inventory: Inventory, original: Area) -> Bool {
-  every byte: Byte {
-    (0 <= byte.record < resizes.size and resizes[byte.record].has_gap(byte.offset + 1))
-      == can_end_number(byte, inventory.operations, original)
-  }
-}
-
-// Rule 3. A field, a group or a record gets wider only if a whole number can end in it.
-spec fn widens_only_holders(resizes: [Resize], inventory: Inventory, original: Area) -> Bool {
-  every area: Area {
-    if area.record < resizes.size
-        and resizes[area.record].width(area.span.start, area.span.end)
-          > area.span.end - area.span.start {
-      any byte: Byte {
-        byte.is_in(area) and can_end_number(byte, inventory.operations, original)
-      }
-    }
-  }
-}
 
 // Returns a Resize for each record, which adds `extra` bytes after each whole number, and takes out
 // as much spare filler as it can to make up for them.
@@ -46,6 +29,14 @@ pub fn plan(inventory: Inventory, trace: Trace, extra: Size) -> List<Resize> {
 
   claim if succeeds { has_exact_gaps(result, inventory, trace.original) }
   claim if succeeds { widens_only_holders(result, inventory, trace.original) }
+  claim if succeeds {
+    every operation in inventory.operations {
+      if operation_concern(operation, trace) is none {
+        still_lines_up(operation, result)
+          and writes_whole_numbers(operation, inventory, trace.original)
+      }
+    }
+  }
 
   // It refuses nothing else.
   claim fails
@@ -63,6 +54,15 @@ pub fn plan(inventory: Inventory, trace: Trace, extra: Size) -> List<Resize> {
   cuts = choose_cuts(inventory, index, trace, spare, lines_up, extra)
   resizes = lay_out(trace, cuts, extra)
   proof gaps_explain_growth(resizes, inventory, trace.original)
+  prove every id in 0..lines_up.size {
+    if lines_up[id] {
+      still_lines_up(inventory.operations[id], resizes)
+        and writes_whole_numbers(inventory.operations[id], inventory, trace.original)
+    }
+  } by {
+    unlisted_operation_works(id, resizes, cuts, inventory, trace)
+  }
+
   resizes
 }
 
@@ -73,8 +73,7 @@ fn lay_out(trace: Trace, cuts: [SpanSet], extra: Size) -> List<Resize> {
   }
 
   claim every byte: Byte {
-    (0 <= byte.record < result.size and result[byte.record].has_gap(byte.offset + 1))
-      == has_copy_at(trace.copies, byte.plus(1 - trace.width))
+    has_gap_after(byte, result) == has_copy_at(trace.copies, byte.plus(1 - trace.width))
   }
 
   List.filled_by(

@@ -93,6 +93,30 @@ pub spec fn Byte.is_sliced(self, slices: [FixedSlice]) -> Bool {
   any slice in slices { @is_in(slice.area) }
 }
 
+pub proof fn digit_goes_on(
+  id: Size,
+  from: Byte,
+  to: Byte,
+  digit: Int,
+  operations: [Operation],
+  original: Area,
+) {
+  require id < operations.size,
+    sends(operations[id], from, to),
+    can_get_digit(from, digit, operations, original)
+  claim can_get_digit(to, digit, operations, original)
+
+  first = Byte { record: original.record, offset: original.span.start + digit }
+  prove every route: Route {
+    if is_route(route.bytes, operations, first, from) {
+      can_get_digit(to, digit, operations, original)
+    }
+  } by {
+    longer = Route { bytes: route.bytes + [to] }
+    prove is_route(longer.bytes, operations, first, to)
+  }
+}
+
 pub proof fn links_stay_inside(sets: [SpanSet], operations: [Operation]) {
   require every operation in operations { is_closed(sets, operation) }
   claim every a: Byte, b: Byte {

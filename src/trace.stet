@@ -42,6 +42,11 @@ pub spec fn are_in_order(copies: [WholeCopy], width: Int) -> Bool {
 
 // Returns the copies whose last byte is in the area.
 pub fn Trace.copies_ending_in(self, area: Area) -> [WholeCopy] {
+  claim every first: Byte {
+    (first.record == area.record and any whole in result { whole.span.start == first.offset })
+      == (has_copy_at(@copies, first) and first.plus(@width - 1).is_in(area))
+  }
+
   copies = @copies[area.record][..]
   rest = copies[copies.partition_point(whole => whole.span.end <= area.span.start)..]
   rest[..rest.partition_point(whole => whole.span.end <= area.span.end)]

@@ -1,0 +1,84 @@
+// What the rules in NOTES.md ask of the new layouts. `plan` claims each of them. They speak only of
+// the inventory and the answer, and not of what the trace or any other stage found.
+import ./inventory { Area, Inventory, Operation }
+import ./resize { Resize }
+import ./routes { Byte, can_end_number, can_get_number, lands_on }
+
+pub spec fn is_cut(byte: Byte, resizes: [Resize]) -> Bool {
+  0 <= byte.record < resizes.size and resizes[byte.record].cuts.has(byte.offset)
+}
+
+pub spec fn has_gap_after(byte: Byte, resizes: [Resize]) -> Bool {
+  0 <= byte.record < resizes.size and resizes[byte.record].has_gap(byte.offset + 1)
+}
+
+// The new width of the area's first `count` bytes.
+pub spec fn new_width(area: Area, count: Int, resizes: [Resize]) -> Int {
+  resize = resizes.get(area.record) else return count
+  resize.width(area.span.start, area.span.start + count)
+}
+
+pub spec fn growth(area: Area, resizes: [Resize]) -> Int {
+  width = area.span.end - area.span.start
+  new_width(area, width, resizes) - width
+}
+
+// Rule 1. New bytes go in after each whole number that the operations can bring about, and nowhere
+// else.
+pub spec fn has_exact_gaps(resizes: [Resize], inventory: Inventory, original: Area) -> Bool {
+  every byte: Byte {
+    has_gap_after(byte, resizes) == can_end_number(byte, inventory.operations, original)
+  }
+}
+
+// Rule 3. A field, a group or a record gets wider only if a whole number can end in it.
+pub spec fn widens_only_holders(resizes: [Resize], inventory: Inventory, original: Area) -> Bool {
+  every area: Area {
+    if growth(area, resizes) > 0 {
+      any byte: Byte {
+        byte.is_in(area) and can_end_number(byte, inventory.operations, original)
+      }
+    }
+  }
+}
+
+// Rule 5, for what an operation carries. Each byte still lands where it did, unless it's cut from
+// both sides, and new bytes land on new bytes.
+pub spec fn still_lines_up(operation: Operation, resizes: [Resize]) -> Bool {
+  every from: Byte, to: Byte {
+    if lands_on(operation.source, operation.target, from, to) {
+      is_cut(from, resizes) == is_cut(to, resizes)
+        and has_gap_after(from, resizes) == has_gap_after(to, resizes)
+        and new_width(operation.source, from.offset - operation.source.span.start, resizes)
+          == new_width(operation.target, to.offset - operation.target.span.start, resizes)
+    }
+  }
+}
+
+// A whole number can have bytes on both sides of this offset.
+pub spec fn is_inside_number(
+  record: Int,
+  offset: Int,
+  inventory: Inventory,
+  original: Area,
+) -> Bool {
+  any first: Byte {
+    first.record == record
+      and first.offset < offset < first.offset + (original.span.end - original.span.start)
+      and can_get_number(first, inventory.operations, original)
+  }
+}
+
+// Rule 5, for what an operation writes. It copies over all of a number, blanks all of it, or leaves
+// it alone, so there's no doubt about what the new bytes should get.
+pub spec fn writes_whole_numbers(
+  operation: Operation,
+  inventory: Inventory,
+  original: Area,
+) -> Bool {
+  Area { record, span } = operation.target
+  copied_end = min(span.end, span.start + (operation.source.span.end - operation.source.span.start))
+  not is_inside_number(record, span.start, inventory, original)
+    and not is_inside_number(record, copied_end, inventory, original)
+    and if operation.kind is :move { not is_inside_number(record, span.end, inventory, original) }
+}
