@@ -16,9 +16,21 @@ pub data Group { name: Str, span: Span }
 // The fields are in order, and cover the record's bytes with no holes. The groups are in the order
 // in which they open.
 pub data Record { name: Str, size: Size, fields: List<Field>, groups: List<Group> }
+  where every i in 1..fields.size { fields[i - 1].span.end == fields[i].span.start }
+
+pub proof fn fields_are_in_order(record: Record) {
+  claim every i, field in record.fields {
+    every j in 0..i { record.fields[j].span.end <= field.span.start }
+  }
+}
 
 // Returns the fields that have any of these bytes.
 pub fn Record.fields_in(self, span: Span) -> [Field] {
+  claim every field in result {
+    field.span.overlaps(span) and any own in @fields { own.span == field.span }
+  }
+
+  proof fields_are_in_order(self)
   rest = @fields[@fields.partition_point(field => field.span.end <= span.start)..]
   rest[..rest.partition_point(field => field.span.start < span.end)]
 }

@@ -3,15 +3,39 @@
 // A move into a longer field fills the rest of it with blanks, and later operations carry those
 // along. The number can grow into them, as long as nothing else uses the same bytes.
 import ./inventory { Inventory }
+import ./routes { Byte }
 import ./spans { Span, SpanSet }
 import ./trace { Trace }
 
+// It's one of the first `extra` bytes after a whole number, in the field where that number ends.
+pub spec fn follows_a_copy(byte: Byte, inventory: Inventory, trace: Trace, extra: Int) -> Bool {
+  record = inventory.records.get(byte.record) else return false
+  copies = trace.copies.get(byte.record) else return false
+  any field in record.fields {
+    any whole in copies {
+      field.span.start < whole.span.end <= byte.offset < min(field.span.end, whole.span.end + extra)
+    }
+  }
+}
+
 // Returns each record's blanks that follow a whole number in the same field, up to `extra` of them.
 pub fn find_padding(inventory: Inventory, trace: Trace, extra: Size) -> List<SpanSet> {
+  claim every byte: Byte {
+    if byte.is_in_sets(result) { follows_a_copy(byte, inventory, trace, extra) }
+  }
+
   blanks = blanks_after_steps(inventory, trace)
   var padding = List.filled(inventory.records.size, SpanSet())
   for id, record in inventory.records {
+    invariant every byte: Byte {
+      if byte.is_in_sets(padding) { follows_a_copy(byte, inventory, trace, extra) }
+    }
+
     for whole in trace.copies[id] {
+      invariant every byte: Byte {
+        if byte.is_in_sets(padding) { follows_a_copy(byte, inventory, trace, extra) }
+      }
+
       if blanks[whole.step] == 0 { continue }
 
       start = whole.span.end

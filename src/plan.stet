@@ -1,17 +1,17 @@
 // Proposes a new layout for each record.
 import ./attention { keeps_numbers_whole, operation_concern }
 import ./cuts { choose_cuts }
-import ./inventory { Area, Inventory, Operation }
+import ./inventory { Area, Inventory, Operation, fields_are_in_order }
 import ./operation_index { OperationIndex }
-import ./padding { find_padding }
+import ./padding { find_padding, follows_a_copy }
 import ./resize { Resize }
-import ./routes { Byte, can_end_number, is_closed, lands_on }
+import ./routes { Byte, Route, are_linked, can_end_number, is_closed, is_link, lands_on }
 import ./rules {
-  growth, has_exact_gaps, has_gap_after, is_cut, new_width, still_lines_up, widens_only_holders,
-  writes_whole_numbers,
+  growth, has_exact_gaps, has_gap_after, is_cut, is_kept, is_replaced, keeps_named_fields,
+  loses_no_data, new_width, still_lines_up, widens_only_holders, writes_whole_numbers,
 }
 import ./spans { Span, SpanSet }
-import ./spare { find_spare }
+import ./spare { blanks_line_up, find_spare, is_unused }
 import ./trace { Trace, has_copy_at }
 
 part proofs/plan
@@ -29,6 +29,8 @@ pub fn plan(inventory: Inventory, trace: Trace, extra: Size) -> List<Resize> {
 
   claim if succeeds { has_exact_gaps(result, inventory, trace.original) }
   claim if succeeds { widens_only_holders(result, inventory, trace.original) }
+  claim if succeeds { loses_no_data(result, inventory, trace.original) }
+  claim if succeeds { keeps_named_fields(result, inventory) }
   claim if succeeds {
     every operation in inventory.operations {
       if operation_concern(operation, trace) is none {
@@ -54,6 +56,8 @@ pub fn plan(inventory: Inventory, trace: Trace, extra: Size) -> List<Resize> {
   cuts = choose_cuts(inventory, index, trace, spare, lines_up, extra)
   resizes = lay_out(trace, cuts, extra)
   proof gaps_explain_growth(resizes, inventory, trace.original)
+  proof cuts_lose_no_data(resizes, cuts, spare, lines_up, inventory, trace)
+  proof named_fields_are_kept(resizes, inventory, trace, extra)
   prove every id in 0..lines_up.size {
     if lines_up[id] {
       still_lines_up(inventory.operations[id], resizes)

@@ -2,7 +2,8 @@
 // the inventory and the answer, and not of what the trace or any other stage found.
 import ./inventory { Area, Inventory, Operation }
 import ./resize { Resize }
-import ./routes { Byte, can_end_number, can_get_number, lands_on }
+import ./routes { Byte, are_linked, can_end_number, can_get_digit, can_get_number, lands_on }
+import ./spans { Span }
 
 pub spec fn is_cut(byte: Byte, resizes: [Resize]) -> Bool {
   0 <= byte.record < resizes.size and resizes[byte.record].cuts.has(byte.offset)
@@ -40,6 +41,41 @@ pub spec fn widens_only_holders(resizes: [Resize], inventory: Inventory, origina
       }
     }
   }
+}
+
+// Rule 4. Take a byte that's cut, or any byte that operations link it to, in either direction. No
+// slice has it, the number can't reach it, and no named field keeps it.
+pub spec fn loses_no_data(resizes: [Resize], inventory: Inventory, original: Area) -> Bool {
+  every cut: Byte, byte: Byte {
+    if is_cut(cut, resizes) and (byte == cut or are_linked(cut, byte, inventory.operations)) {
+      not byte.is_sliced(inventory.slices)
+        and (byte.is_filler(inventory.records) or is_cut(byte, resizes))
+        and not any digit: Int { can_get_digit(byte, digit, inventory.operations, original) }
+    }
+  }
+}
+
+// It's one of the first `extra` bytes after a gap that's past `start`, so a new byte takes its
+// place.
+pub spec fn is_replaced(offset: Int, start: Int, resize: Resize) -> Bool {
+  any gap in resize.gaps { start < gap <= offset < gap + resize.extra }
+}
+
+// Rule 4's exception goes no further than this. A named field gives up only the bytes that a number
+// in it grows into, and never gets narrower.
+pub spec fn keeps_named_fields(resizes: [Resize], inventory: Inventory) -> Bool {
+  resizes.size == inventory.records.size and every id, record in inventory.records {
+    every field in record.fields {
+      if field.name is not none { is_kept(field.span, resizes[id]) }
+    }
+  }
+}
+
+pub spec fn is_kept(field: Span, resize: Resize) -> Bool {
+  resize.width(field.start, field.end) >= field.end - field.start
+    and every offset in field.start..field.end {
+      if resize.cuts.has(offset) { is_replaced(offset, field.start, resize) }
+    }
 }
 
 // Rule 5, for what an operation carries. Each byte still lands where it did, unless it's cut from

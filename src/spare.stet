@@ -5,7 +5,7 @@
 // field must have held something.
 import ./inventory { Area, Inventory, Operation, Record, RecordId }
 import ./operation_index { OperationIndex }
-import ./routes { Byte, is_closed, joins }
+import ./routes { Byte, are_linked, is_closed, joins }
 import ./spans { Span, SpanSet }
 import ./trace { Trace }
 
@@ -29,6 +29,26 @@ spec fn is_within(sets: [SpanSet], others: [SpanSet]) -> Bool {
   }
 }
 
+// Only operations that line up carry this byte, or carry anything to it.
+pub spec fn is_lined_up(byte: Byte, operations: [Operation], lines_up: [Bool]) -> Bool {
+  every id, operation in operations {
+    every other: Byte {
+      if joins(operation, byte, other) { lines_up.get(id) == true }
+    }
+  }
+}
+
+// That's so of each spare byte that's linked to a named field.
+pub spec fn blanks_line_up(spare: [SpanSet], inventory: Inventory, lines_up: [Bool]) -> Bool {
+  every byte: Byte, named: Byte {
+    if byte.is_in_sets(spare)
+        and are_linked(byte, named, inventory.operations)
+        and not named.is_filler(inventory.records) {
+      is_lined_up(byte, inventory.operations, lines_up)
+    }
+  }
+}
+
 // Returns each record's spare bytes. `index` has to have both sides of the operations. `padding`
 // has the blanks after each record's numbers, which can be spare even in a named field. `lines_up`
 // is false for each operation that's listed for attention.
@@ -47,26 +67,41 @@ pub fn find_spare(
     }
   }
 
+  claim blanks_line_up(result, inventory, lines_up)
+
   var spare = find_unused(inventory, index, trace, find_filler(inventory.records))
+  proof routes.links_stay_inside(spare, inventory.operations)
   if padding.all(blanks => blanks.runs.is_empty()) { return spare }
 
   // A listed operation's sides are cut separately, so one could lose bytes that a named field on
   // the other still has.
   var candidates = find_filler(inventory.records)
   add_each(edit candidates, padding)
-  spec all_candidates = candidates
-  for id, operation in inventory.operations {
-    invariant is_within(candidates, all_candidates)
+  remove_listed(edit candidates, inventory.operations, lines_up)
+  with_blanks = find_unused(inventory, index, trace, candidates)
+  proof routes.links_stay_inside(with_blanks, inventory.operations)
+  add_each(edit spare, with_blanks)
+  spare
+}
+
+fn remove_listed(edit sets: List<SpanSet>, operations: [Operation], lines_up: [Bool]) {
+  claim is_within(sets, old sets)
+  claim every byte: Byte {
+    if byte.is_in_sets(sets) { is_lined_up(byte, operations, lines_up) }
+  }
+
+  for id, operation in operations {
+    invariant is_within(sets, old sets)
+    invariant every byte: Byte {
+      if byte.is_in_sets(sets) { is_lined_up(byte, operations[..id], lines_up) }
+    }
 
     if lines_up[id] { continue }
 
     (source, target) = operation.carried_areas()
-    candidates[source.record].remove(source.span)
-    candidates[target.record].remove(target.span)
+    sets[source.record].remove(source.span)
+    sets[target.record].remove(target.span)
   }
-
-  add_each(edit spare, find_unused(inventory, index, trace, candidates))
-  spare
 }
 
 fn find_filler(records: [Record]) -> List<SpanSet> {

@@ -121,3 +121,126 @@ proof fn widths_agree(source: Area, target: Area, count: Int, resizes: [Resize])
       and has_gap_after(from, resizes) == has_gap_after(to, resizes)
   }
 }
+
+spec fn are_chosen(
+  cuts: [SpanSet],
+  spare: [SpanSet],
+  lines_up: [Bool],
+  inventory: Inventory,
+) -> Bool {
+  blanks_line_up(spare, inventory, lines_up)
+    and (every byte: Byte {
+      if byte.is_in_sets(cuts) { byte.is_in_sets(spare) }
+    })
+    and every id, operation in inventory.operations {
+      if lines_up.get(id) == true { is_closed(cuts, operation) }
+    }
+}
+
+proof fn cuts_lose_no_data(
+  resizes: [Resize],
+  cuts: [SpanSet],
+  spare: [SpanSet],
+  lines_up: [Bool],
+  inventory: Inventory,
+  trace: Trace,
+) {
+  require trace.is_exact(inventory.operations), is_unused(spare, inventory, trace)
+  require are_chosen(cuts, spare, lines_up, inventory)
+  require every byte: Byte { is_cut(byte, resizes) == byte.is_in_sets(cuts) }
+  claim loses_no_data(resizes, inventory, trace.original)
+
+  routes.links_stay_inside(spare, inventory.operations)
+  prove every cut: Byte, named: Byte, link: Route {
+    if cut.is_in_sets(cuts)
+        and is_link(link.bytes, inventory.operations, cut, named)
+        and not named.is_filler(inventory.records) {
+      named.is_in_sets(cuts)
+    }
+  } by {
+    whole_link_is_cut(link, cut, named, cuts, spare, lines_up, inventory)
+  }
+}
+
+// Every operation on the way to a named field lines up, so each passes the cut on.
+proof fn whole_link_is_cut(
+  link: Route,
+  cut: Byte,
+  named: Byte,
+  cuts: [SpanSet],
+  spare: [SpanSet],
+  lines_up: [Bool],
+  inventory: Inventory,
+) {
+  require are_chosen(cuts, spare, lines_up, inventory),
+    is_link(link.bytes, inventory.operations, cut, named)
+  require cut.is_in_sets(cuts), not named.is_filler(inventory.records)
+  decreases link.bytes.size
+  claim named.is_in_sets(cuts)
+
+  if link.bytes.size > 1 {
+    prove are_linked(cut, named, inventory.operations)
+    whole_link_is_cut(
+      Route { bytes: link.bytes[1..] },
+      link.bytes[1],
+      named,
+      cuts,
+      spare,
+      lines_up,
+      inventory,
+    )
+  }
+}
+
+proof fn named_fields_are_kept(resizes: [Resize], inventory: Inventory, trace: Trace, extra: Size) {
+  require resizes.size == inventory.records.size, every resize in resizes { resize.extra == extra }
+  require every byte: Byte {
+    has_gap_after(byte, resizes) == has_copy_at(trace.copies, byte.plus(1 - trace.width))
+  }
+
+  require every byte: Byte {
+    if is_cut(byte, resizes) {
+      byte.is_filler(inventory.records) or follows_a_copy(byte, inventory, trace, extra)
+    }
+  }
+
+  claim keeps_named_fields(resizes, inventory)
+
+  prove every id, copies in trace.copies {
+    every whole in copies {
+      has_gap_after(Byte { record: id, offset: whole.span.end - 1 }, resizes)
+    }
+  }
+
+  prove every id, record in inventory.records {
+    every field in record.fields {
+      if field.name is not none { is_kept(field.span, resizes[id]) }
+    }
+  } by {
+    fields_are_in_order(record)
+    prove every offset in field.span.start..field.span.end {
+      if resizes[id].cuts.has(offset) { is_replaced(offset, field.span.start, resizes[id]) }
+    } by {
+      byte = Byte { record: id, offset }
+      prove is_cut(byte, resizes) and not byte.is_filler(inventory.records)
+      prove follows_a_copy(byte, inventory, trace, extra)
+    }
+
+    new_bytes_make_up_for_cuts(resizes[id], field.span.start, field.span.end)
+  }
+}
+
+proof fn new_bytes_make_up_for_cuts(resize: Resize, start: Int, end: Int) {
+  require start <= end,
+    every offset in start..end {
+      if resize.cuts.has(offset) { is_replaced(offset, start, resize) }
+    }
+
+  decreases end - start
+  claim resize.width(start, end) >= end - start
+  claim every gap in resize.gaps {
+    if start < gap <= end { resize.width(start, end) >= gap + resize.extra - start }
+  }
+
+  if start < end { new_bytes_make_up_for_cuts(resize, start, end - 1) }
+}
