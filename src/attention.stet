@@ -80,7 +80,35 @@ pub type SliceConcern =
   | becomes(Span)      // Its new bounds, counted from the start of its base.
   | holds_part
 
+// In the new layout, these bounds pick out the bytes that the slice has now.
+spec fn picks_same_bytes(slice: FixedSlice, start: Int, end: Int, resize: Resize) -> Bool {
+  base = resize.width(0, slice.base_start)
+  base + start == resize.width(0, slice.area.span.start)
+    and base + end == resize.width(0, slice.area.span.end)
+}
+
 pub fn slice_concern(slice: FixedSlice, trace: Trace, resizes: [Resize]) -> SliceConcern? {
+  // Rule 6. A slice is left to the analysts just when it cuts through a number. Any other has the
+  // same data afterward, with the bounds that it's given or else with those that it has.
+  claim (result is some(:splits(_))) == splits_a_copy(slice.area, slice.area.span.size(), trace)
+  claim match result {
+    some(:splits(_)) => true
+    some(:becomes(bounds)) =>
+      picks_same_bytes(slice, bounds.start, bounds.end, resizes[slice.area.record])
+    some(:holds_part) | none => picks_same_bytes(
+      slice,
+      slice.area.span.start - slice.base_start,
+      slice.area.span.end - slice.base_start,
+      resizes[slice.area.record],
+    )
+  }
+
+  claim if result is none {
+    every byte: Byte {
+      not (byte.is_in(slice.area) and byte.is_in_sets(trace.parts))
+    }
+  }
+
   if split_copy(slice.area, trace) is some(whole) { return :splits(whole) }
 
   Area { record, span } = slice.area
@@ -95,6 +123,17 @@ pub fn slice_concern(slice: FixedSlice, trace: Trace, resizes: [Resize]) -> Slic
 pub type FileConcern = new_layout | holds_part
 
 pub fn file_concern(file: DataFile, trace: Trace, resizes: [Resize]) -> FileConcern? {
+  // Rule 6. Unless a file is to be converted, its record neither gains nor loses a byte.
+  claim if result != :new_layout {
+    every offset: Size {
+      not resizes[file.record].has_gap(offset) and not resizes[file.record].cuts.has(offset)
+    }
+  }
+
+  claim if result is none {
+    every offset: Size { not trace.parts[file.record].has(offset) }
+  }
+
   if not resizes[file.record].is_unchanged() { return :new_layout }
 
   if trace.parts[file.record].runs.is_empty() { none } else { :holds_part }

@@ -40,7 +40,7 @@ pub fn plan(inventory: Inventory, trace: Trace, extra: Size) -> List<Resize> {
     }
   }
 
-  // It refuses nothing else.
+  // It refuses only a record that would be too long before any filler is cut.
   claim fails
     == any id, record in inventory.records { record.size + extra * trace.copies[id].size > 1 << 56 }
 

@@ -45,7 +45,11 @@ pub spec fn SpanSet.is_within(self, other: SpanSet) -> Bool {
 
 pub fn SpanSet.new() -> SpanSet { SpanSet {} }
 
-pub fn SpanSet.has_any(self, span: Span) -> Bool { not overlapping(@runs, span).is_empty() }
+pub fn SpanSet.has_any(self, span: Span) -> Bool {
+  claim result == any run in @runs { run.overlaps(span) }
+
+  not overlapping(@runs, span).is_empty()
+}
 
 pub fn SpanSet.has_all(self, span: Span) -> Bool {
   claim if result {
