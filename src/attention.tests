@@ -89,7 +89,7 @@ test "a move that blanks only part of a number is listed" {
 type Fate = kept | blanked | copied
 
 fn fate(operation: SampleOperation, offset: Int) -> Fate {
-  SampleOperation { source, target, is_overlay } = operation
+  SampleOperation { source, target, is_overlay, .. } = operation
   if not (target.start <= offset < target.end) { return :kept }
   if offset - target.start < source.size() { return :copied }
 

@@ -20,12 +20,12 @@ Options is cli.Cli {
   inventory as "INVENTORY", field as "FIELD", width as "--to WIDTH"
 }
 
-data Failure { exit_code: u8, message: Text }
+pub data Failure { exit_code: u8, message: Text }
 
 fn bad_inventory(take message: Text) -> Failure { Failure { exit_code: 1, message } }
 fn bad_request(take message: Text) -> Failure { Failure { exit_code: 2, message } }
 
-fn analyze(text: Str, field: Str, width: Size) -> Text {
+pub fn analyze(text: Str, field: Str, width: Size) -> Text {
   inventory = parse(text) catch e { fail bad_inventory("line {e.line}: {e.message}") }
   original = inventory.find_field(field)
     else fail bad_request("no field is named '{field}': expected RECORD.FIELD")

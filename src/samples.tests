@@ -2,9 +2,9 @@
 // models share nothing with the program, not even its parser.
 import random
 
-pub data SampleField { is_named: Bool, start: Int, end: Int }
+pub data SampleField { name: Text, is_named: Bool, start: Int, end: Int }
 pub data Place { text: Text, record: Int, start: Int, end: Int, is_slice: Bool = false }
-pub data SampleOperation { is_overlay: Bool, source: Place, target: Place }
+pub data SampleOperation { line: Int, is_overlay: Bool, source: Place, target: Place }
 
 pub data Sample {
   text: Text = "",
@@ -52,7 +52,8 @@ fn Sample.add_record(edit self, edit rng: random.Rng, body: [Int]) {
     number = (i - body_first).floor_mod(widths.size)
     is_named = (record == 0 and number == 0) or rng.chance(if number % 2 == 0 { 0.8 } else { 0.1 })
     if i == body_first { @text.add("group BODY\n") }
-    @text.add(if is_named { "F{number} {width}\n" } else { "filler {width}\n" })
+    name: Text = if is_named { "F{number}" } else { "filler" }
+    @text.add("{name} {width}\n")
     if i == body_last { @text.add("end\n") }
 
     end = start + width
@@ -60,7 +61,7 @@ fn Sample.add_record(edit self, edit rng: random.Rng, body: [Int]) {
       @named_places.push(Place { text: "R{record}.F{number}", record, start, end })
     }
 
-    fields.push(SampleField { is_named, start, end })
+    fields.push(SampleField { name, is_named, start, end })
     start = end
   }
 
@@ -106,7 +107,7 @@ fn Sample.join(edit self, edit rng: random.Rng, source: Place, target: Place) {
   is_overlay = rng.chance(0.3) and source.size() <= target.size()
   (verb, preposition) = if is_overlay { ("overlay", "on") } else { ("move", "to") }
   @text.add("{verb} {source.text} {preposition} {target.text}\n")
-  @operations.push(SampleOperation { is_overlay, source, target })
+  @operations.push(SampleOperation { line: @text.count("\n"), is_overlay, source, target })
 }
 
 pub fn make_sample(seed: Int) -> Sample {

@@ -1,0 +1,59 @@
+// Reads a report back as an analyst would, from its text alone. Offsets here count from 0.
+
+// One line of a chain. `from` and `to` are positions in the list of places.
+pub data Link { from: Int, to: Int, line: Int, text: Text }
+
+pub data Bytes { record: Int, start: Int, end: Int }
+
+pub data PrintedPlace {
+  bytes: Bytes,
+  fields: Text,
+  contents: Text,
+  chain_start: Int = 0,  // The original, unless the chain goes on from another place's.
+  chain: List<Link> = [],
+}
+
+// The numbers in a text, in order. A sample's names have one each, so R1(3:2) gives 1, 3 and 2.
+pub fn numbers(text: Str) -> List<Int> {
+  text.split_in(non_digits).filter_map(word => word.to_int())
+}
+
+const non_digits = ascii_set_where(c => c is not '0'..='9')
+
+pub fn read_bytes(text: Str) -> Bytes {
+  [record, position, size] = numbers(text) else panic("expected one slice")
+  Bytes { record, start: position - 1, end: position - 1 + size }
+}
+
+fn cut_at(text: Str, separator: Str) -> (Str, Str) {
+  from text
+
+  (before, some(after)) = text.cut_text(separator) else panic("a line lacks a separator")
+  (before, after)
+}
+
+// The lines under a title, without their indents.
+pub fn section(report: Str, title: Str) -> List<Str> {
+  lines = cut_at(report, "\n{title}\n").1.cut_text("\n\n").0.lines().map(line => line.trim())
+  if lines == ["none"] { [] } else { lines }
+}
+
+pub fn read_places(report: Str) -> List<PrintedPlace> {
+  var places = List<PrintedPlace>()
+  for line in section(report, "Where the number goes") {
+    if line.starts_with("the chain of") {
+      places[places.size - 1].chain_start = numbers(line)[0] - 1
+      continue
+    }
+
+    (head, text) = cut_at(line, ": ")
+    if head.contains("->") and numbers(head) is [from, to, number] {
+      places[places.size - 1].chain.push(Link { from: from - 1, to: to - 1, line: number, text })
+    } else {
+      (bytes, fields) = cut_at(cut_at(head, "[{places.size + 1}] ").1, " in ")
+      places.push(PrintedPlace { bytes: read_bytes(bytes), fields, contents: text })
+    }
+  }
+
+  places
+}
