@@ -93,3 +93,21 @@ pub fn padding(sample: Sample) -> Set<(Int, Int)> {
 
   blanks
 }
+
+// Lays a record out again. Item i is the new offset of what starts or ends at the old offset i.
+pub fn new_offsets(
+  sample: Sample,
+  facts: Set<(Int, Int, Int)>,
+  cut: Set<(Int, Int)>,
+  record: Int,
+) -> List<Int> {
+  starts = whole_starts(sample, facts, record)
+  var offsets: List<Int> = [0], size = 0
+  for offset in 0..sample.record_size(record) {
+    if not cut.has((record, offset)) { size += 1 }
+    if starts.has(offset + 1 - sample.number().size()) { size += sample.extra }
+    offsets.push(size)
+  }
+
+  offsets
+}

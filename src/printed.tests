@@ -57,3 +57,50 @@ pub fn read_places(report: Str) -> List<PrintedPlace> {
 
   places
 }
+
+// A position or a width, before and after the change.
+pub fn read_change(text: Str) -> (Int, Int) {
+  match numbers(text) {
+    [same] => (same, same)
+    [before, after] if before != after => (before, after)
+    else => panic("expected a number, or a change to one")
+  }
+}
+
+pub data Row { name: Text, position: (Int, Int), width: (Int, Int), notes: List<Text> }
+pub data Layout { record: Int, length: (Int, Int), rows: List<Row> = [] }
+
+pub fn read_layouts(report: Str) -> List<Layout> {
+  var layouts = List<Layout>()
+  for line in section(report, "New layouts") {
+    if line.cut_text(", length ") is (name, some(length)) {
+      layouts.push(Layout { record: numbers(name)[0], length: read_change(length) })
+    } else if not line.starts_with("field") {
+      cells = line.split_text("  ").filter(cell => not cell.is_blank())
+      layouts[layouts.size - 1].rows.push(Row {
+        name: cells[0],
+        position: read_change(cells[1]),
+        width: read_change(cells[2]),
+        notes: if cells.size > 3 { cells[3].split(',').map(note => copy note.trim()) } else { [] },
+      })
+    }
+  }
+
+  layouts
+}
+
+pub fn Row.given_up(self) -> List<Bytes> {
+  @notes.filter_map(note => read_bytes(try note.strip_prefix("gives up spare ")))
+}
+
+// Returns each (record, offset) that the report says is given up.
+pub fn read_cuts(report: Str) -> Set<(Int, Int)> {
+  var cut = Set<(Int, Int)>()
+  for layout in read_layouts(report) {
+    for bytes in layout.rows.flat_map(row => row.given_up()) {
+      for offset in bytes.start..bytes.end { cut.add((bytes.record, offset)) }
+    }
+  }
+
+  cut
+}

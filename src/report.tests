@@ -2,8 +2,10 @@
 // program worked out.
 import ./main { analyze }
 import ./model
-import ./printed { PrintedPlace, numbers, read_places }
-import ./samples { Sample, for_samples, number_name }
+import ./printed {
+  PrintedPlace, numbers, read_bytes, read_cuts, read_layouts, read_places, section,
+}
+import ./samples { Place, Sample, for_samples, number_name }
 
 fn report_on(sample: Sample) -> Text {
   analyze(sample.text, number_name, sample.number().size() + sample.extra)
@@ -38,7 +40,7 @@ test "the places that are printed are just those that the number reaches" (seed:
 test "running a printed chain brings the number's bytes to its place" (seed: u32) {
   for_samples(seed, sample => {
     places = read_places(report_on(sample))
-    samples.Place { record, start, end, .. } = sample.number()
+    Place { record, start, end, .. } = sample.number()
     expect places[0].bytes == printed.Bytes { record, start, end }
 
     for id, place in places {
@@ -64,5 +66,169 @@ test "running a printed chain brings the number's bytes to its place" (seed: u32
 
       expect at == id
     }
+  })
+}
+
+test "the printed positions and widths are those of the bytes laid out again" (seed: u32) {
+  for_samples(seed, sample => {
+    output = report_on(sample)
+    facts = model.reachable(sample)
+    cut = read_cuts(output)
+    expect not model.in_use(sample, padding: cut).has_any(cut)
+    expect not facts.any(fact => cut.has((fact.0, fact.1)))
+
+    layouts = read_layouts(output)
+    for record, fields in sample.records {
+      is_changed = not model.whole_starts(sample, facts, record).is_empty()
+      expect layouts.count(each => each.record == record) == Int(is_changed)
+
+      layout = layouts.first_where(each => each.record == record) else continue
+      offsets = model.new_offsets(sample, facts, cut, record)
+      expect layout.length == (offsets.size - 1, offsets[offsets.size - 1])
+
+      body = sample.named_places.first_where(place => place.text == "R{record}.BODY")
+        else panic("each record has one")
+      var items = fields.map(field => (copy field.name, field.start, field.end))
+      items.insert(
+        fields.count(field => field.start < body.start),
+        ("group BODY", body.start, body.end),
+      )
+      expect layout.rows.size == items.size
+      for i, (name, start, end) in items {
+        row = layout.rows[i]
+        expect row.name == name and row.position == (start + 1, offsets[start] + 1)
+        expect row.width == (end - start, offsets[end] - offsets[start])
+        expect row.given_up()
+          .all(bytes => bytes.record == record and start <= bytes.start and bytes.end <= end)
+      }
+    }
+  })
+}
+
+test "a field's notes name a place for each number that ends in it" (seed: u32) {
+  for_samples(seed, sample => {
+    output = report_on(sample)
+    facts = model.reachable(sample)
+    places = read_places(output)
+    width = sample.number().size()
+    for layout in read_layouts(output) {
+      starts = model.whole_starts(sample, facts, layout.record)
+      for i, row in layout.rows.filter(row => not row.name.starts_with("group")) {
+        field = sample.records[layout.record][i]
+        held = starts.filter(start => field.start < start + width <= field.end)
+        notes = row.notes.filter(note => note.starts_with("holds "))
+        expect notes.size == held.size
+        for j, note in notes {
+          expect facts_of(places[numbers(note)[0] - 1], sample)
+            .has((layout.record, held[j] + width - 1, width - 1))
+          expect note.contains("the end of") == (held[j] < field.start)
+        }
+      }
+    }
+  })
+}
+
+// Returns the whole numbers that have some of their bytes, but not all, in the place's first
+// `size`.
+fn split_numbers(
+  sample: Sample,
+  facts: Set<(Int, Int, Int)>,
+  place: Place,
+  size: Int,
+) -> List<printed.Bytes> {
+  width = sample.number().size()
+  model.whole_starts(sample, facts, place.record)
+    .filter(start => 0 < min(start + width, place.start + size) - max(start, place.start) < width)
+    .map(start => printed.Bytes { record: place.record, start, end: start + width })
+}
+
+// Returns the whole numbers that the operation fills from bytes that aren't one.
+fn fed_numbers(
+  sample: Sample,
+  facts: Set<(Int, Int, Int)>,
+  operation: samples.SampleOperation,
+) -> List<printed.Bytes> {
+  sent = model.whole_starts(sample, facts, operation.source.record)
+  received = model.whole_starts(sample, facts, operation.target.record)
+  operation.byte_pairs()
+    .filter(((from, to)) => received.has(to.1) and not sent.has(from.1))
+    .map(((_, to)) => printed.Bytes {
+      record: to.0,
+      start: to.1,
+      end: to.1 + sample.number().size(),
+    })
+}
+
+// Takes the next line, which has to begin with `start` and then name one of the `choices`.
+fn expect_next(edit lines: List<Str>, start: Str, choices: [printed.Bytes]) {
+  line = lines.remove(0)
+  expect line.starts_with(start) and choices.has(read_bytes(line.trim_prefix(start)))
+}
+
+test "the operations that are printed are those that split or feed a number" (seed: u32) {
+  for_samples(seed, sample => {
+    output = report_on(sample)
+    facts = model.reachable(sample)
+    var lines = section(output, "Moves and overlays that need attention")
+    for operation in sample.operations {
+      carried = operation.byte_pairs().size
+      written = if operation.is_overlay { carried } else { operation.target.size() }
+      split = split_numbers(sample, facts, operation.source, carried)
+        + split_numbers(sample, facts, operation.target, carried)
+        + split_numbers(sample, facts, operation.target, written)
+      fed = fed_numbers(sample, facts, operation)
+      start = "line {operation.line}: {sample.text.lines()[operation.line - 1]}"
+      if not split.is_empty() {
+        expect_next(edit lines, "{start}: covers only part of the number at ", split)
+      } else if not fed.is_empty() {
+        expect_next(edit lines, "{start}: fills the number at ", fed)
+      }
+    }
+
+    expect lines == []
+  })
+}
+
+test "the slices and files that are printed have the right new bounds and lengths" (seed: u32) {
+  for_samples(seed, sample => {
+    output = report_on(sample)
+    facts = model.reachable(sample)
+    cut = read_cuts(output)
+
+    var lines = section(output, "Slices that need attention")
+    for slice in sample.slices {
+      offsets = model.new_offsets(sample, facts, cut, slice.record)
+      (name, some(bounds)) = slice.text.cut('(') else panic("a slice has bounds")
+      base = offsets[slice.start + 1 - numbers(bounds)[0]]
+      changed =
+        "{name}({offsets[slice.start] - base + 1}:{offsets[slice.end] - offsets[slice.start]})"
+      split = split_numbers(sample, facts, slice, slice.size())
+      start = "line {slice.line}: {slice.text}"
+      if not split.is_empty() {
+        expect_next(edit lines, "{start} cuts the number at ", split)
+      } else if changed != slice.text {
+        expect lines.remove(0) == "{start} becomes {changed}"
+      } else if facts.any(fact => fact.0 == slice.record and slice.start <= fact.1 < slice.end) {
+        expect lines.remove(0) == "{start} stays where it is, but holds part of the number"
+      }
+    }
+
+    expect lines == []
+
+    lines = section(output, "Files that need attention")
+    for record in 0..sample.records.size {
+      size = sample.record_size(record)
+      if not model.whole_starts(sample, facts, record).is_empty() {
+        length = lines.remove(0)
+          .trim_prefix("FILE{record}: convert to the new layout of R{record}, length ")
+        expect printed.read_change(length)
+          == (size, model.new_offsets(sample, facts, cut, record)[size])
+      } else if facts.any(fact => fact.0 == record) {
+        expect lines.remove(0)
+          == "FILE{record}: R{record} keeps its layout, but holds part of the number"
+      }
+    }
+
+    expect lines == []
   })
 }

@@ -3,7 +3,10 @@
 import random
 
 pub data SampleField { name: Text, is_named: Bool, start: Int, end: Int }
-pub data Place { text: Text, record: Int, start: Int, end: Int, is_slice: Bool = false }
+
+// Only a slice has a line.
+pub data Place { text: Text, record: Int, start: Int, end: Int, line: Int = 0 }
+
 pub data SampleOperation { line: Int, is_overlay: Bool, source: Place, target: Place }
 
 pub data Sample {
@@ -86,7 +89,7 @@ fn Sample.add_slice(edit self, edit rng: random.Rng) -> Place {
   start = base.start + rng.below(base.size())
   end = start + 1 + rng.below(base.end - start)
   text = "{base.text}({start - base.start + 1}:{end - start})"
-  slice = Place { text, record: base.record, start, end, is_slice: true }
+  slice = Place { text, record: base.record, start, end, line: @text.count("\n") + 1 }
   @slices.push(slice)
   slice
 }

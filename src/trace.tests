@@ -58,6 +58,7 @@ test "a move that shifts a record onto itself comes to an end" {
 }
 
 test "the trace finds just what following single bytes finds" (seed: u32) {
+  set_time_limit(120s)  // With --coverage, it also tries the trace's claims on each call.
   for_samples(seed, sample => {
     result = trace_text(sample.text, number_name)
     var facts = Set<(Int, Int, Int)>()
