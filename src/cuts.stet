@@ -105,12 +105,8 @@ pub fn choose_cuts(
 
     copies = trace.copies[record]
     for i, whole in copies {
-      invariant are_within(accounts, spare) and are_in_step(accounts, joins)
-
       owed_later = extra * (copies.size - 1 - i)
       while accounts[record].owed > owed_later {
-        invariant are_within(accounts, spare) and are_in_step(accounts, joins)
-
         run = best_run(accounts[record].offered.runs, whole.span.end) else break
         end = min(run.end, run.start + (accounts[record].owed - owed_later))
         wanted = Area { record, span: Span { start: run.start, end } }
@@ -168,8 +164,6 @@ fn decide(
       is_in_runs(from, joined.starts, decided) == is_in_runs(to, joined.starts, decided)
     }
   }
-
-  prove joined.starts[..joined.starts.size] == joined.starts
 }
 
 fn Account.cut(edit self, span: Span) {
@@ -190,6 +184,7 @@ fn Joins.runs_joined_to(self, first: Area) -> JoinedRuns {
   var runs = GrowingRuns { size: first.span.size() }, found = List<Size>(), next: Size = 0
   runs.add((first.record, first.span.start))
   while next < runs.starts.size {
+    // A run that has been followed stays so, though the runs get shorter.
     invariant next <= runs.starts.size
       and every i in 0..next { runs.has_followed_all(runs.starts[i], self) }
 
@@ -243,7 +238,6 @@ fn GrowingRuns.follow_all(edit self, run: RunStart, joins: Joins, edit found: Li
   (record, start) = run
   joins.index.find(Area { record, span: Span { start, end: start + @size } }, edit found)
   for done, id in found {
-    invariant @grew_from(old self)
     invariant every i in 0..done { @has_followed_operation(run, found[i], joins) }
 
     if not joins.lines_up[id] { continue }

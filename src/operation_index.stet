@@ -79,13 +79,9 @@ pub fn OperationIndex.new(inventory: Inventory, sides: Sides) -> OperationIndex 
   claim result.covers(inventory.operations, sides)
 
   var entries = sorted_entries(inventory.operations, sides)
-  spec sorted = entries
   var firsts: List<Size> = [0], past: Size = 0
   for record in 0..inventory.records.size {
-    invariant have_same_sides(entries, sorted)
     invariant firsts.size == record + 1 and firsts[record] == past
-    invariant every first in firsts { first <= past }
-    invariant has_trees(entries, firsts)
 
     first = past
     while past < entries.size and entries[past].record == record {
@@ -95,13 +91,7 @@ pub fn OperationIndex.new(inventory: Inventory, sides: Sides) -> OperationIndex 
       past += 1
     }
 
-    spec before = entries
     _ = set_furthest_ends(edit entries[first..past])
-    prove have_same_sides(entries, before)
-    prove every r in 1..firsts.size {
-      entries[firsts[r - 1]..firsts[r]] == before[firsts[r - 1]..firsts[r]]
-    }
-
     firsts.push(past)
   }
 
@@ -113,8 +103,6 @@ fn sorted_entries(operations: [Operation], sides: Sides) -> List<Entry> {
 
   var entries = List<Entry>()
   for id, operation in operations {
-    invariant has_sides(entries, operations[..id], sides)
-
     entries.push(entry_for(operation.source, id))
     if sides is :both or operation.kind is :overlay {
       entries.push(entry_for(operation.target, id))

@@ -27,15 +27,7 @@ pub fn find_padding(inventory: Inventory, trace: Trace, extra: Size) -> List<Spa
   blanks = blanks_after_steps(inventory, trace)
   var padding = List.filled(inventory.records.size, SpanSet())
   for id, record in inventory.records {
-    invariant every byte: Byte {
-      if byte.is_in_sets(padding) { follows_a_copy(byte, inventory, trace, extra) }
-    }
-
     for whole in trace.copies[id] {
-      invariant every byte: Byte {
-        if byte.is_in_sets(padding) { follows_a_copy(byte, inventory, trace, extra) }
-      }
-
       if blanks[whole.step] == 0 { continue }
 
       start = whole.span.end

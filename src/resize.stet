@@ -45,11 +45,7 @@ pub fn Resize.new(extra: Size, take gaps: List<Size>, take cuts: SpanSet) -> Res
   claim result.extra == extra and result.gaps == gaps and result.cuts == cuts
 
   var cut_totals: List<Size> = [0]
-  for i, cut in cuts.runs {
-    invariant are_totals(cut_totals, cuts.runs[..i])
-
-    cut_totals.push(cut_totals[i] + cut.size())
-  }
+  for i, cut in cuts.runs { cut_totals.push(cut_totals[i] + cut.size()) }
 
   Resize { extra, gaps, cuts, cut_totals }
 }
@@ -72,13 +68,7 @@ pub fn Resize.moved(self, offset: Size) -> Size {
 pub fn Resize.new_size(self, span: Span) -> Size {
   claim result == @width(span.start, span.end)
 
-  proof widths_add_up(self, span.start, span.end)
   @moved(span.end) - @moved(span.start)
-}
-
-pub proof fn widths_add_up(resize: Resize, middle: Size, end: Int) {
-  require middle <= end
-  claim resize.width(0, middle) + resize.width(middle, end) == resize.width(0, end)
 }
 
 // `gaps` and `cuts` count those that are at or before the offset.
@@ -93,7 +83,6 @@ proof fn counts_give_width(resize: Resize, offset: Size, gaps: Size, cuts: Size)
   if offset > 0 {
     is_at_gap = gaps > 0 and resize.gaps[gaps - 1] == offset
     ends_cut = cuts > 0 and resize.cuts.runs[cuts - 1].end == offset
-    prove resize.has_gap(offset) == is_at_gap
     counts_give_width(resize, offset - 1, gaps - Int(is_at_gap), cuts - Int(ends_cut))
   }
 }

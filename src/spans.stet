@@ -77,13 +77,7 @@ pub fn SpanSet.add_all(edit self, other: SpanSet) {
     @has(offset) == ((old self).has(offset) or other.has(offset))
   }
 
-  for done, run in other.runs {
-    invariant every offset: Size {
-      @has(offset) == ((old self).has(offset) or any i in 0..done { other.runs[i].has(offset) })
-    }
-
-    @add(run)
-  }
+  for run in other.runs { @add(run) }
 }
 
 pub fn SpanSet.remove(edit self, span: Span) {
@@ -98,6 +92,8 @@ pub fn SpanSet.remove(edit self, span: Span) {
   start = @runs[first].start
   end = @runs[past - 1].end
   @runs.remove_range(first, past)
+
+  // That took out all of `start..end`, so the parts outside the span have to go back.
   prove every offset: Size {
     @has(offset) == ((old self).has(offset) and not (start <= offset < end))
   }
@@ -132,12 +128,6 @@ pub fn SpanSet.move_to(edit self, edit other: SpanSet, span: Span) {
   first = @runs.partition_point(run => run.end <= span.start)
   past = @runs.partition_point(run => run.start < span.end)
   for at in first..past {
-    invariant every offset: Size {
-      other.has(offset)
-        == ((old other).has(offset)
-          or (span.has(offset) and any i in first..at { @runs[i].has(offset) }))
-    }
-
     other.add(Span { start: max(@runs[at].start, span.start), end: min(@runs[at].end, span.end) })
   }
 

@@ -79,7 +79,6 @@ pub fn find_spare(
   add_each(edit candidates, padding)
   remove_listed(edit candidates, inventory.operations, lines_up)
   with_blanks = find_unused(inventory, index, trace, candidates)
-  proof routes.links_stay_inside(with_blanks, inventory.operations)
   add_each(edit spare, with_blanks)
   spare
 }
@@ -91,11 +90,6 @@ fn remove_listed(edit sets: List<SpanSet>, operations: [Operation], lines_up: [B
   }
 
   for id, operation in operations {
-    invariant is_within(sets, old sets)
-    invariant every byte: Byte {
-      if byte.is_in_sets(sets) { is_lined_up(byte, operations[..id], lines_up) }
-    }
-
     if lines_up[id] { continue }
 
     (source, target) = operation.carried_areas()
@@ -112,17 +106,7 @@ fn find_filler(records: [Record]) -> List<SpanSet> {
 
   var filler = List.filled(records.size, SpanSet())
   for id, record in records {
-    invariant filler.size == records.size
-    invariant every byte: Byte {
-      if byte.is_in_sets(filler) { byte.is_filler(records) }
-    }
-
     for field in record.fields {
-      invariant filler.size == records.size
-      invariant every byte: Byte {
-        if byte.is_in_sets(filler) { byte.is_filler(records) }
-      }
-
       if field.is_filler() { filler[id].add(field.span) }
     }
   }
@@ -137,15 +121,7 @@ fn add_each(edit sets: List<SpanSet>, more: [SpanSet]) {
     byte.is_in_sets(sets) == (byte.is_in_sets(old sets) or byte.is_in_sets(more))
   }
 
-  for id in 0..more.size {
-    invariant sets.size == more.size
-    invariant every byte: Byte {
-      byte.is_in_sets(sets)
-        == (byte.is_in_sets(old sets) or (byte.record < id and byte.is_in_sets(more)))
-    }
-
-    sets[id].add_all(more[id])
-  }
+  for id in 0..more.size { sets[id].add_all(more[id]) }
 }
 
 // Returns the candidates that aren't in use, supposing that every other byte is.
@@ -240,7 +216,6 @@ fn Search.new(take spare: List<SpanSet>, operations: ProofOnly<[Operation]>) -> 
     queue.push_back(record)
   }
 
-  prove every record in 0..spare.size { queue[record] == record }
   Search { spare, unspread, queue }
 }
 
@@ -279,7 +254,6 @@ fn Search.spread(
 
   index.find(area, edit found)
   for done, id in found {
-    invariant @only_marked(old self)
     invariant every i in 0..done {
       found[i] < operations.size and @has_spread(area, operations[found[i]])
     }

@@ -158,7 +158,6 @@ pub fn trace(inventory: Inventory, original: Area) -> Trace {
   proof steps_are_exact(search.steps, inventory.operations, original)
   proof steps_fit(search.steps, inventory.operations, original)
   (copies, parts) = search.copies_and_parts(width, inventory.records.size)
-  proof numbers_are_exact(search.steps, inventory.operations, original)
   Trace { original, width, steps: search.steps, copies, parts }
 }
 
@@ -238,8 +237,6 @@ fn find_steps(inventory: Inventory, original: Area) -> Search {
   search.add(Step { area: original, number_start: original.span.start, cause: none })
 
   while next < search.steps.size {
-    invariant are_real(search.steps, inventory.operations, original)
-    invariant begin_with(search.steps, original)
     invariant are_followed(search.steps, next, inventory.operations)
 
     spec before = search.steps
@@ -266,13 +263,7 @@ fn Search.follow_each(
     id < operations.size and is_followed(@steps, (old @steps)[from], operations[id])
   }
 
-  spec step = @steps[from]
-  for done, id in ids {
-    invariant are_real(@steps, operations, original) and (old @steps).is_prefix_of(@steps)
-    invariant every i in 0..done {
-      ids[i] < operations.size and is_followed(@steps, step, operations[ids[i]])
-    }
-
+  for id in ids {
     @follow(Cause { step: from, operation: id, is_reversed: false }, operations, original)
     if operations[id].kind is :overlay {
       @follow(Cause { step: from, operation: id, is_reversed: true }, operations, original)

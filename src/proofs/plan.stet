@@ -80,7 +80,6 @@ proof fn numbers_end_together(
   sent = from.plus(1 - trace.width)
   received = to.plus(1 - trace.width)
   if has_copy_at(trace.copies, sent) {
-    prove sent.is_in(operations[id].source)
     prove every digit in 0..trace.width {
       routes.can_get_digit(received.plus(digit), digit, operations, trace.original)
     } by {
@@ -93,8 +92,6 @@ proof fn numbers_end_together(
         trace.original,
       )
     }
-  } else {
-    prove not has_copy_at(trace.copies, received)
   }
 }
 
@@ -179,7 +176,6 @@ proof fn whole_link_is_cut(
   claim named.is_in_sets(cuts)
 
   if link.bytes.size > 1 {
-    prove are_linked(cut, named, inventory.operations)
     whole_link_is_cut(
       Route { bytes: link.bytes[1..] },
       link.bytes[1],

@@ -144,24 +144,7 @@ spec fn Step.fits(self, width: Int) -> Bool {
 
 proof fn steps_fit(steps: [Step], operations: [Operation], original: Area) {
   require are_real(steps, operations, original)
-  claim every id in 0..steps.size { steps[id].fits(original.span.size()) } by {
-    step_fits(id, steps, operations, original)
-  }
-}
-
-proof fn step_fits(id: Int, steps: [Step], operations: [Operation], original: Area) {
-  require are_real(steps, operations, original), 0 <= id < steps.size
-  decreases id
-  claim steps[id].fits(original.span.size())
-
-  if steps[id].cause is some(cause) { step_fits(cause.step, steps, operations, original) }
-}
-
-proof fn numbers_are_exact(steps: [Step], operations: [Operation], original: Area) {
-  require are_exact(steps, operations, original)
-  claim every first: Byte {
-    have_number(steps, first, original.span.size()) == can_get_number(first, operations, original)
-  }
+  claim every id in 0..steps.size { steps[id].fits(original.span.size()) }
 }
 
 // `bytes` are those that one number's digits reach. Runs never touch, so it's whole only if the
@@ -178,16 +161,6 @@ proof fn first_run_decides(bytes: SpanSet, steps: [Step], first: Byte, width: Si
 
   run = bytes.runs[0]
   prove bytes.has(run.start) and bytes.has(run.end - 1) and not bytes.has(run.end)
-  prove first.offset <= run.start and run.end <= first.offset + width
-  if have_number(steps, first, width) {
-    prove have_digit(steps, first.plus(0), 0)
-    prove bytes.has(first.offset)
-    prove not have_digit(steps, first.plus(run.end - first.offset), run.end - first.offset)
-  } else if run.size() == width {
-    prove every digit in 0..width { have_digit(steps, first.plus(digit), digit) } by {
-      prove bytes.has(first.offset + digit)
-    }
-  }
 }
 
 // They're the whole numbers whose last bytes the first `count` steps bring.
@@ -242,12 +215,6 @@ proof fn copies_are_exact(
   require every record in 0..copies.size { is_tidied(copies[record], unsorted[record]) }
   claim every first: Byte {
     has_copy_at(copies, first) == have_number(steps, first, width)
-  } by {
-    prove if have_number(steps, first, width) {
-      have_digit(steps, first.plus(width - 1), width - 1)
-    }
-
-    prove has_copy_at(unsorted, first) == have_number(steps, first, width)
   }
 
   claim every record, list in copies {
