@@ -9,6 +9,8 @@ import ./routes { Byte, is_closed, lands_on }
 import ./spans { Span, SpanSet }
 import ./trace { Trace }
 
+part proofs/cuts
+
 // The operations that will still line up, which are all but those that are listed for attention.
 data Joins { inventory: read Inventory, index: read OperationIndex, lines_up: [Bool] }
 
@@ -22,53 +24,6 @@ data JoinedRuns { starts: List<RunStart>, size: Size }
 // One record's share. `owed` is how much it would still grow, and `offered` has its spare bytes
 // that haven't been decided yet.
 data Account { owed: Size, offered: SpanSet, cuts: SpanSet }
-
-spec fn Account.is_within(self, spare: SpanSet) -> Bool {
-  @offered.is_within(spare) and @cuts.is_within(spare)
-}
-
-spec fn are_within(accounts: [Account], spare: [SpanSet]) -> Bool {
-  accounts.size == spare.size and every i in 0..spare.size { accounts[i].is_within(spare[i]) }
-}
-
-spec fn is_offered(byte: Byte, accounts: [Account]) -> Bool {
-  0 <= byte.record < accounts.size and accounts[byte.record].offered.has(byte.offset)
-}
-
-spec fn is_cut(byte: Byte, accounts: [Account]) -> Bool {
-  0 <= byte.record < accounts.size and accounts[byte.record].cuts.has(byte.offset)
-}
-
-spec fn Joins.tie(self, from: Byte, to: Byte) -> Bool {
-  any id, operation in @inventory.operations {
-    @lines_up.get(id) == true and lands_on(operation.source, operation.target, from, to)
-  }
-}
-
-// Bytes that are tied together have been treated alike.
-spec fn are_in_step(accounts: [Account], joins: Joins) -> Bool {
-  every from: Byte, to: Byte {
-    if joins.tie(from, to) {
-      is_offered(from, accounts) == is_offered(to, accounts)
-        and is_cut(from, accounts) == is_cut(to, accounts)
-    }
-  }
-}
-
-spec fn is_in_runs(byte: Byte, starts: [RunStart], size: Int) -> Bool {
-  any start in starts {
-    byte.record == start.0 and start.1 <= byte.offset < start.1 + size
-  }
-}
-
-// However many bytes are taken from the front of each run, none is tied to one that's left.
-spec fn JoinedRuns.is_complete(self, joins: Joins) -> Bool {
-  every size: Size, from: Byte, to: Byte {
-    if size <= @size and joins.tie(from, to) {
-      is_in_runs(from, @starts, size) == is_in_runs(to, @starts, size)
-    }
-  }
-}
 
 // Returns the bytes to cut from each record. No record gets shorter.
 pub fn choose_cuts(
@@ -203,34 +158,6 @@ fn Joins.runs_joined_to(self, first: Area) -> JoinedRuns {
 type GrowingRuns { starts: List<RunStart> = [], seen: Set<RunStart> = Set(), size: Size }
   claim every start in @seen { @starts.has(start) }
 
-spec fn GrowingRuns.grew_from(self, before: GrowingRuns) -> Bool {
-  before.starts.is_prefix_of(@starts) and @size <= before.size
-}
-
-// The run is clear of `near`, or else it's inside it, and its match in `far` is one of the runs.
-spec fn GrowingRuns.has_followed(self, run: RunStart, near: Area, far: Area) -> Bool {
-  (record, start) = run
-  end = min(near.span.end, near.span.start + (far.span.end - far.span.start))
-  near.record != record
-    or end <= start
-    or start + @size <= near.span.start
-    or (near.span.start <= start and any other in @starts {
-      other.0 == far.record and other.1 == far.span.start + (start - near.span.start)
-    })
-}
-
-spec fn GrowingRuns.has_followed_operation(self, run: RunStart, id: Int, joins: Joins) -> Bool {
-  operation = joins.inventory.operations.get(id) else return true
-  if joins.lines_up.get(id) == true {
-    @has_followed(run, operation.source, operation.target)
-      and @has_followed(run, operation.target, operation.source)
-  }
-}
-
-spec fn GrowingRuns.has_followed_all(self, run: RunStart, joins: Joins) -> Bool {
-  every id in 0..joins.inventory.operations.size { @has_followed_operation(run, id, joins) }
-}
-
 fn GrowingRuns.follow_all(edit self, run: RunStart, joins: Joins, edit found: List<Size>) {
   proved require joins.index.covers(joins.inventory.operations, :both)
   claim @grew_from(old self) and @has_followed_all(run, joins)
@@ -266,13 +193,4 @@ fn GrowingRuns.add(edit self, run: RunStart) {
   claim @grew_from(old self) and @starts.has(run)
 
   if @seen.add(run) { @starts.push(run) }
-}
-
-proof fn followed_runs_are_complete(runs: GrowingRuns, joins: Joins) {
-  require every run in runs.starts { runs.has_followed_all(run, joins) }
-  claim every size: Size, from: Byte, to: Byte {
-    if size <= runs.size and joins.tie(from, to) {
-      is_in_runs(from, runs.starts, size) == is_in_runs(to, runs.starts, size)
-    }
-  }
 }

@@ -9,6 +9,8 @@ import ./routes { Byte, are_linked, is_closed, joins }
 import ./spans { Span, SpanSet }
 import ./trace { Trace }
 
+part proofs/spare
+
 // `spare` only shrinks. `unspread` has each record's bytes that are known to be in use but haven't
 // been followed yet, and `queue` has the records that have any. Gathering them by record merges
 // neighboring runs, so a buffer that many records fill looks through its operations less often.
@@ -23,12 +25,6 @@ pub spec fn is_unused(sets: [SpanSet], inventory: Inventory, trace: Trace) -> Bo
   }
 }
 
-spec fn is_within(sets: [SpanSet], others: [SpanSet]) -> Bool {
-  sets.size == others.size and every byte: Byte {
-    if byte.is_in_sets(sets) { byte.is_in_sets(others) }
-  }
-}
-
 // Only operations that line up carry this byte, or carry anything to it.
 pub spec fn is_lined_up(byte: Byte, operations: [Operation], lines_up: [Bool]) -> Bool {
   every id, operation in operations {
@@ -38,7 +34,7 @@ pub spec fn is_lined_up(byte: Byte, operations: [Operation], lines_up: [Bool]) -
   }
 }
 
-// That's so of each spare byte that's linked to a named field.
+// No listed operation carries a spare byte that's linked to a named field.
 pub spec fn blanks_line_up(spare: [SpanSet], inventory: Inventory, lines_up: [Bool]) -> Bool {
   every byte: Byte, named: Byte {
     if byte.is_in_sets(spare)
@@ -163,44 +159,6 @@ fn find_unused(
   search.spare
 }
 
-spec fn Search.has_marked(self, area: Area) -> Bool {
-  every byte: Byte {
-    if byte.is_in(area) { not byte.is_in_sets(@spare) }
-  }
-}
-
-// The byte is in use, and no longer waits to be followed.
-spec fn Search.is_done_with(self, byte: Byte) -> Bool {
-  not byte.is_in_sets(@spare) and not byte.is_in_sets(@unspread)
-}
-
-spec fn Search.is_queued(self) -> Bool {
-  every record, bytes in @unspread {
-    bytes.runs.size == 0 or any queued in @queue { queued == record }
-  }
-}
-
-spec fn Search.is_on_track(self, operations: [Operation]) -> Bool {
-  @is_queued() and every operation in operations {
-    every a: Byte, b: Byte {
-      if joins(operation, a, b) and @is_done_with(a) { not b.is_in_sets(@spare) }
-    }
-  }
-}
-
-// The only change since `before` is that more bytes are in use, and wait to be followed.
-spec fn Search.only_marked(self, before: Search) -> Bool {
-  @is_queued()
-    and is_within(@spare, before.spare)
-    and every byte: Byte { @is_done_with(byte) == before.is_done_with(byte) }
-}
-
-spec fn Search.has_spread(self, area: Area, operation: Operation) -> Bool {
-  every a: Byte, b: Byte {
-    if a.is_in(area) and joins(operation, a, b) { not b.is_in_sets(@spare) }
-  }
-}
-
 fn Search.new(take spare: List<SpanSet>, operations: ProofOnly<[Operation]>) -> Search {
   proved require every operation in operations {
     operation.source.record < spare.size and operation.target.record < spare.size
@@ -229,7 +187,7 @@ fn Search.spread_next(
   proved require @is_on_track(operations), index.covers(operations, :both)
   claim @is_on_track(operations) and is_within(@spare, old @spare)
 
-  record = @queue.pop_front() else return
+  record = @queue.pop_front() else panic("the caller has looked at the queue")
   runs = replace(edit @unspread[record], SpanSet()).runs
   spec before = self
   for done, span in runs {

@@ -122,7 +122,7 @@ pub spec fn Trace.is_exact(self, operations: [Operation]) -> Bool {
   }
 }
 
-// `parts` has just the bytes that get a digit whose number doesn't all arrive.
+// `parts` has just the bytes of those `steps` whose number isn't whole, even with `all_steps`.
 spec fn are_parts(parts: [SpanSet], steps: [Step], all_steps: [Step], width: Int) -> Bool {
   every byte: Byte {
     byte.is_in_sets(parts) == any step in steps {

@@ -1,6 +1,7 @@
 // Why the trace is exact.
 part of trace
 
+// `reached` has just the bytes of the steps.
 spec fn is_recorded(steps: [Step], reached: Reached) -> Bool {
   every record: RecordId, number_start: Int, offset: Size {
     (reached.get((record, number_start)) is some(bytes) and bytes.has(offset))

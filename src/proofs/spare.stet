@@ -1,0 +1,48 @@
+// What holds as the search for bytes in use goes on.
+part of spare
+
+spec fn is_within(sets: [SpanSet], others: [SpanSet]) -> Bool {
+  sets.size == others.size and every byte: Byte {
+    if byte.is_in_sets(sets) { byte.is_in_sets(others) }
+  }
+}
+
+spec fn Search.has_marked(self, area: Area) -> Bool {
+  every byte: Byte {
+    if byte.is_in(area) { not byte.is_in_sets(@spare) }
+  }
+}
+
+// The byte is in use, and no longer waits to be followed.
+spec fn Search.is_done_with(self, byte: Byte) -> Bool {
+  not byte.is_in_sets(@spare) and not byte.is_in_sets(@unspread)
+}
+
+spec fn Search.is_queued(self) -> Bool {
+  every record, bytes in @unspread {
+    bytes.runs.size == 0 or any queued in @queue { queued == record }
+  }
+}
+
+// No byte that the search is done with is joined to a spare one.
+spec fn Search.is_on_track(self, operations: [Operation]) -> Bool {
+  @is_queued() and every operation in operations {
+    every a: Byte, b: Byte {
+      if joins(operation, a, b) and @is_done_with(a) { not b.is_in_sets(@spare) }
+    }
+  }
+}
+
+// The only change since `before` is that more bytes are in use, and wait to be followed.
+spec fn Search.only_marked(self, before: Search) -> Bool {
+  @is_queued()
+    and is_within(@spare, before.spare)
+    and every byte: Byte { @is_done_with(byte) == before.is_done_with(byte) }
+}
+
+// Each byte that the operation joins to the area is known to be in use.
+spec fn Search.has_spread(self, area: Area, operation: Operation) -> Bool {
+  every a: Byte, b: Byte {
+    if a.is_in(area) and joins(operation, a, b) { not b.is_in_sets(@spare) }
+  }
+}
