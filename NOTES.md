@@ -11,6 +11,9 @@
   one with its last byte grows.
 - **What is meaningful data?** We take every byte of a named field or of a slice, and every byte
   that a chain of operations links to one, in either direction.
+- **Should an operation be listed if a group that it names shrinks to nothing?** A group that's all
+  spare filler can. Its layout then shows a width of 0, and the operation isn't listed, since no
+  data goes astray.
 
 ## Rules that must always hold
 1. Every place that the number can reach is found.

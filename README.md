@@ -56,20 +56,42 @@ Names are made of letters, digits, `-` and `_`, and their case matters.
 
 ## What's proved and what's tested
 
+The numbers are those of the rules in NOTES.md. [src/routes.stet](src/routes.stet) and
+[src/rules.stet](src/rules.stet) say what they mean, a byte at a time.
+
 Proved, for every inventory once it has been read:
-- Each place in the trace is the original, or a listed operation carries those very bytes to it from
-  an earlier place. No chain goes backward through a move.
-- Each whole copy that the trace reports has such a chain to its last byte, which is where the new
-  bytes go. So sharing a record with the number is never enough.
-- The bytes chosen for cutting are among those that were found to be spare.
+1. The trace has each byte of the number wherever some sequence of operations can take it, and
+   nowhere else. The whole copies are just the places that all of its bytes can reach, in order.
+   Each has the number's width, and gets the new bytes at its end.
+2. Each place in the trace is the original, or an operation in the inventory carries those very
+   bytes to it from an earlier place. No chain goes backward through a move. Each whole copy has
+   such a chain to its last byte.
+3. In the new layouts, a field, a group or a record is wider only if a whole number can end in it.
+   Each new position and width is what you get by counting the bytes that are kept and added.
+4. Take a byte that's given up, or any byte that operations link it to, in either direction. The
+   number can't reach it, no slice has it, and no named field keeps it. A named field gives up only
+   the bytes that a number ending in it grows into, and never gets narrower.
+5. An operation that isn't listed puts each byte where it did before, unless both sides give that
+   byte up, and carries the new bytes too. It never overwrites or blanks just part of a whole copy.
+6. A slice is left to you just when it cuts through a whole copy. Any other picks out the same data
+   as before, with its new bounds if it's given some. A file is listed if its record gains or loses
+   a byte. A slice or a file that gets a part of the number is listed.
+
+The proofs begin after the inventory and the arguments are read, and stop before the report is
+written: "listed" above is the decision to list. They don't say that a run ends, or can't panic.
 
 Only tested, on examples and against byte-by-byte models on random inventories:
-- No place is missed, and a whole copy has all of the number's bytes.
-- The bytes found to be spare carry no meaningful data.
-- The new widths and offsets are right, an operation that isn't listed still lines up, and the right
-  slices and files are listed.
+- The printed report. Tests read it back, run its chains, and check its places, positions, widths
+  and attention lists.
+- The bytes that a named field gives up are ones that a move fills with blanks.
+- All the spare filler is found, a record that no operation names uses all that it needs, and no
+  record gets shorter. A plan that used no filler would pass the proofs.
+- No operation, slice or file is listed without need.
 
-Reading the inventory and wording the report are tested on examples.
+Only tested on examples: the arguments, the messages for a mistake in the inventory, which filler
+is chosen, and that joined records and padded fields use their spare bytes at all.
+
+Checked on every run: a record's fields follow one another, and operations name records that exist.
 
 ## Speed
 
