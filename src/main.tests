@@ -43,6 +43,15 @@ test "each failure has its message and exit code" with scenarios {
   })
 }
 
+test "the first line says so if the field gets wider than was asked" {
+  // Two layouts share a buffer, and have the number in different places.
+  text =
+    samples.expand("A K:4 N:8; B M:8 X:4; W filler:12; move A.N to B.M; move B to W; move W to A")
+
+  expect analyze(text, "A.N", 10).lines()[0]
+    == "A.N grows from 8 to 12 bytes, not 10, since overlapping copies of the number end in it."
+}
+
 test "a long chain refers to the chain before it" {
   var text = ""
   for i in 0..=7 { text.add("record R{i}\nX 1\nend\n") }
