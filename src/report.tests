@@ -105,6 +105,21 @@ test "the printed positions and widths are those of the bytes laid out again" (s
   })
 }
 
+test "the first line agrees with the layout, and warns of a width that wasn't asked for" (
+  seed: u32,
+) {
+  for_samples(seed, sample => {
+    output = report_on(sample)
+    row = read_layouts(output)[0].rows.first_where(each => each.name == "F0")
+      else panic("R0 always changes")
+    (before, after) = row.width
+    asked = before + sample.extra
+    stated = numbers(output.lines()[0].trim_prefix(number_name))
+    expect stated[..2] == [before, after]
+    expect stated.has(asked) and output.lines()[0].contains(", not ") == (after != asked)
+  })
+}
+
 test "a field's notes name a place for each number that ends in it" (seed: u32) {
   for_samples(seed, sample => {
     output = report_on(sample)
