@@ -42,6 +42,8 @@ Names are made of letters, digits, `-` and `_`, and their case matters.
 
 ## The report
 
+- **The first line** gives the field's new width. It warns you if that's more than you asked for,
+  as it can be when layouts with the number in different places share a buffer.
 - **Where the number goes** numbers each place, and gives the chain of operations that leads to it
   from the original. A chain of over six operations refers to the chain of the place before it.
 - **New layouts** has each record that changes, with `old -> new` positions and widths. A field

@@ -39,7 +39,7 @@ pub fn analyze(text: Str, field: Str, width: Size) -> Text {
     fail bad_request("record {e.record} would be longer than {Size.largest()} bytes")
   }
 
-  "{field} grows from {old_width} to {width} bytes.\n\n" + report(inventory, reach, resizes)
+  report(field, inventory, reach, resizes)
 }
 
 fn run(options: Options) {

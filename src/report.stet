@@ -6,8 +6,8 @@ import ./resize { Resize }
 import ./spans { Span, overlapping }
 import ./trace { Step, Trace, WholeCopy }
 
-pub fn report(inventory: Inventory, trace: Trace, resizes: [Resize]) -> Text {
-  var out = ""
+pub fn report(field: Str, inventory: Inventory, trace: Trace, resizes: [Resize]) -> Text {
+  var out = "{headline(field, trace.original.span, resizes[trace.original.record])}\n\n"
   add_places(edit out, inventory, trace)
 
   out.add("\nNew layouts\n")
@@ -19,6 +19,15 @@ pub fn report(inventory: Inventory, trace: Trace, resizes: [Resize]) -> Text {
   add_section(edit out, "Slices that need attention", slice_lines(inventory, trace, resizes))
   add_section(edit out, "Files that need attention", file_lines(inventory, trace, resizes))
   out
+}
+
+fn headline(field: Str, span: Span, resize: Resize) -> Text {
+  asked = span.size() + resize.extra
+  width = resize.new_size(span)
+  growth = "{field} grows from {span.size()} to {width} bytes"
+  if width == asked { return "{growth}." }
+
+  "{growth}, not {asked}, since overlapping copies of the number end in it."
 }
 
 fn slice_text(name: Str, span: Span) -> Text { "{name}({span.start + 1}:{span.size()})" }
