@@ -38,6 +38,12 @@ test "a file from Windows reads the same" {
   expect parse("\u{feff}record A\r\n\tX\t2\r\nend\r\n").find("A.X") == area(0, 0, 2)
 }
 
+test "a line break of another kind can't hide a statement in a comment" {
+  ending = each("\r", "\u{85}", "\u{2028}", "\u{2029}")
+  expect mistake_in("record A\nX 1\nend\n# The moves.{ending}move A to A{ending}")
+    == "4: this line has a line break that isn't LF or CR LF"
+}
+
 test "a mistake in a layout is reported with its line" {
   expect mistake_in("record A\nX 1") == "1: record A has no 'end'"
   expect mistake_in("record A\nX 1\nrecord B\nX 1\nend") == "1: record A has no 'end'"
