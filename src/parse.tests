@@ -1,3 +1,6 @@
+import random
+import ./samples { for_samples }
+
 fn area(record: Size, start: Size, end: Size) -> Area { Area { record, span: Span { start, end } } }
 
 fn mistake_in(text: Str) -> Text {
@@ -42,6 +45,32 @@ test "a line break of another kind can't hide a statement in a comment" {
   ending = each("\r", "\u{85}", "\u{2028}", "\u{2029}")
   expect mistake_in("record A\nX 1\nend\n# The moves.{ending}move A to A{ending}")
     == "4: this line has a line break that isn't LF or CR LF"
+}
+
+test "whatever ends a line, the inventory is read in full or else refused" (seed: u32) {
+  var rng = random.new(Int(seed))
+  for_samples(seed, sample => {
+    ending = ["\n", "\r\n", "\r", "\u{b}", "\u{c}", "\u{85}", "\u{2028}", "\u{2029}"][rng.below(8)]
+    lines = sample.text.lines()
+    odd_line = rng.below(lines.size)
+    var text = ""
+    for i, line in lines {
+      text.add(line)
+      if rng.chance(0.5) { text.add("  # A note.") }
+      text.add(if i == odd_line { ending } else { "\n" })
+    }
+
+    inventory = parse(text) catch _ {
+      expect not ending.ends_with("\n")
+      return
+    }
+
+    expect inventory.records.map(record => record.fields.size)
+      == sample.records.map(fields => fields.size)
+    expect inventory.operations.size == sample.operations.size
+    expect inventory.slices.size == sample.slices.size
+    expect inventory.files.size == sample.records.size
+  })
 }
 
 test "a mistake in a layout is reported with its line" {
