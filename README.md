@@ -38,7 +38,8 @@ read, and 3 if output was lost.
 
 Each side of a move or an overlay is `RECORD`, `RECORD.FIELD` or `RECORD.GROUP`, or a slice of one,
 written `(POSITION:LENGTH)` with positions from 1. Records and statements can come in any order.
-Names are made of letters, digits, `-` and `_`, and their case matters.
+Names are made of letters, digits, `-` and `_`, and their case matters. Lines end with LF or CR LF,
+and any other line break inside one is a mistake, even in a comment.
 
 ## The report
 

@@ -9,9 +9,18 @@ data Line { number: Int, text: Str }
 
 fn Line.mistake(self, take message: Text) -> Mistake { Mistake { line: @number, message } }
 
+// An editor may begin a new line at one of these, so a comment would hide what follows it.
+fn is_other_line_break(c: Char) -> Bool {
+  c is '\r' | '\u{b}' | '\u{c}' | '\u{85}' | '\u{2028}' | '\u{2029}'
+}
+
 fn read_lines(text: Str) -> List<Line> {
   var lines = List<Line>()
   for index, line in text.lines() {
+    if line.trim().chars.any(is_other_line_break) {
+      fail Mistake { line: index + 1, message: "this line has a line break that isn't LF or CR LF" }
+    }
+
     code = line.cut('#').0.trim()
     if not code.is_empty() { lines.push(Line { number: index + 1, text: code }) }
   }

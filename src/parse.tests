@@ -41,6 +41,10 @@ test "a file from Windows reads the same" {
   expect parse("\u{feff}record A\r\n\tX\t2\r\nend\r\n").find("A.X") == area(0, 0, 2)
 }
 
+test "a page break, or one CR too many, is just white space at either end of a line" {
+  expect parse("\u{c}record A\r\r\nX 2 # A note.\r\r\n\u{c}\nend").find("A.X") == area(0, 0, 2)
+}
+
 test "a line break of another kind can't hide a statement in a comment" {
   ending = each("\r", "\u{85}", "\u{2028}", "\u{2029}")
   expect mistake_in("record A\nX 1\nend\n# The moves.{ending}move A to A{ending}")
