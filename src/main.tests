@@ -1,6 +1,7 @@
 // These tests run the real main on a simulated machine.
 import tasks
 import server/scenarios { CommandResult, run_command, start_command, write_file }
+import ./printed
 import ./samples
 
 const bank: [u8] = embed "../examples/bank.txt"
@@ -94,6 +95,16 @@ test "a move that feeds the number, and a slice of a part of it, are listed" {
       none
 
     """)
+}
+
+test "an operation is listed if a group that it names shrinks to nothing" {
+  // The move on line 2 is there to blank X.
+  text =
+    samples.expand("A N:8 G[ filler:2 ]; B M:8 H[ filler:2 X:5 ]; move A.N to B.M; move A.G to B.H")
+
+  expect printed.section(analyze(text, "A.N", 10), "Moves and overlays that need attention")
+    == ["line 2: move A.G to B.H: names a group that shrinks to nothing, at A(9:2)"]
+  expect printed.section(analyze(text, "A.N", 9), "Moves and overlays that need attention") == []
 }
 
 test "damaged input doesn't hang or crash the program" (position: u16, new_byte: u8?) {
