@@ -204,6 +204,23 @@ test "the operations that are printed are those that split or feed a number" (se
   })
 }
 
+test "all that an unlisted operation names still has bytes in the printed layouts" (seed: u32) {
+  for_samples(seed, sample => {
+    output = report_on(sample)
+    listed = section(output, "Moves and overlays that need attention").map(line => numbers(line)[0])
+    for layout in read_layouts(output) {
+      for row in layout.rows.filter(row => row.width.1 == 0) {
+        name = "R{layout.record}.{row.name.trim_prefix("group ")}"
+        for operation in sample.operations {
+          if name == operation.source.text or name == operation.target.text {
+            expect listed.has(operation.line)
+          }
+        }
+      }
+    }
+  })
+}
+
 test "the slices and files that are printed have the right new bounds and lengths" (seed: u32) {
   for_samples(seed, sample => {
     output = report_on(sample)

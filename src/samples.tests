@@ -40,7 +40,7 @@ pub fn SampleOperation.byte_pairs(self) -> List<((Int, Int), (Int, Int))> {
 }
 
 // Most records embed the same few widths as a group, so that moves between them often line up.
-fn Sample.add_record(edit self, edit rng: random.Rng, body: [Int]) {
+fn Sample.add_record(edit self, edit rng: random.Rng, body: [Int], is_body_filler: Bool = false) {
   record = @records.size
   var widths = List.filled_by(rng.below(3), _ => 1 + rng.below(3))
   body_first = widths.size
@@ -53,7 +53,8 @@ fn Sample.add_record(edit self, edit rng: random.Rng, body: [Int]) {
   for i, width in widths {
     // Fields are numbered from the body's first, and its odd ones are usually filler.
     number = (i - body_first).floor_mod(widths.size)
-    is_named = (record == 0 and number == 0) or rng.chance(if number % 2 == 0 { 0.8 } else { 0.1 })
+    is_named = not (is_body_filler and body_first <= i <= body_last)
+      and ((record == 0 and number == 0) or rng.chance(if number % 2 == 0 { 0.8 } else { 0.1 }))
     if i == body_first { @text.add("group BODY\n") }
     name: Text = if is_named { "F{number}" } else { "filler" }
     @text.add("{name} {width}\n")
@@ -146,11 +147,35 @@ pub fn make_tangled_sample(seed: Int) -> Sample {
   sample
 }
 
+// Records that get the number, and have a short group that's all filler for operations to name.
+// The number then often needs all of that group.
+pub fn make_filler_group_sample(seed: Int) -> Sample {
+  var rng = random.new(seed)
+  var sample = Sample { extra: 1 + rng.below(4) }
+  body = List.filled_by(1 + rng.below(2), _ => 1 + rng.below(2))
+  sample.add_record(edit rng, body)
+  for record in 1..=2 {
+    sample.add_record(edit rng, body, is_body_filler: true)
+    target = rng.choice(sample.named_places.filter(place => place.record == record))
+      else panic("a record names itself")
+    sample.join(edit rng, sample.number(), target)
+  }
+
+  for _ in 0..1 + rng.below(2) {
+    source = sample.pick(edit rng, "BODY")
+    target = sample.pick(edit rng, if rng.chance(0.8) { "BODY" } else { "" })
+    sample.join(edit rng, source, target)
+  }
+
+  sample
+}
+
 // Runs a check on many samples. Small ones are cheap, and some cases come up once in hundreds.
 pub fn for_samples<E>(seed: u32, check: fn(Sample) fails E) {
   for i in 0..20 {
     check(make_sample(Int(seed) * 20 + i))
     check(make_tangled_sample(Int(seed) * 20 + i))
+    check(make_filler_group_sample(Int(seed) * 20 + i))
   }
 }
 
