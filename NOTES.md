@@ -11,16 +11,14 @@
   one with its last byte grows.
 - **What is meaningful data?** We take every byte of a named field or of a slice, and every byte
   that a chain of operations links to one, in either direction.
-- **Should an operation be listed if a group that it names shrinks to nothing?** A group that's all
-  spare filler can. Its layout then shows a width of 0, and the operation isn't listed, since no
-  data goes astray.
 
 ## Rules that must always hold
 1. Every place that the number can reach is found.
 2. Every affected field comes with a real chain of operations that leads from the original.
 3. No field is widened just because it shares a record with the number.
 4. Filler is consumed only if no listed operation carries meaningful data through it.
-5. In the new layouts, a move or an overlay puts each byte where it did before, or else is listed.
+5. In the new layouts, a move or an overlay puts each byte where it did before and still has both
+   its sides, or else is listed for attention.
 6. Every slice and file that the change would break is listed.
 
 ## Other rules
@@ -33,8 +31,8 @@
 - A named field is in use from end to end, even if it's only a buffer, so the filler that's moved
   through it isn't spare. Declare such a buffer as filler. The one exception is the blanks that a
   move pads the number with, on the first chain found to that field. Even those are in use if the
-  number can reach them, or if an operation that's listed for attention carries them or a byte
-  that's joined to them.
+  number can reach them, or if an operation that splits a number, or fills one from bytes that
+  aren't widened, carries them or a byte that's joined to them.
 - A record takes the first spare bytes after the number, and then the nearest run before it. It
   takes what there is even if that isn't enough, and never gets shorter.
 - Spare bytes are cut from both sides of an operation or from neither, unless that operation is

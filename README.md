@@ -50,8 +50,9 @@ and any other line break inside one is a mistake, even in a comment.
 - **New layouts** has each record that changes, with `old -> new` positions and widths. A field
   grows only if a whole copy of the number ends in it. The notes say which place that is, and which
   spare bytes are given up, by their old positions.
-- **Moves and overlays** are listed if they copy or blank only part of a number, or fill one from
-  bytes that aren't widened. The others keep working, once their slices are changed.
+- **Moves and overlays** are listed if they copy or blank only part of a whole copy, fill one from
+  bytes that aren't widened, or name a group of filler that's given up entirely. The others keep
+  working, once their slices are changed.
 - **Slices** are listed with their new bounds. One that cuts through a number is left to you.
 - **Files** are listed if their layout changes, or if they hold a part of the number.
 
@@ -75,7 +76,8 @@ Proved, for every inventory once it has been read:
    number can't reach it, no slice has it, and no named field keeps it. A named field gives up only
    the bytes that a number ending in it grows into, and never gets narrower.
 5. An operation that isn't listed puts each byte where it did before, unless both sides give that
-   byte up, and carries the new bytes too. It never overwrites or blanks just part of a whole copy.
+   byte up, and carries the new bytes too. It never overwrites or blanks just part of a whole copy,
+   and neither of its sides shrinks to nothing.
 6. A slice is left to you just when it cuts through a whole copy. Any other picks out the same data
    as before, with its new bounds if it's given some. A file is listed if its record gains or loses
    a byte. A slice or a file that gets a part of the number is listed.

@@ -2,12 +2,14 @@
 import ./inventory { Area, DataFile, FixedSlice, Operation }
 import ./resize { Resize }
 import ./routes { Byte, lands_on }
+import ./rules { new_width }
 import ./spans { Span }
 import ./trace { Trace, WholeCopy, has_copy_at }
 
 pub type OperationConcern =
   | splits(WholeCopy)  // It takes, overwrites or blanks only a part of this number.
   | feeds(WholeCopy)   // It fills this number from bytes that weren't widened.
+  | vanishes(Area)     // This side is a group of filler, and all of it is given up.
 
 // Some whole number has bytes both inside and outside the first `count` bytes of the area.
 spec fn splits_a_copy(area: Area, count: Int, trace: Trace) -> Bool {
@@ -32,8 +34,31 @@ pub spec fn keeps_numbers_whole(operation: Operation, trace: Trace) -> Bool {
     }
 }
 
+// Returns none if the operation can stay as it is in the new layouts, apart from its slices.
+pub fn operation_concern(
+  operation: Operation,
+  trace: Trace,
+  resizes: [Resize],
+) -> OperationConcern? {
+  // Rule 5. `plan` claims that such an operation lines up, and both its sides are still there.
+  claim if result is none {
+    number_concern(operation, trace) is none
+      and every side in [operation.source, operation.target] {
+        new_width(side, side.span.end - side.span.start, resizes) != 0
+      }
+  }
+
+  if number_concern(operation, trace) is some(concern) { return concern }
+
+  for side in [operation.source, operation.target] {
+    if resizes[side.record].new_size(side.span) == 0 { return :vanishes(side) }
+  }
+
+  none
+}
+
 // Returns none if the operation will carry the same data as before, and the new bytes with it.
-pub fn operation_concern(operation: Operation, trace: Trace) -> OperationConcern? {
+pub fn number_concern(operation: Operation, trace: Trace) -> OperationConcern? {
   claim if result is none { keeps_numbers_whole(operation, trace) }
 
   (source, target) = operation.carried_areas()

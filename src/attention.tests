@@ -35,7 +35,7 @@ test "just what the change would break is listed" (seed: u32) {
         or cuts_a_number(sample, facts, operation.target, size)
         or (not operation.is_overlay
           and cuts_a_number(sample, facts, operation.target, operation.target.size()))
-      concern = operation_concern(inventory.operations[id], reach)
+      concern = number_concern(inventory.operations[id], reach)
       expect (concern is some(:splits(_))) == is_cut
       if not is_cut {
         expect (concern is none) == still_lines_up(operation, resizes)
@@ -73,7 +73,7 @@ fn listed_lines(short: Str) -> List<Int> {
   inventory = parse(text)
   reach = trace(inventory, inventory.find("A.N") else panic("the test declares it"))
   inventory.operations
-    .filter(operation => operation_concern(operation, reach) is not none)
+    .filter(operation => number_concern(operation, reach) is not none)
     .map(operation => operation.line)
 }
 
@@ -102,7 +102,7 @@ test "an operation that isn't listed does the same to every byte of a number" (s
     reach = trace(inventory, inventory.find(number_name) else panic("each sample has it"))
     facts = model.reachable(sample)
     for id, operation in sample.operations {
-      if operation_concern(inventory.operations[id], reach) is not none { continue }
+      if number_concern(inventory.operations[id], reach) is not none { continue }
 
       for start in model.whole_starts(sample, facts, operation.target.record) {
         for digit in 1..sample.number().size() {

@@ -11,7 +11,7 @@ import ./trace { Trace }
 
 part proofs/cuts
 
-// The operations that will still line up, which are all but those that are listed for attention.
+// The operations that will still line up, which are all but those that split or feed a number.
 data Joins { inventory: read Inventory, index: read OperationIndex, lines_up: [Bool] }
 
 // A run's record, and the offset of its first byte.

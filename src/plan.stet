@@ -1,5 +1,5 @@
 // Proposes a new layout for each record.
-import ./attention { keeps_numbers_whole, operation_concern }
+import ./attention { keeps_numbers_whole, number_concern }
 import ./cuts { choose_cuts }
 import ./inventory { Area, Inventory, Operation, fields_are_in_order }
 import ./operation_index { OperationIndex }
@@ -33,7 +33,7 @@ pub fn plan(inventory: Inventory, trace: Trace, extra: Size) -> List<Resize> {
   claim if succeeds { keeps_named_fields(result, inventory) }
   claim if succeeds {
     every operation in inventory.operations {
-      if operation_concern(operation, trace) is none {
+      if number_concern(operation, trace) is none {
         still_lines_up(operation, result)
           and writes_whole_numbers(operation, inventory, trace.original)
       }
@@ -51,7 +51,7 @@ pub fn plan(inventory: Inventory, trace: Trace, extra: Size) -> List<Resize> {
   }
 
   index = OperationIndex(inventory, :both)
-  lines_up = inventory.operations.map(operation => operation_concern(operation, trace) is none)
+  lines_up = inventory.operations.map(operation => number_concern(operation, trace) is none)
   spare = find_spare(inventory, index, trace, find_padding(inventory, trace, extra), lines_up)
   cuts = choose_cuts(inventory, index, trace, spare, lines_up, extra)
   resizes = lay_out(trace, cuts, extra)

@@ -15,7 +15,8 @@ pub fn report(field: Str, inventory: Inventory, trace: Trace, resizes: [Resize])
     if not resizes[id].is_unchanged() { add_layout(edit out, id, record, trace, resizes[id]) }
   }
 
-  add_section(edit out, "Moves and overlays that need attention", operation_lines(inventory, trace))
+  operations = operation_lines(inventory, trace, resizes)
+  add_section(edit out, "Moves and overlays that need attention", operations)
   add_section(edit out, "Slices that need attention", slice_lines(inventory, trace, resizes))
   add_section(edit out, "Files that need attention", file_lines(inventory, trace, resizes))
   out
@@ -129,11 +130,15 @@ fn copy_text(inventory: Inventory, trace: Trace, whole: WholeCopy) -> Text {
   "the number at {slice_text(record.name, whole.span)}"
 }
 
-fn operation_lines(inventory: Inventory, trace: Trace) -> List<Text> {
+fn operation_lines(inventory: Inventory, trace: Trace, resizes: [Resize]) -> List<Text> {
   inventory.operations.filter_map(operation => {
-    reason = match try operation_concern(operation, trace) {
+    reason = match try operation_concern(operation, trace, resizes) {
       :splits(whole) => "covers only part of {copy_text(inventory, trace, whole)}"
       :feeds(whole) => "fills {copy_text(inventory, trace, whole)} from bytes that aren't widened"
+      :vanishes(side) => {
+        bytes = slice_text(inventory.records[side.record].name, side.span)
+        "names a group that shrinks to nothing, at {bytes}"
+      }
     }
 
     "line {operation.line}: {operation.text}: {reason}"

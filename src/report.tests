@@ -180,10 +180,21 @@ fn expect_next(edit lines: List<Str>, start: Str, choices: [printed.Bytes]) {
   expect line.starts_with(start) and choices.has(read_bytes(line.trim_prefix(start)))
 }
 
-test "the operations that are printed are those that split or feed a number" (seed: u32) {
+// Returns the sides of the operation that are given up entirely.
+fn lost_sides(operation: samples.SampleOperation, cut: Set<(Int, Int)>) -> List<printed.Bytes> {
+  [operation.source, operation.target]
+    .filter(
+      side => cut.count(((record, at)) => record == side.record and side.start <= at < side.end)
+        == side.size()
+    )
+    .map(side => printed.Bytes { record: side.record, start: side.start, end: side.end })
+}
+
+test "just the operations that split or feed a number, or lose a side, are printed" (seed: u32) {
   for_samples(seed, sample => {
     output = report_on(sample)
     facts = model.reachable(sample)
+    cut = read_cuts(output)
     var lines = section(output, "Moves and overlays that need attention")
     for operation in sample.operations {
       carried = operation.byte_pairs().size
@@ -192,11 +203,14 @@ test "the operations that are printed are those that split or feed a number" (se
         + split_numbers(sample, facts, operation.target, carried)
         + split_numbers(sample, facts, operation.target, written)
       fed = fed_numbers(sample, facts, operation)
+      lost = lost_sides(operation, cut)
       start = "line {operation.line}: {sample.text.lines()[operation.line - 1]}"
       if not split.is_empty() {
         expect_next(edit lines, "{start}: covers only part of the number at ", split)
       } else if not fed.is_empty() {
         expect_next(edit lines, "{start}: fills the number at ", fed)
+      } else if not lost.is_empty() {
+        expect_next(edit lines, "{start}: names a group that shrinks to nothing, at ", lost)
       }
     }
 

@@ -34,7 +34,7 @@ pub spec fn is_lined_up(byte: Byte, operations: [Operation], lines_up: [Bool]) -
   }
 }
 
-// No listed operation carries a spare byte that's linked to a named field.
+// Only operations that line up carry a spare byte that's linked to a named field.
 pub spec fn blanks_line_up(spare: [SpanSet], inventory: Inventory, lines_up: [Bool]) -> Bool {
   every byte: Byte, named: Byte {
     if byte.is_in_sets(spare)
@@ -47,7 +47,7 @@ pub spec fn blanks_line_up(spare: [SpanSet], inventory: Inventory, lines_up: [Bo
 
 // Returns each record's spare bytes. `index` has to have both sides of the operations. `padding`
 // has the blanks after each record's numbers, which can be spare even in a named field. `lines_up`
-// is false for each operation that's listed for attention.
+// is false for each operation that splits or feeds a number.
 pub fn find_spare(
   inventory: Inventory,
   index: OperationIndex,
@@ -69,17 +69,17 @@ pub fn find_spare(
   proof routes.links_stay_inside(spare, inventory.operations)
   if padding.all(blanks => blanks.runs.is_empty()) { return spare }
 
-  // A listed operation's sides are cut separately, so one could lose bytes that a named field on
-  // the other still has.
+  // If an operation doesn't line up, its sides are cut separately, so one could lose bytes that a
+  // named field on the other still has.
   var candidates = find_filler(inventory.records)
   add_each(edit candidates, padding)
-  remove_listed(edit candidates, inventory.operations, lines_up)
+  remove_unaligned(edit candidates, inventory.operations, lines_up)
   with_blanks = find_unused(inventory, index, trace, candidates)
   add_each(edit spare, with_blanks)
   spare
 }
 
-fn remove_listed(edit sets: List<SpanSet>, operations: [Operation], lines_up: [Bool]) {
+fn remove_unaligned(edit sets: List<SpanSet>, operations: [Operation], lines_up: [Bool]) {
   claim is_within(sets, old sets)
   claim every byte: Byte {
     if byte.is_in_sets(sets) { is_lined_up(byte, operations, lines_up) }
