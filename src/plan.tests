@@ -82,6 +82,12 @@ test "filler stays if cutting it would break a move to a record that doesn't cha
     == [[10, 1, 4, 1, 0], [1, 4, 1]]
 }
 
+test "filler that has to stay is passed over quickly, however long it is" {
+  expect widths_of(
+    "A N:8 G[ filler:1000000000000 ] filler:3; B filler:1000000000000; move A.G to B"
+  ) == [[10, 1000000000000, 1], [1000000000000]]
+}
+
 test "filler is still used if the move has to be rewritten anyway" {
   expect widths_of("A N:8 filler:4 X:1; IN N:8 filler:4 X:1; move IN to A")
     == [[10, 2, 1], [8, 4, 1]]
