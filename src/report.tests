@@ -278,3 +278,18 @@ test "the slices and files that are printed have the right new bounds and length
     expect lines == []
   })
 }
+
+// Any stage that went through a field a few bytes at a time would run out of steps here.
+test "fields a trillion times as long give the same places, and are as quick" (seed: u32) {
+  factor = 1_000_000_000_000
+  for_samples(seed, sample => {
+    width = sample.number().size() * factor + sample.extra
+    long = read_places(analyze(sample.stretched_text(factor), number_name, width))
+    expect long.map(place => place.bytes)
+      == read_places(report_on(sample)).map(place => printed.Bytes {
+        record: place.bytes.record,
+        start: place.bytes.start * factor,
+        end: place.bytes.end * factor,
+      })
+  })
+}

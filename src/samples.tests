@@ -179,6 +179,20 @@ pub fn for_samples<E>(seed: u32, check: fn(Sample) fails E) {
   }
 }
 
+// The same inventory, with `factor` bytes in place of each byte.
+pub fn Sample.stretched_text(self, factor: Int) -> Text {
+  @text.lines().map(line => line.words().map(word => stretch(word, factor)).join(" ")).join("\n")
+}
+
+fn stretch(word: Str, factor: Int) -> Text {
+  if word.to_int() is some(width) { return "{width * factor}" }
+
+  (name, some(bounds)) = word.cut('(') else return word
+  [position, length] = bounds.trim_suffix(")").split(':').filter_map(digits => digits.to_int())
+    else panic("a slice has two numbers")
+  "{name}({(position - 1) * factor + 1}:{length * factor})"
+}
+
 // Expands a short form, in which "A N:8 filler:2; move A to B" is a record and a statement. In a
 // record, "G[" opens a group and "]" ends it. Statements come first, so the first is on line 1.
 pub fn expand(short: Str) -> Text {
