@@ -61,11 +61,17 @@ pub fn choose_cuts(
     copies = trace.copies[record]
     for i, whole in copies {
       owed_later = extra * (copies.size - 1 - i)
+
+      // We look twice as far each time, so a long run that has to stay takes few turns. Looking at
+      // all of a run would find all the operations on it, again and again.
+      var stride: Int = extra
       while accounts[record].owed > owed_later {
         run = best_run(accounts[record].offered.runs, whole.span.end) else break
-        end = min(run.end, run.start + (accounts[record].owed - owed_later))
-        wanted = Area { record, span: Span { start: run.start, end } }
-        decide(edit accounts, joins.runs_joined_to(wanted), proof_only(spare), proof_only(joins))
+        span = Span { start: run.start, end: min(run.end, run.start + stride) }
+        joined = joins.runs_joined_to(Area { record, span })
+        wanted = accounts[record].owed - owed_later
+        decide(edit accounts, joined, wanted, proof_only(spare), proof_only(joins))
+        stride = 2 * joined.size
       }
     }
   }
@@ -79,11 +85,12 @@ fn best_run(runs: [Span], number_end: Size) -> Span? {
   runs.get(runs.partition_point(run => run.start < number_end)) else runs.last()
 }
 
-// Cuts as much of the runs as all their records can use. If one of them can't use any, it never
-// will, so the runs are withdrawn.
+// Cuts as much of the runs as all their records can use, up to `wanted` bytes of each. If one of
+// the records can't use any, it never will, so the runs are withdrawn.
 fn decide(
   edit accounts: [Account],
   joined: JoinedRuns,
+  wanted: Size,
   spare: ProofOnly<[SpanSet]>,
   joins: ProofOnly<Joins>,
 ) {
@@ -92,7 +99,7 @@ fn decide(
     joined.is_complete(joins)
   claim are_within(accounts, spare) and are_in_step(accounts, joins)
 
-  var usable = joined.size
+  var usable = min(joined.size, wanted)
   for starts in joined.starts.chunks_by(start => start.0) {
     usable = min(usable, accounts[starts[0].0].owed / starts.size)
   }
@@ -114,11 +121,7 @@ fn decide(
     }
   }
 
-  prove every from: Byte, to: Byte {
-    if joins.tie(from, to) {
-      is_in_runs(from, joined.starts, decided) == is_in_runs(to, joined.starts, decided)
-    }
-  }
+  proof ties_stay_in_runs(joined, decided, joins)
 }
 
 fn Account.cut(edit self, span: Span) {
