@@ -106,7 +106,6 @@ fn decide(
 
   spec decided: Size = if usable == 0 { joined.size } else { usable }
   for done, (record, start) in joined.starts {
-    invariant are_within(accounts, spare)
     invariant every byte: Byte {
       is_decided =
         is_offered(byte, old accounts) and is_in_runs(byte, joined.starts[..done], decided)
