@@ -22,6 +22,10 @@ examples=$(dirname "$0")/../examples
 expect_exit 0 "$PROGRAM" "$examples/bank.txt" CUSTOMER.NUMBER --to 10
 diff "$examples/bank.out" out
 
+# With standard output closed, the report is lost.
+expect_exit 3 sh -c '"$@" >&-' sh "$PROGRAM" "$examples/bank.txt" CUSTOMER.NUMBER --to 10
+expect_text err 'the output is incomplete'
+
 echo 'move A to B' > broken
 expect_exit 1 "$PROGRAM" broken A.X --to 2
 expect_text err "line 1: no record, group or field is named 'A'"
