@@ -1,14 +1,26 @@
 # Notes
 
 ## Open questions about the spec
+- **What should overlapping copies of the number do?** If two layouts with the number in different
+  places share a buffer, each can get it in both places, and each place gets its own new bytes. A
+  neighbor can then grow, and so can the number's own field, past the width that was asked for. The
+  report's first line warns only of the second. We could refuse such an inventory, or list each
+  overlap. For now, declare the buffer once for each layout that keeps its data to itself.
+- **Does a layout that's laid over two areas join them?** We take it that it does, so
+  `overlay V on A` and `overlay V on B` carry the number from A to B. If V is only a description
+  that two programs share, B is widened for nothing. Declare a copy of V for each.
+- **May a named field give up bytes?** The spec speaks only of filler. We let the number grow into
+  the blanks that a move pads it with, so a field that's wide enough stays as it is. The report
+  calls those bytes spare, though a file might have other data there that no operation shows.
 - **Should the trace also run against a move?** The spec follows the number to "every place it can
   reach", so it doesn't. A move that feeds the number from a place that it never reaches is listed
   for attention, and its source isn't widened.
 - **Do the operations run in the order listed?** They come from many programs, so we assume any
   order, any number of times. A buffer that two layouts share passes on what it gets from both.
 - **Which end of the number gets the new bytes?** The spec doesn't say, so a place that gets only
-  part of the number is listed and left as it is. If a whole number lies across several fields, the
-  one with its last byte grows.
+  part of the number is left as it is. The operation that splits the number is listed, but not those
+  that pass the part on. If a whole number lies across several fields, the one with its last byte
+  grows, even if it's a check digit, and nothing is listed for that.
 - **What is meaningful data?** We take every byte of a named field or of a slice, and every byte
   that a chain of operations links to one, in either direction.
 
@@ -16,7 +28,7 @@
 1. Every place that the number can reach is found.
 2. Every affected field comes with a real chain of operations that leads from the original.
 3. No field is widened just because it shares a record with the number.
-4. Filler is consumed only if no listed operation carries meaningful data through it.
+4. Filler is consumed only if no operation in the inventory carries meaningful data through it.
 5. In the new layouts, a move or an overlay puts each byte where it did before and still has both
    its sides, or else is listed for attention.
 6. Every slice and file that the change would break is listed.
@@ -39,4 +51,5 @@
   listed for attention. Short records choose first, and no choice is undone, so the result isn't
   always the shortest possible.
 - A file has one record, and carries nothing between records. Give its other layouts as overlays.
-- A record can have up to 2^56 bytes, before and after the change.
+- A record can have up to 2^56 bytes, before and after the change. The new bytes count toward that,
+  even if filler would make up for them.

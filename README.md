@@ -48,8 +48,8 @@ and any other line break inside one is a mistake, even in a comment.
 - **Where the number goes** numbers each place, and gives the chain of operations that leads to it
   from the original. A chain of over six operations refers to the chain of the place before it.
 - **New layouts** has each record that changes, with `old -> new` positions and widths. A field
-  grows only if a whole copy of the number ends in it. The notes say which place that is, and which
-  spare bytes are given up, by their old positions.
+  grows only if a whole copy of the number ends in it. The notes name the first place that brings
+  that copy's last byte, and the spare bytes that are given up, by their old positions.
 - **Moves and overlays** are listed if they copy or blank only part of a whole copy, fill one from
   bytes that aren't widened, or name a group of filler that's given up entirely. The others keep
   working, once their slices are changed.
@@ -84,10 +84,12 @@ Proved, for every inventory once it has been read:
 
 The proofs begin after the inventory and the arguments are read, and stop before the report is
 written: "listed" above is the decision to list. They don't say that a run ends, or can't panic.
+Nor do they say that your field gets just the width that you asked for: overlapping copies add more.
 
 Only tested, on examples and against byte-by-byte models on random inventories:
-- The printed report. Tests read it back, run its chains, and check its places, positions, widths
-  and attention lists.
+- The printed report. Tests read it back, run its chains, and check its first line, places,
+  positions, widths and attention lists.
+- An odd line break doesn't hide a statement, and very long fields don't stall a run.
 - The bytes that a named field gives up are ones that a move fills with blanks.
 - All the spare filler is found, a record that no operation names uses all that it needs, and no
   record gets shorter. A plan that used no filler would pass the proofs.
@@ -100,7 +102,8 @@ Checked on every run: a record's fields follow one another, and operations name 
 
 ## Speed
 
-The work goes by ranges, so a long field costs no more than a short one. On a small machine, 100,000
-records with 500,000 moves take about 3 seconds and 300 MB. Two shapes cost more. A move that shifts
-a record onto itself makes a place for each shift, and time grows with the square of the number of
-separate fillers in one record: 100,000 of them take 9 seconds.
+The work goes by ranges, so a long field costs little more than a short one. On a small machine,
+100,000 records with 500,000 moves take about 3 seconds and 300 MB. Two shapes cost more. A move
+that shifts a record onto itself takes a step for each shift, even in filler: 10 million take 2
+seconds. And time grows with the square of the number of separate fillers in one record: 100,000 of
+them take up to 9 seconds.

@@ -40,7 +40,7 @@ pub fn operation_concern(
   trace: Trace,
   resizes: [Resize],
 ) -> OperationConcern? {
-  // Rule 5. `plan` claims that such an operation lines up, and both its sides are still there.
+  // Rule 5. Both its sides still have bytes, and it's one that `plan` claims to keep lined up.
   claim if result is none {
     number_concern(operation, trace) is none
       and every side in [operation.source, operation.target] {
