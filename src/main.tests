@@ -6,6 +6,7 @@ import ./samples
 
 const bank: [u8] = embed "../examples/bank.txt"
 const bank_report: [u8] = embed "../examples/bank.out"
+const examples = embed "../examples/"
 
 fn with_tool(scene: fn()) {
   scenarios.run(main, autostart: false, files: [("bank", bank.utf8_lossy())], scene)
@@ -21,6 +22,21 @@ test "the bank example, from a file and from standard input" with scenarios {
     expect run_command("bank CUSTOMER.NUMBER --to 10") == expected
     expect run_command("- CUSTOMER.NUMBER --to 10", input: bank.utf8_lossy()) == expected
   })
+}
+
+fn example_file(name: Str) -> Text {
+  (examples.first_where(file => file.0 == name) else panic("no such example")).1.utf8_lossy()
+}
+
+// Widens A.N to 10 bytes in examples/NAME.txt, which has to print examples/NAME.out.
+fn expect_example(name: Str, exit_code: u8 = 0) {
+  expect run_command("- A.N --to 10", input: example_file("{name}.txt"))
+    == CommandResult { exit_code, stdout: example_file("{name}.out") }
+}
+
+test "overlapping copies are refused if either ends in a named field" with scenarios {
+  name = each("overlap-in-original", "overlap-in-neighbor", "overlap-half-in-filler")
+  with_tool(() => expect_example(name, exit_code: 4))
 }
 
 test "each failure has its message and exit code" with scenarios {
