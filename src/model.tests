@@ -32,6 +32,28 @@ pub fn whole_starts(sample: Sample, facts: Set<(Int, Int, Int)>, record: Int) ->
     .filter(start => digits.all(digit => facts.has((record, start + digit, digit))))
 }
 
+// Returns (record, start, later start) for every two whole numbers that share a byte, if either
+// ends in a named field. They're in order.
+pub fn overlaps(sample: Sample) -> List<(Int, Int, Int)> {
+  facts = reachable(sample)
+  width = sample.number().size()
+  var pairs = List<(Int, Int, Int)>()
+  for record, fields in sample.records {
+    starts = whole_starts(sample, facts, record)
+    named = starts.filter(
+      start => fields.any(field => field.is_named and field.start < start + width <= field.end)
+    )
+
+    for first in starts {
+      for second in starts.filter(start => first < start < first + width) {
+        if named.has(first) or named.has(second) { pairs.push((record, first, second)) }
+      }
+    }
+  }
+
+  pairs
+}
+
 // Returns each (record, offset) that's in a named field or a slice, or is joined to one. A named
 // field's padding isn't in use of itself.
 pub fn in_use(sample: Sample, padding: Set<(Int, Int)>) -> Set<(Int, Int)> {

@@ -27,6 +27,8 @@ pub fn plan(inventory: Inventory, trace: Trace, extra: Size) -> List<Resize> {
     result.size == inventory.records.size and every resize in result { resize.extra == extra }
   }
 
+  // Rule 7. The number's own field gets just the width that was asked for.
+  claim if succeeds { growth(trace.original, result) == extra }
   claim if succeeds { has_exact_gaps(result, inventory, trace.original) }
   claim if succeeds { widens_only_holders(result, inventory, trace.original) }
   claim if succeeds { loses_no_data(result, inventory, trace.original) }

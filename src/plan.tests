@@ -38,6 +38,18 @@ test "a record that would be too long is refused" {
   expect widths_of("A N:8 X:72057594037927927") fails TooLong { record: "A" }
 }
 
+test "the number gets just the width that was asked for, unless its copies overlap" (seed: u32) {
+  for_samples(seed, sample => {
+    if model.overlaps(sample).is_empty() {
+      field = sample.records[0].count(each => each.start < sample.number().start)
+      expect new_widths(sample.text, number_name, sample.extra)[0][field]
+        == sample.number().size() + sample.extra
+    } else {
+      expect new_widths(sample.text, number_name, sample.extra) fails _
+    }
+  })
+}
+
 test "a named field grows just by the numbers that end in it, less any padding" (seed: u32) {
   for_samples(seed, sample => {
     widths = new_widths(sample.text, number_name, sample.extra)
