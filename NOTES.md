@@ -1,11 +1,9 @@
 # Notes
 
 ## Open questions about the spec
-- **What should overlapping copies of the number do?** If two layouts with the number in different
-  places share a buffer, each can get it in both places, and each place gets its own new bytes. A
-  neighbor can then grow, and so can the number's own field, past the width that was asked for. The
-  report's first line warns only of the second. We could refuse such an inventory, or list each
-  overlap. For now, declare the buffer once for each layout that keeps its data to itself.
+- **Is `--to` itself a "new length" that an overlap comes before?** We take that to mean the lengths
+  of records. A `--to` that isn't above the field's width is a wrong argument, with exit code 2,
+  even if copies overlap.
 - **Does a layout that's laid over two areas join them?** We take it that it does, so
   `overlay V on A` and `overlay V on B` carry the number from A to B. If V is only a description
   that two programs share, B is widened for nothing. Declare a copy of V for each.
@@ -32,12 +30,14 @@
 5. In the new layouts, a move or an overlay puts each byte where it did before and still has both
    its sides, or else is listed for attention.
 6. Every slice and file that the change would break is listed.
+7. Whenever layouts are proposed, the field has exactly the width that was asked for. None are
+   proposed if two whole copies share a byte and either ends in a named field.
 
 ## Other rules
 - Every move works on bytes from the left, as a text move does. Nothing is aligned on the right or
   converted, as it would be between numeric fields.
-- A field grows once for each position in it at which a whole number can end, even if two of those
-  numbers overlap and so can't be there at the same time.
+- A field grows once for each position in it at which a whole number can end. Filler does so even
+  if two of those numbers overlap and so can't be there at the same time.
 - A slice's bytes are in use even if it only picks out filler in a move. To name a part of a record
   without putting it in use, make it a group.
 - A named field is in use from end to end, even if it's only a buffer, so the filler that's moved
@@ -52,4 +52,5 @@
   always the shortest possible.
 - A file has one record, and carries nothing between records. Give its other layouts as overlays.
 - A record can have up to 2^56 bytes, before and after the change. The new bytes count toward that,
-  even if filler would make up for them.
+  even if filler would make up for them. Overlapping copies are refused before any new length is
+  checked.

@@ -10,7 +10,7 @@ where it can, and lists the operations, slices and files that need attention. It
 
 That prints [examples/bank.out](examples/bank.out). Give `-` to read standard input. The exit code
 is 0 for a report, 1 for a mistake in the inventory, 2 for a wrong argument or a file that can't be
-read, and 3 if output was lost.
+read, 3 if output was lost, and 4 if [copies of the number overlap](#overlapping-copies).
 
 ## The inventory
 
@@ -43,8 +43,7 @@ and any other line break inside one is a mistake, even in a comment.
 
 ## The report
 
-- **The first line** gives the field's new width. It warns you if that's more than you asked for,
-  as it can be when layouts with the number in different places share a buffer.
+- **The first line** gives the field's new width, which is always the one that you asked for.
 - **Where the number goes** numbers each place, and gives the chain of operations that leads to it
   from the original. A chain of over six operations refers to the chain of the place before it.
 - **New layouts** has each record that changes, with `old -> new` positions and widths. A field
@@ -57,6 +56,21 @@ and any other line break inside one is a mistake, even in a comment.
 - **Files** are listed if their layout changes, or if they hold a part of the number.
 
 [NOTES.md](NOTES.md) has the finer rules, and the questions that the spec leaves open.
+
+## Overlapping copies
+
+If two whole copies of the number share a byte, and either ends in a named field, the inventory
+can't settle the right widths, so no layouts are proposed. You get the places and their chains, and
+then the overlapping pairs, as in
+[examples/overlap-in-neighbor.out](examples/overlap-in-neighbor.out). A pair is left out if another
+whole copy starts between its two. Copies that both end in filler each get their new bytes, and
+neither copies that only touch nor parts of the number cause a refusal.
+
+The usual cause is a buffer that's shared by layouts with the number in different places. Follow the
+chains of a pair back to where they meet. If each program reads back only what it put there, declare
+the buffer once for each layout, and name that one in its moves. Do the same for a layout that's
+laid over unrelated areas. If a record really does get the number in both places, change the
+programs so that they agree on one, or keep the two apart, and run this again.
 
 ## What's proved and what's tested
 
@@ -81,14 +95,15 @@ Proved, for every inventory once it has been read:
 6. A slice is left to you just when it cuts through a whole copy. Any other picks out the same data
    as before, with its new bounds if it's given some. A file is listed if its record gains or loses
    a byte. A slice or a file that gets a part of the number is listed.
+7. In the new layouts, your field has exactly the width that you asked for. You're refused for an
+   overlap just when two whole copies share a byte and either ends in a named field.
 
 The proofs begin after the inventory and the arguments are read, and stop before the report is
 written: "listed" above is the decision to list. They don't say that a run ends, or can't panic.
-Nor do they say that your field gets just the width that you asked for: overlapping copies add more.
 
 Only tested, on examples and against byte-by-byte models on random inventories:
 - The printed report. Tests read it back, run its chains, and check its first line, places,
-  positions, widths and attention lists.
+  positions, widths and attention lists, and which pairs a refusal names.
 - An odd line break doesn't hide a statement, and very long fields don't stall a run.
 - The bytes that a named field gives up are ones that a move fills with blanks.
 - All the spare filler is found, a record that no operation names uses all that it needs, and no

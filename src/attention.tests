@@ -23,7 +23,7 @@ fn still_lines_up(operation: SampleOperation, resizes: [Resize]) -> Bool {
 }
 
 test "just what the change would break is listed" (seed: u32) {
-  for_samples(seed, sample => {
+  model.for_accepted_samples(seed, sample => {
     inventory = parse(sample.text)
     reach = trace(inventory, inventory.find(number_name) else panic("each sample has it"))
     resizes = plan(inventory, reach, sample.extra)

@@ -27,7 +27,13 @@ pub proof fn fields_are_in_order(record: Record) {
 // Returns the fields that have any of these bytes.
 pub fn Record.fields_in(self, span: Span) -> [Field] {
   claim every field in result {
-    field.span.overlaps(span) and any own in @fields { own.span == field.span }
+    field.span.overlaps(span) and any own in @fields { own == field }
+  }
+
+  claim every own in @fields {
+    if own.span.overlaps(span) {
+      any field in result { field == own }
+    }
   }
 
   proof fields_are_in_order(self)

@@ -5,8 +5,8 @@ import cli
 import io
 import system
 import ./parse { parse }
-import ./plan { plan }
-import ./report { report }
+import ./plan { Overlapping, TooLong, plan }
+import ./report { refusal_report, report }
 import ./trace { trace }
 
 // Shows everything that must change when a field is made longer.
@@ -22,6 +22,9 @@ Options is cli.Cli {
 
 pub data Failure { exit_code: u8, message: Text }
 
+// The field can't be widened. The report says why, and goes to standard output like any other.
+pub data Refusal { report: Text }
+
 fn bad_inventory(take message: Text) -> Failure { Failure { exit_code: 1, message } }
 fn bad_request(take message: Text) -> Failure { Failure { exit_code: 2, message } }
 
@@ -36,22 +39,38 @@ pub fn analyze(text: Str, field: Str, width: Size) -> Text {
 
   reach = trace(inventory, original)
   resizes = plan(inventory, reach, width - old_width) catch e {
-    fail bad_request("record {e.record} would be longer than {Size.largest()} bytes")
+    match e {
+      Overlapping(found) => fail Refusal {
+        report: refusal_report(field, inventory, reach, found.overlaps),
+      }
+      TooLong(long) =>
+        fail bad_request("record {long.record} would be longer than {Size.largest()} bytes")
+    }
   }
 
   report(field, inventory, reach, resizes)
 }
 
-fn run(options: Options) {
+fn print(output: Str) {
+  io.with_stdout(add => add(output)) catch e {
+    fail Failure { exit_code: 3, message: "the output is incomplete: {e.text()}" }
+  }
+}
+
+// Returns the exit code.
+fn run(options: Options) -> u8 {
   bytes = io.reader_or_stdin(options.inventory.path()).read_all() catch e {
     fail bad_request("{e}")
   }
 
   text = bytes.utf8() else fail bad_inventory("the inventory isn't UTF-8 text")
-  output = analyze(text, options.field, options.width)
-  io.with_stdout(add => add(output)) catch e {
-    fail Failure { exit_code: 3, message: "the output is incomplete: {e.text()}" }
+  output = analyze(text, options.field, options.width) catch Refusal(refusal) {
+    print(refusal.report)
+    return 4
   }
+
+  print(output)
+  0
 }
 
 fn main() -> u8 {
@@ -59,6 +78,4 @@ fn main() -> u8 {
   run(options) catch failure {
     return io.report(failure.exit_code, "widen: {system.unquoted_line(failure.message)}")
   }
-
-  0
 }

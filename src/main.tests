@@ -60,13 +60,14 @@ test "each failure has its message and exit code" with scenarios {
   })
 }
 
-test "the first line says so if the field gets wider than was asked" {
-  // Two layouts share a buffer, and have the number in different places.
-  text =
-    samples.expand("A K:4 N:8; B M:8 X:4; W filler:12; move A.N to B.M; move B to W; move W to A")
+test "an overlap is refused before any new length is checked" {
+  // LONG is declared first, and would be too long.
+  text = samples.expand(
+    "LONG M:8 X:72057594037927928; A N:8; B X:9; move A to LONG.M; move A to B; move A to B(2:8)"
+  )
 
-  expect analyze(text, "A.N", 10).lines()[0]
-    == "A.N grows from 8 to 12 bytes, not 10, since overlapping copies of the number end in it."
+  expect analyze(text, "A.N", each(10, Size.largest())) fails Refusal { .. }
+  expect analyze(text, "A.N", 8) fails Failure { exit_code: 2, .. }
 }
 
 test "a long chain refers to the chain before it" {

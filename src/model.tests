@@ -1,5 +1,5 @@
 // The spec's rules, a byte at a time, as slowly and plainly as we can write them.
-import ./samples { Sample }
+import ./samples { Sample, for_samples }
 
 // Returns each (record, offset, byte of the number) that the operations can bring about.
 pub fn reachable(sample: Sample) -> Set<(Int, Int, Int)> {
@@ -52,6 +52,13 @@ pub fn overlaps(sample: Sample) -> List<(Int, Int, Int)> {
   }
 
   pairs
+}
+
+// Runs a check on the samples that get layouts.
+pub fn for_accepted_samples<E>(seed: u32, check: fn(Sample) fails E) {
+  for_samples(seed, sample => {
+    if overlaps(sample).is_empty() { check(sample) }
+  })
 }
 
 // Returns each (record, offset) that's in a named field or a slice, or is joined to one. A named

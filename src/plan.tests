@@ -33,6 +33,11 @@ test "a part of the number widens nothing, and a split number widens its last fi
   expect widths_of("A N:8; B X:3 Y:5; overlay B on A") == [[10], [3, 7]]
 }
 
+test "copies that overlap in filler each get new bytes, and parts of the number get none" {
+  expect widths_of("A N:8; W K:1 filler:9; move A to W(1:8); move A to W(3:8)") == [[10], [1, 13]]
+  expect widths_of("A N:8; B X:9; move A to B(1:8); move A to B(3:7)") == [[10], [11]]
+}
+
 test "a record that would be too long is refused" {
   expect widths_of("A N:8 X:72057594037927926") == [[10, 72057594037927926]]
   expect widths_of("A N:8 X:72057594037927927") fails TooLong { record: "A" }
@@ -45,13 +50,13 @@ test "the number gets just the width that was asked for, unless its copies overl
       expect new_widths(sample.text, number_name, sample.extra)[0][field]
         == sample.number().size() + sample.extra
     } else {
-      expect new_widths(sample.text, number_name, sample.extra) fails _
+      expect new_widths(sample.text, number_name, sample.extra) fails Overlapping { .. }
     }
   })
 }
 
 test "a named field grows just by the numbers that end in it, less any padding" (seed: u32) {
-  for_samples(seed, sample => {
+  model.for_accepted_samples(seed, sample => {
     widths = new_widths(sample.text, number_name, sample.extra)
     facts = model.reachable(sample)
     padding = model.padding(sample)
@@ -106,7 +111,7 @@ test "filler is still used if the move has to be rewritten anyway" {
 }
 
 test "no byte in use is cut, and no record gets shorter" (seed: u32) {
-  for_samples(seed, sample => {
+  model.for_accepted_samples(seed, sample => {
     inventory = parse(sample.text)
     original = inventory.find_field(number_name) else panic("each sample has it")
     used = model.in_use(sample, model.padding(sample))
@@ -159,12 +164,17 @@ test "filler that's shifted onto itself is cut whole or not at all" {
 test "blanks that land on the number's own bytes aren't spare" {
   expect widths_of(
     "A filler:6 N:8 NAME:20 filler:6; AREA filler:40; move A.N to AREA; move AREA to A"
-  ) == [[6, 12, 20, 2], [40]]
+  ) fails Overlapping { .. }
+
+  // Here the copies only touch, and the second lies on the blanks of the first.
+  expect widths_of(
+    "A N:8; W filler:8 G[ filler:8 ]; B X:16; move A to W; move A to W.G; move W to B"
+  ) == [[10], [10, 10], [20]]
 }
 
 // This has no exception for blanks, so it can't share a mistake in the program's.
 test "no byte that the number can reach is cut" (seed: u32) {
-  for_samples(seed, sample => {
+  model.for_accepted_samples(seed, sample => {
     inventory = parse(sample.text)
     original = inventory.find_field(number_name) else panic("each sample has it")
     resizes = plan(inventory, trace(inventory, original), sample.extra)
@@ -188,7 +198,7 @@ test "blanks aren't spare if a listed operation carries them, or a copy of them"
 
 // This has no exception for blanks either: it looks at what the named fields have left.
 test "no byte that a named field keeps, or that a slice has, is joined to a cut one" (seed: u32) {
-  for_samples(seed, sample => {
+  model.for_accepted_samples(seed, sample => {
     inventory = parse(sample.text)
     original = inventory.find_field(number_name) else panic("each sample has it")
     var cut = Set<(Int, Int)>()

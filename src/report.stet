@@ -2,12 +2,14 @@
 import unicode
 import ./attention { file_concern, operation_concern, slice_concern }
 import ./inventory { Area, Inventory, Record, RecordId }
+import ./overlaps { Overlap }
 import ./resize { Resize }
 import ./spans { Span, overlapping }
 import ./trace { Step, Trace, WholeCopy }
 
 pub fn report(field: Str, inventory: Inventory, trace: Trace, resizes: [Resize]) -> Text {
-  var out = "{headline(field, trace.original.span, resizes[trace.original.record])}\n\n"
+  width = resizes[trace.original.record].new_size(trace.original.span)
+  var out = "{field} grows from {trace.width} to {width} bytes.\n\n"
   add_places(edit out, inventory, trace)
 
   out.add("\nNew layouts\n")
@@ -22,13 +24,15 @@ pub fn report(field: Str, inventory: Inventory, trace: Trace, resizes: [Resize])
   out
 }
 
-fn headline(field: Str, span: Span, resize: Resize) -> Text {
-  asked = span.size() + resize.extra
-  width = resize.new_size(span)
-  growth = "{field} grows from {span.size()} to {width} bytes"
-  if width == asked { return "{growth}." }
+pub fn refusal_report(field: Str, inventory: Inventory, trace: Trace, overlaps: [Overlap]) -> Text {
+  var out = "{field} can't be widened, since copies of the number overlap.\n\n"
+  add_places(edit out, inventory, trace)
+  add_section(edit out, "Copies that overlap", overlaps.map(overlap => {
+    name = inventory.records[overlap.record].name
+    "{slice_text(name, overlap.first)} and {slice_text(name, overlap.second)}"
+  }))
 
-  "{growth}, not {asked}, since overlapping copies of the number end in it."
+  out
 }
 
 fn slice_text(name: Str, span: Span) -> Text { "{name}({span.start + 1}:{span.size()})" }

@@ -1,14 +1,18 @@
 // These tests judge the printed report by the sample and the models, and see nothing else that the
 // program worked out.
-import ./main { analyze }
+import ./main { Refusal, analyze }
 import ./model
 import ./printed {
   PrintedPlace, numbers, read_bytes, read_cuts, read_layouts, read_places, section,
 }
 import ./samples { Place, Sample, for_samples, number_name }
 
+fn output_of(text: Str, width: Size) -> Text {
+  analyze(text, number_name, width) catch Refusal(refusal) { refusal.report }
+}
+
 fn report_on(sample: Sample) -> Text {
-  analyze(sample.text, number_name, sample.number().size() + sample.extra)
+  output_of(sample.text, sample.number().size() + sample.extra)
 }
 
 // Returns each (record, offset, byte of the number) that a place says it has.
@@ -70,7 +74,7 @@ test "running a printed chain brings the number's bytes to its place" (seed: u32
 }
 
 test "the printed positions and widths are those of the bytes laid out again" (seed: u32) {
-  for_samples(seed, sample => {
+  model.for_accepted_samples(seed, sample => {
     output = report_on(sample)
     facts = model.reachable(sample)
     cut = read_cuts(output)
@@ -105,23 +109,43 @@ test "the printed positions and widths are those of the bytes laid out again" (s
   })
 }
 
-test "the first line agrees with the layout, and warns of a width that wasn't asked for" (
-  seed: u32,
-) {
-  for_samples(seed, sample => {
+test "the first line and the layout both give the width that was asked for" (seed: u32) {
+  model.for_accepted_samples(seed, sample => {
     output = report_on(sample)
     row = read_layouts(output)[0].rows.first_where(each => each.name == "F0")
       else panic("R0 always changes")
-    (before, after) = row.width
+    before = sample.number().size()
     asked = before + sample.extra
-    stated = numbers(output.lines()[0].trim_prefix(number_name))
-    expect stated[..2] == [before, after]
-    expect stated.has(asked) and output.lines()[0].contains(", not ") == (after != asked)
+    expect row.width == (before, asked)
+    expect output.lines()[0] == "{number_name} grows from {before} to {asked} bytes."
+  })
+}
+
+test "a refusal has just the places, and the overlaps with no copy between them" (seed: u32) {
+  for_samples(seed, sample => {
+    overlaps = model.overlaps(sample)
+    if overlaps.is_empty() { return }
+
+    facts = model.reachable(sample)
+    width = sample.number().size()
+    var expected = "Copies that overlap\n"
+    for (record, first, second) in overlaps {
+      if model.whole_starts(sample, facts, record).any(start => first < start < second) { continue }
+
+      expected.add("  R{record}({first + 1}:{width}) and R{record}({second + 1}:{width})\n")
+    }
+
+    output = report_on(sample)
+    parts = output.split_text("\n\n").list()
+    expect parts.size == 3
+    expect parts[0] == "{number_name} can't be widened, since copies of the number overlap."
+    expect parts[1].starts_with("Where the number goes\n")
+    expect parts[2] == expected
   })
 }
 
 test "a field's notes name a place for each number that ends in it" (seed: u32) {
-  for_samples(seed, sample => {
+  model.for_accepted_samples(seed, sample => {
     output = report_on(sample)
     facts = model.reachable(sample)
     places = read_places(output)
@@ -191,7 +215,7 @@ fn lost_sides(operation: samples.SampleOperation, cut: Set<(Int, Int)>) -> List<
 }
 
 test "just the operations that split or feed a number, or lose a side, are printed" (seed: u32) {
-  for_samples(seed, sample => {
+  model.for_accepted_samples(seed, sample => {
     output = report_on(sample)
     facts = model.reachable(sample)
     cut = read_cuts(output)
@@ -219,7 +243,7 @@ test "just the operations that split or feed a number, or lose a side, are print
 }
 
 test "all that an unlisted operation names still has bytes in the printed layouts" (seed: u32) {
-  for_samples(seed, sample => {
+  model.for_accepted_samples(seed, sample => {
     output = report_on(sample)
     listed = section(output, "Moves and overlays that need attention").map(line => numbers(line)[0])
     for layout in read_layouts(output) {
@@ -236,7 +260,7 @@ test "all that an unlisted operation names still has bytes in the printed layout
 }
 
 test "the slices and files that are printed have the right new bounds and lengths" (seed: u32) {
-  for_samples(seed, sample => {
+  model.for_accepted_samples(seed, sample => {
     output = report_on(sample)
     facts = model.reachable(sample)
     cut = read_cuts(output)
@@ -284,7 +308,7 @@ test "fields a trillion times as long give the same places, and are as quick" (s
   factor = 1_000_000_000_000
   for_samples(seed, sample => {
     width = sample.number().size() * factor + sample.extra
-    long = read_places(analyze(sample.stretched_text(factor), number_name, width))
+    long = read_places(output_of(sample.stretched_text(factor), width))
     expect long.map(place => place.bytes)
       == read_places(report_on(sample)).map(place => printed.Bytes {
         record: place.bytes.record,

@@ -89,6 +89,12 @@ pub spec fn Byte.is_filler(self, records: [Record]) -> Bool {
   }
 }
 
+pub spec fn Byte.is_named(self, records: [Record]) -> Bool {
+  0 <= @record < records.size and any field in records[@record].fields {
+    field.name is not none and field.span.start <= @offset < field.span.end
+  }
+}
+
 pub spec fn Byte.is_sliced(self, slices: [FixedSlice]) -> Bool {
   any slice in slices { @is_in(slice.area) }
 }

@@ -118,3 +118,20 @@ pub spec fn writes_whole_numbers(
     and not is_inside_number(record, copied_end, inventory, original)
     and if operation.kind is :move { not is_inside_number(record, span.end, inventory, original) }
 }
+
+// Rule 7. Two whole numbers can share a byte, and one of them ends in a named field.
+pub spec fn copies_overlap(inventory: Inventory, original: Area) -> Bool {
+  any last: Byte, other: Byte {
+    last.record == other.record
+      and 0 < other.offset - last.offset < original.span.end - original.span.start
+      and can_end_number(last, inventory.operations, original)
+      and can_end_number(other, inventory.operations, original)
+      and (last.is_named(inventory.records) or other.is_named(inventory.records))
+  }
+}
+
+pub spec fn is_named_field(area: Area, inventory: Inventory) -> Bool {
+  area.record < inventory.records.size and any field in inventory.records[area.record].fields {
+    field.name is not none and field.span == area.span
+  }
+}

@@ -41,6 +41,13 @@ printf 'record T\nN 8\nREST 799992\nend\nmove T(1:799992) to T(9:799992)\n' > in
 "$PROGRAM" in T.N --to 10 > out
 expect_count 1 '^  T, length 800000 -> 1000000$'
 
+# Shifted by half an entry, each copy overlaps the next.
+printf 'record T\nN 8\nREST 400000\nend\nmove T(1:400004) to T(5:400004)\n' > in
+code=0
+"$PROGRAM" in T.N --to 10 > out || code=$?
+[ "$code" = 4 ] || { echo "expected exit code 4, but got $code"; exit 1; }
+expect_count 100000 '^  T([0-9]*:8) and T([0-9]*:8)$'
+
 # A field's width costs nothing.
 printf 'record A\nN 1000000000000\nfiller 9000000000000\nend\n' > in
 printf 'record B\nfiller 10000000000000\nend\nmove A to B\n' >> in

@@ -26,6 +26,10 @@ diff "$examples/bank.out" out
 expect_exit 3 sh -c '"$@" >&-' sh "$PROGRAM" "$examples/bank.txt" CUSTOMER.NUMBER --to 10
 expect_text err 'the output is incomplete'
 
+expect_exit 4 "$PROGRAM" "$examples/overlap-in-neighbor.txt" A.N --to 10
+diff "$examples/overlap-in-neighbor.out" out
+expect_exit 3 sh -c '"$@" >&-' sh "$PROGRAM" "$examples/overlap-in-neighbor.txt" A.N --to 10
+
 echo 'move A to B' > broken
 expect_exit 1 "$PROGRAM" broken A.X --to 2
 expect_text err "line 1: no record, group or field is named 'A'"

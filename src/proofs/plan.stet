@@ -240,3 +240,48 @@ proof fn new_bytes_make_up_for_cuts(resize: Resize, start: Int, end: Int) {
 
   if start < end { new_bytes_make_up_for_cuts(resize, start, end - 1) }
 }
+
+// Any other copy that ended in the original would overlap it, and none of its bytes is cut.
+proof fn original_grows_once(resizes: [Resize], inventory: Inventory, original: Area, extra: Size) {
+  require resizes.size == inventory.records.size, every resize in resizes { resize.extra == extra }
+  require has_exact_gaps(resizes, inventory, original), loses_no_data(resizes, inventory, original)
+  require not copies_overlap(inventory, original)
+  claim if is_named_field(original, inventory) { growth(original, resizes) == extra }
+
+  if is_named_field(original, inventory) {
+    Area { record, span } = original
+    first = Byte { record, offset: span.start }
+    last = Byte { record, offset: span.end - 1 }
+    prove every digit in 0..span.size() {
+      routes.can_get_digit(first.plus(digit), digit, inventory.operations, original)
+    } by {
+      route = Route { bytes: [first.plus(digit)] }
+      prove routes.is_route(route.bytes, inventory.operations, first.plus(digit), first.plus(digit))
+    }
+
+    prove can_end_number(last, inventory.operations, original)
+    prove every offset in span.start..span.end {
+      resizes[record].byte_width(offset) == if offset == last.offset { 1 + extra } else { 1 }
+    } by {
+      byte = Byte { record, offset }
+      prove routes.can_get_digit(
+        first.plus(offset - span.start),
+        offset - span.start,
+        inventory.operations,
+        original,
+      )
+      prove byte.is_named(inventory.records) and not is_cut(byte, resizes)
+      prove has_gap_after(byte, resizes) == (offset == last.offset)
+    }
+
+    plain_bytes_keep_their_width(resizes[record], span.start, span.end - 1)
+  }
+}
+
+proof fn plain_bytes_keep_their_width(resize: Resize, start: Int, end: Int) {
+  require start <= end, every offset in start..end { resize.byte_width(offset) == 1 }
+  decreases end - start
+  claim resize.width(start, end) == end - start
+
+  if start < end { plain_bytes_keep_their_width(resize, start, end - 1) }
+}
