@@ -39,6 +39,16 @@ test "overlapping copies are refused if either ends in a named field" with scena
   with_tool(() => expect_example(name, exit_code: 4))
 }
 
+test "the guesses about fields are listed" with scenarios {
+  name = each("across-fields", "padded-fields")
+  with_tool(() => expect_example(name))
+}
+
+test "no field is listed for overlaps in filler, or for blanks that are in use" with scenarios {
+  name = each("overlap-in-filler", "padded-but-in-use")
+  with_tool(() => expect_example(name))
+}
+
 test "each failure has its message and exit code" with scenarios {
   with_tool(() => {
     write_file("latin", [0xe9])
