@@ -167,6 +167,38 @@ test "a field's notes name a place for each number that ends in it" (seed: u32) 
   })
 }
 
+test "just the named fields that share a number or give up bytes are printed" (seed: u32) {
+  model.for_accepted_samples(seed, sample => {
+    output = report_on(sample)
+    facts = model.reachable(sample)
+    width = sample.number().size()
+    var expected = List<(Int, Int, Text)>()  // Each line, after its record and its offset.
+    for record, fields in sample.records {
+      for start in model.whole_starts(sample, facts, record) {
+        shared = fields.filter(field => field.start < start + width and start < field.end)
+        if shared.size < 2 or not shared.any(field => field.is_named) { continue }
+
+        names = shared.map(field => field.name).join(", ")
+        line = "R{record}({start + 1}:{width}) lies across {names}: choose which one grows"
+        expected.push((record, start, line))
+      }
+    }
+
+    for row in read_layouts(output).flat_map(layout => layout.rows) {
+      if row.name == "filler" { continue }
+
+      for bytes in row.given_up() {
+        printed.Bytes { record, start, end } = bytes
+        line = "R{record}.{row.name} gives up R{record}({start + 1}:{end - start})"
+        expected.push((record, start, "{line}: check that those bytes are always blank"))
+      }
+    }
+
+    expect section(output, "Fields that need attention").join("\n")
+      == expected.sorted().map(item => item.2).join("\n")
+  })
+}
+
 // Returns the whole numbers that have some of their bytes, but not all, in the place's first
 // `size`.
 fn split_numbers(
