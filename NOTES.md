@@ -7,9 +7,6 @@
 - **Does a layout that's laid over two areas join them?** We take it that it does, so
   `overlay V on A` and `overlay V on B` carry the number from A to B. If V is only a description
   that two programs share, B is widened for nothing. Declare a copy of V for each.
-- **May a named field give up bytes?** The spec speaks only of filler. We let the number grow into
-  the blanks that a move pads it with, so a field that's wide enough stays as it is. The report
-  calls those bytes spare, though a file might have other data there that no operation shows.
 - **Should the trace also run against a move?** The spec follows the number to "every place it can
   reach", so it doesn't. A move that feeds the number from a place that it never reaches is listed
   for attention, and its source isn't widened.
@@ -17,8 +14,7 @@
   order, any number of times. A buffer that two layouts share passes on what it gets from both.
 - **Which end of the number gets the new bytes?** The spec doesn't say, so a place that gets only
   part of the number is left as it is. The operation that splits the number is listed, but not those
-  that pass the part on. If a whole number lies across several fields, the one with its last byte
-  grows, even if it's a check digit, and nothing is listed for that.
+  that pass the part on.
 - **What is meaningful data?** We take every byte of a named field or of a slice, and every byte
   that a chain of operations links to one, in either direction.
 
@@ -32,12 +28,16 @@
 6. Every slice and file that the change would break is listed.
 7. Whenever layouts are proposed, the field has exactly the width that was asked for. None are
    proposed if two whole copies share a byte and either ends in a named field.
+8. A named field never gives up bytes, or shares a whole copy with another field, without that being
+   listed.
 
 ## Other rules
 - Every move works on bytes from the left, as a text move does. Nothing is aligned on the right or
   converted, as it would be between numeric fields.
 - A field grows once for each position in it at which a whole number can end. Filler does so even
   if two of those numbers overlap and so can't be there at the same time.
+- The number grows into the blanks that a move pads it with, so a field that's wide enough stays as
+  it is.
 - A slice's bytes are in use even if it only picks out filler in a move. To name a part of a record
   without putting it in use, make it a group.
 - A named field is in use from end to end, even if it's only a buffer, so the filler that's moved

@@ -3,7 +3,8 @@
 Shows everything that must change when a field is made longer. Given record layouts and the moves,
 overlays and slices that programs do on them, it follows the field's bytes to every place they can
 reach, even inside larger records and filler. It proposes new widths and offsets, uses spare filler
-where it can, and lists the operations, slices and files that need attention. It changes no files.
+where it can, and lists the fields, operations, slices and files that need attention. It changes no
+files.
 
     stet release -o out/widen
     out/widen examples/bank.txt CUSTOMER.NUMBER --to 10
@@ -49,7 +50,10 @@ and any other line break inside one is a mistake, even in a comment.
 - **New layouts** has each record that changes, with `old -> new` positions and widths. A field
   grows only if a whole copy of the number ends in it. The notes name the first place that brings
   that copy's last byte, and the spare bytes that are given up, by their old positions.
-- **Moves and overlays** are listed if they copy or blank only part of a whole copy, fill one from
+- **Fields** are listed where the layout is a guess. If a whole copy lies across several fields, at
+  least one of them named, the last one grows, and you have to choose which should. If a named field
+  gives up the blanks that a move pads the number with, check that its file has nothing else there.
+ are listed if they copy or blank only part of a whole copy, fill one from
   bytes that aren't widened, or name a group of filler that's given up entirely. The others keep
   working, once their slices are changed.
 - **Slices** are listed with their new bounds. One that cuts through a number is left to you.
@@ -97,6 +101,8 @@ Proved, for every inventory once it has been read:
    a byte. A slice or a file that gets a part of the number is listed.
 7. In the new layouts, your field has exactly the width that you asked for. You're refused for an
    overlap just when two whole copies share a byte and either ends in a named field.
+8. Each byte that a named field gives up is listed, and so is each whole copy that a named field
+   shares with another field.
 
 The proofs begin after the inventory and the arguments are read, and stop before the report is
 written: "listed" above is the decision to list. They don't say that a run ends, or can't panic.
@@ -108,7 +114,7 @@ Only tested, on examples and against byte-by-byte models on random inventories:
 - The bytes that a named field gives up are ones that a move fills with blanks.
 - All the spare filler is found, a record that no operation names uses all that it needs, and no
   record gets shorter. A plan that used no filler would pass the proofs.
-- No operation, slice or file is listed without need.
+- No field, operation, slice or file is listed without need.
 
 Only tested on examples: the arguments, the messages for a mistake in the inventory, which filler
 is chosen, and that joined records and padded fields use their spare bytes at all.

@@ -38,6 +38,9 @@ New layouts
     filler     9 -> 11   4
     SALUTE     13 -> 15  6
 
+Fields that need attention
+  none
+
 Moves and overlays that need attention
   line 42: move CUSTOMER(2:3) to TALLY.BRANCH: covers only part of the number at CUSTOMER(2:8)
 

@@ -1,10 +1,82 @@
-// Decides which operations, slices and files someone has to look at once the layouts change.
-import ./inventory { Area, DataFile, FixedSlice, Operation }
+// Decides which fields, operations, slices and files someone has to look at once the layouts
+// change.
+import ./inventory { Area, DataFile, FixedSlice, Operation, Record }
 import ./resize { Resize }
 import ./routes { Byte, lands_on }
 import ./rules { new_width }
 import ./spans { Span }
 import ./trace { Trace, WholeCopy, has_copy_at }
+
+pub type FieldConcern =
+  | lies_across(Span)  // This whole number is in several fields, and we chose the last to grow.
+  | gives_up(Span)     // A named field loses these bytes, which we took for blanks.
+
+pub fn FieldConcern.span(self) -> Span {
+  match self {
+    :lies_across(span) | :gives_up(span) => span
+  }
+}
+
+// The bytes are in a named field, and in another field too.
+spec fn is_shared_with_named(span: Span, record: Record) -> Bool {
+  any named in record.fields {
+    named.name is not none
+      and named.span.overlaps(span)
+      and any other in record.fields { other.span != named.span and other.span.overlaps(span) }
+  }
+}
+
+spec fn is_named_and_cut(offset: Int, record: Record, resize: Resize) -> Bool {
+  resize.cuts.has(offset)
+    and any field in record.fields { field.name is not none and field.span.has(offset) }
+}
+
+// Returns the guesses that a record's new layout makes, in the order of their old positions.
+pub fn field_concerns(record: Record, copies: [WholeCopy], resize: Resize) -> List<FieldConcern> {
+  // Rule 8.
+  claim every whole in copies {
+    if is_shared_with_named(whole.span, record) { result.has(:lies_across(whole.span)) }
+  }
+
+  claim every offset: Int {
+    if is_named_and_cut(offset, record, resize) {
+      any concern in result { concern is :gives_up(cut) and cut.has(offset) }
+    }
+  }
+
+  var concerns = List<FieldConcern>()
+  for whole in copies {
+    if lies_across_fields(whole.span, record) { concerns.push(:lies_across(whole.span)) }
+  }
+
+  for cut in named_cuts(record, resize) { concerns.push(:gives_up(cut)) }
+
+  concerns.sort_by_int(concern => concern.span().start)
+  concerns
+}
+
+fn lies_across_fields(span: Span, record: Record) -> Bool {
+  claim if is_shared_with_named(span, record) { result }
+
+  fields = record.fields_in(span)
+  fields.size > 1 and fields.any(field => not field.is_filler())
+}
+
+// Returns the runs that each named field gives up.
+fn named_cuts(record: Record, resize: Resize) -> List<Span> {
+  claim every offset: Int {
+    if is_named_and_cut(offset, record, resize) {
+      any cut in result { cut.has(offset) }
+    }
+  }
+
+  var cuts = List<Span>()
+  for field in record.fields {
+    if not field.is_filler() { cuts += resize.cuts_in(field.span) }
+  }
+
+  cuts
+}
 
 pub type OperationConcern =
   | splits(WholeCopy)  // It takes, overwrites or blanks only a part of this number.

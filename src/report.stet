@@ -1,10 +1,10 @@
 // Writes the findings for people. Positions count from 1, as they do in a slice.
 import unicode
-import ./attention { file_concern, operation_concern, slice_concern }
+import ./attention { field_concerns, file_concern, operation_concern, slice_concern }
 import ./inventory { Area, Inventory, Record, RecordId }
 import ./overlaps { Overlap }
 import ./resize { Resize }
-import ./spans { Span, overlapping }
+import ./spans { Span }
 import ./trace { Step, Trace, WholeCopy }
 
 pub fn report(field: Str, inventory: Inventory, trace: Trace, resizes: [Resize]) -> Text {
@@ -17,6 +17,7 @@ pub fn report(field: Str, inventory: Inventory, trace: Trace, resizes: [Resize])
     if not resizes[id].is_unchanged() { add_layout(edit out, id, record, trace, resizes[id]) }
   }
 
+  add_section(edit out, "Fields that need attention", field_lines(inventory, trace, resizes))
   operations = operation_lines(inventory, trace, resizes)
   add_section(edit out, "Moves and overlays that need attention", operations)
   add_section(edit out, "Slices that need attention", slice_lines(inventory, trace, resizes))
@@ -37,12 +38,16 @@ pub fn refusal_report(field: Str, inventory: Inventory, trace: Trace, overlaps: 
 
 fn slice_text(name: Str, span: Span) -> Text { "{name}({span.start + 1}:{span.size()})" }
 
+fn field_names(record: Record, span: Span) -> Text {
+  record.fields_in(span).map(field => field.name else "filler").join(", ")
+}
+
 // Places are numbered from 1, in the order of the trace's steps.
 fn add_places(edit out: Text, inventory: Inventory, trace: Trace) {
   out.add("Where the number goes\n")
   for id, step in trace.steps {
     record = inventory.records[step.area.record]
-    fields = record.fields_in(step.area.span).map(field => field.name else "filler").join(", ")
+    fields = field_names(record, step.area.span)
     out.add("  [{id + 1}] {slice_text(record.name, step.area.span)} in {fields}: ")
     out.add("{contents(step, trace.width)}\n")
     add_chain(edit out, inventory, trace, id)
@@ -116,7 +121,7 @@ fn field_notes(record_name: Str, field: Area, trace: Trace, resize: Resize) -> L
     notes.push("holds {if is_split { "the end of " } else { "" }}[{whole.step + 1}]")
   }
 
-  for cut in overlapping(resize.cuts.runs, field.span).filter_map(cut => cut.overlap(field.span)) {
+  for cut in resize.cuts_in(field.span) {
     notes.push("gives up spare {slice_text(record_name, cut)}")
   }
 
@@ -127,6 +132,23 @@ fn add_section(edit out: Text, title: Str, lines: [Text]) {
   out.add("\n{title}\n")
   if lines.is_empty() { out.add("  none\n") }
   for line in lines { out.add("  {line}\n") }
+}
+
+fn field_lines(inventory: Inventory, trace: Trace, resizes: [Resize]) -> List<Text> {
+  var lines = List<Text>()
+  for id, record in inventory.records {
+    for concern in field_concerns(record, trace.copies[id], resizes[id]) {
+      bytes = slice_text(record.name, concern.span())
+      names = field_names(record, concern.span())
+      lines.push(match concern {
+        :lies_across(_) => "{bytes} lies across {names}: choose which one grows"
+        :gives_up(_) =>
+          "{record.name}.{names} gives up {bytes}: check that those bytes are always blank"
+      })
+    }
+  }
+
+  lines
 }
 
 fn copy_text(inventory: Inventory, trace: Trace, whole: WholeCopy) -> Text {

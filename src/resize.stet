@@ -1,5 +1,5 @@
 // How one record changes, and where its bytes end up.
-import ./spans { Span, SpanSet }
+import ./spans { Span, SpanSet, overlapping }
 
 // `extra` new bytes go in at each of `gaps`, and belong to whatever ends there. The bytes of `cuts`
 // are taken out. Both have old offsets.
@@ -51,6 +51,15 @@ pub fn Resize.new(extra: Size, take gaps: List<Size>, take cuts: SpanSet) -> Res
 }
 
 pub fn Resize.is_unchanged(self) -> Bool { @gaps.is_empty() and @cuts.runs.is_empty() }
+
+// Returns the runs of these bytes that are taken out, in order.
+pub fn Resize.cuts_in(self, span: Span) -> List<Span> {
+  claim every offset: Int {
+    (any cut in result { cut.has(offset) }) == (@cuts.has(offset) and span.has(offset))
+  }
+
+  overlapping(@cuts.runs, span).filter_map(cut => cut.overlap(span))
+}
 
 // Returns the new offset of something that starts or ends at this old one.
 pub fn Resize.moved(self, offset: Size) -> Size {
