@@ -49,6 +49,10 @@ test "no field is listed for overlaps in filler, or for blanks that are in use" 
   with_tool(() => expect_example(name))
 }
 
+test "blanks count even if the chain that's printed doesn't leave them" with scenarios {
+  with_tool(() => expect_example("padded-by-second-move"))
+}
+
 test "each failure has its message and exit code" with scenarios {
   with_tool(() => {
     write_file("latin", [0xe9])

@@ -142,6 +142,21 @@ test "a field that pads the number with blanks grows only by what it lacks" {
   ) == [[10], [12, 1], [13], [12, 1]]
 }
 
+test "blanks count whichever chain leaves them" {
+  moves = each("move A to B; move A.N to B.X", "move A.N to B.X; move A to B")
+  expect widths_of("A N:8 filler:4; B X:12; {moves}") == [[10, 2], [12]]
+
+  // They reach B after the number has gone on from there.
+  expect widths_of(
+    "A N:8 filler:4; B X:12; C X:12; P N:8; Q N:8; move A to B; move B to C; "
+      + "move A.N to P; move P to Q; move Q to B"
+  ) == [[10, 2], [12], [12], [10], [10]]
+
+  // They come back to the original, and go on from there.
+  expect widths_of("A N:8 filler:4; B X:12; P N:8; move A to B; move A.N to P; move P to A")
+    == [[10, 2], [12], [10]]
+}
+
 test "a longer field still grows if its other bytes may be in use" {
   expect widths_of("A N:8; B X:12; move A to B(1:8)") == [[10], [14]]
   expect widths_of("A N:8; B X:12; overlay A on B") == [[10], [14]]
