@@ -1,5 +1,5 @@
 // The spec's rules, a byte at a time, as slowly and plainly as we can write them.
-import ./samples { Sample, for_samples }
+import ./samples { Place, Sample, for_samples }
 
 // Returns each (record, offset, byte of the number) that the operations can bring about.
 pub fn reachable(sample: Sample) -> Set<(Int, Int, Int)> {
@@ -90,7 +90,8 @@ pub fn in_use(sample: Sample, padding: Set<(Int, Int)>) -> Set<(Int, Int)> {
 }
 
 // Returns each (record, offset) that a move's blanks can reach, and that a whole number in the same
-// field would grow into. The program looks at one chain for each number, so it may find fewer.
+// field would grow into. The program takes only those that come with the number, so it may find
+// fewer.
 pub fn padding(sample: Sample) -> Set<(Int, Int)> {
   var blanks = Set<(Int, Int)>()
   for move in sample.operations.filter(operation => not operation.is_overlay) {
@@ -121,6 +122,62 @@ pub fn padding(sample: Sample) -> Set<(Int, Int)> {
   for (record, offset, _) in facts { blanks.swap_remove((record, offset)) }
 
   blanks
+}
+
+// Where a chain has brought the number's last byte, and how many blanks it has left after it.
+data Tail { record: Int, last: Int, blanks: Int }
+
+fn Tail.sent(self, near: Place, far: Place, pads: Bool) -> Tail? {
+  at = @last - near.start
+  if @record != near.record or not (0 <= at < min(near.size(), far.size())) { return none }
+
+  var blanks = 0
+  for k in at + 1..far.size() {
+    is_blank = if k < near.size() { k <= at + @blanks } else { pads }
+    if not is_blank { break }
+    blanks += 1
+  }
+
+  Tail { record: far.record, last: far.start + at, blanks }
+}
+
+// Returns how each chain can end.
+fn tails(sample: Sample) -> List<Tail> {
+  number = sample.number()
+  var found: List<Tail> = [Tail { record: number.record, last: number.end - 1, blanks: 0 }]
+  var next = 0
+  while next < found.size {
+    for operation in sample.operations {
+      samples.SampleOperation { source, target, is_overlay, .. } = operation
+      if found[next].sent(source, target, not is_overlay) is some(tail) { found.push_unique(tail) }
+      if is_overlay and found[next].sent(target, source, false) is some(tail) {
+        found.push_unique(tail)
+      }
+    }
+
+    next += 1
+  }
+
+  found
+}
+
+// Returns each (record, offset) that a chain leaves blank after a whole number, and that the number
+// would grow into without leaving its field.
+pub fn padding_by_chains(sample: Sample) -> Set<(Int, Int)> {
+  facts = reachable(sample)
+  var bytes = Set<(Int, Int)>()
+  for tail in tails(sample) {
+    Tail { record, last, blanks } = tail
+    if not whole_starts(sample, facts, record).has(last + 1 - sample.number().size()) { continue }
+
+    for offset in last + 1..=last + min(blanks, sample.extra) {
+      if sample.records[record].any(field => field.start <= last and offset < field.end) {
+        bytes.add((record, offset))
+      }
+    }
+  }
+
+  bytes
 }
 
 // Lays a record out again. Item i is the new offset of what starts or ends at the old offset i.

@@ -1,5 +1,6 @@
 // These tests judge the printed report by the sample and the models, and see nothing else that the
 // program worked out.
+import random
 import ./main { Refusal, analyze }
 import ./model
 import ./printed {
@@ -332,6 +333,31 @@ test "the slices and files that are printed have the right new bounds and length
     }
 
     expect lines == []
+  })
+}
+
+// The layouts without their notes, whose places are numbered in the order of the operations.
+fn bare_layouts(output: Str) -> List<printed.Layout> {
+  var layouts = read_layouts(output)
+  for edit layout in layouts {
+    for edit row in layout.rows { row.notes.clear() }
+  }
+
+  layouts
+}
+
+test "reordering the moves and overlays changes no layout and no refusal" (seed: u32) {
+  var rng = random.new(Int(seed))
+  for_samples(seed, sample => {
+    output = report_on(sample)
+    shuffled = output_of(sample.shuffled_text(edit rng), sample.number().size() + sample.extra)
+    expect shuffled.lines()[0] == output.lines()[0]
+    if output.contains("can't be widened") {
+      expect section(shuffled, "Copies that overlap") == section(output, "Copies that overlap")
+    } else {
+      expect bare_layouts(shuffled) == bare_layouts(output)
+      expect read_cuts(shuffled) == read_cuts(output)
+    }
   })
 }
 

@@ -170,13 +170,43 @@ pub fn make_filler_group_sample(seed: Int) -> Sample {
   sample
 }
 
+// Records that begin with the number and have room after it, with many operations between them.
+// Several chains then reach each copy, and leave different blanks.
+pub fn make_padded_sample(seed: Int) -> Sample {
+  var rng = random.new(seed)
+  var sample = Sample { extra: 1 + rng.below(4) }
+  sample.add_record(edit rng, [2, 1 + rng.below(5)])
+  for _ in 0..2 + rng.below(3) {
+    sample.add_record(edit rng, [2 + rng.below(5), 1 + rng.below(2)])
+  }
+
+  for _ in 0..4 + rng.below(6) {
+    source = sample.pick(edit rng, ["BODY", "F0"][rng.below(2)])
+    target = sample.pick(edit rng, ["BODY", "F0"][rng.below(2)])
+    sample.join(edit rng, source, target)
+  }
+
+  sample
+}
+
 // Runs a check on many samples. Small ones are cheap, and some cases come up once in hundreds.
 pub fn for_samples<E>(seed: u32, check: fn(Sample) fails E) {
   for i in 0..20 {
     check(make_sample(Int(seed) * 20 + i))
     check(make_tangled_sample(Int(seed) * 20 + i))
     check(make_filler_group_sample(Int(seed) * 20 + i))
+    check(make_padded_sample(Int(seed) * 20 + i))
   }
+}
+
+// The same inventory, with its moves and overlays in another order.
+pub fn Sample.shuffled_text(self, edit rng: random.Rng) -> Text {
+  lines = @text.lines()
+  var texts = @operations.map(operation => lines[operation.line - 1])
+  rng.shuffle(edit texts)
+  var shuffled = copy lines
+  for i, operation in @operations { shuffled[operation.line - 1] = texts[i] }
+  shuffled.join("\n")
 }
 
 // The same inventory, with `factor` bytes in place of each byte.
