@@ -30,6 +30,8 @@
    proposed if two whole copies share a byte and either ends in a named field.
 8. A named field never gives up bytes, or shares a whole copy with another field, without that being
    listed.
+9. Reordering the moves and overlays never changes a new width or position, or whether the inventory
+   is refused.
 
 ## Other rules
 - Every move works on bytes from the left, as a text move does. Nothing is aligned on the right or
@@ -42,9 +44,9 @@
   without putting it in use, make it a group.
 - A named field is in use from end to end, even if it's only a buffer, so the filler that's moved
   through it isn't spare. Declare such a buffer as filler. The one exception is the blanks that a
-  move pads the number with, on the first chain found to that field. Even those are in use if the
-  number can reach them, or if an operation that splits a number, or fills one from bytes that
-  aren't widened, carries them or a byte that's joined to them.
+  move pads the number with, on any chain that brings a whole copy's last byte, whichever chain is
+  printed. Even those are in use if the number can reach them, or if an operation that splits a
+  number, or fills one from bytes that aren't widened, carries them or a byte that's joined to them.
 - A record takes the first spare bytes after the number, and then the nearest run before it. It
   takes what there is even if that isn't enough, and never gets shorter.
 - Spare bytes are cut from both sides of an operation or from neither, unless that operation is

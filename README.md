@@ -111,7 +111,9 @@ Only tested, on examples and against byte-by-byte models on random inventories:
 - The printed report. Tests read it back, run its chains, and check its first line, places,
   positions, widths and attention lists, and which pairs a refusal names.
 - An odd line break doesn't hide a statement, and very long fields don't stall a run.
-- The bytes that a named field gives up are ones that a move fills with blanks.
+- The bytes that a named field gives up are ones that a move fills with blanks, and the blanks of
+  every chain are found.
+- Reordering the moves and overlays changes no width or position, and no refusal (rule 9).
 - All the spare filler is found, a record that no operation names uses all that it needs, and no
   record gets shorter. A plan that used no filler would pass the proofs.
 - No field, operation, slice or file is listed without need.
@@ -124,7 +126,12 @@ Checked on every run: a record's fields follow one another, and operations name 
 ## Speed
 
 The work goes by ranges, so a long field costs little more than a short one. On a small machine,
-100,000 records with 500,000 moves take about 3 seconds and 300 MB. Two shapes cost more. A move
-that shifts a record onto itself takes a step for each shift, even in filler: 10 million take 2
-seconds. And time grows with the square of the number of separate fillers in one record: 100,000 of
-them take up to 9 seconds.
+100,000 records with 500,000 moves take about 3 seconds and 300 MB. Some shapes cost more:
+- A move that shifts a record onto itself takes a step for each shift, even in filler: 10 million
+  take 2 seconds.
+- Time grows with the square of the number of separate fillers in one record: 100,000 of them take
+  up to 9 seconds.
+- It grows with the square of a chain's length too, if each record in it uses a little more of the
+  same filler or padding: 8,000 such records take 3 seconds.
+- A place is followed again when a chain brings it more blanks, at most once for each byte that you
+  add. If you add 10,000 bytes, a chain of 10,000 ever wider fields can take 7 seconds.

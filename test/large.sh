@@ -48,6 +48,19 @@ code=0
 [ "$code" = 4 ] || { echo "expected exit code 4, but got $code"; exit 1; }
 expect_count 100000 '^  T([0-9]*:8) and T([0-9]*:8)$'
 
+# Each record in a chain pads a buffer further than the last did, and the buffer has 50,000 readers.
+awk 'BEGIN {
+  print "record W\nfiller 50008\nend"
+  for (i = 0; i < 50000; i++) {
+    print "record R" i "\nN 8\nend\nrecord V" i "\nfiller " 9 + i "\nend"
+    print "record S" i "\nX 50008\nend"
+    print "move R" i " to V" i "\noverlay V" i " on W\nmove W to S" i
+    if (i > 0) print "move R" i - 1 " to R" i
+  }
+}' > in
+"$PROGRAM" in R0.N --to 10 > out
+expect_count 50000 '^  S[0-9]*.X gives up S[0-9]*(9:2)'
+
 # A field's width costs nothing.
 printf 'record A\nN 1000000000000\nfiller 9000000000000\nend\n' > in
 printf 'record B\nfiller 10000000000000\nend\nmove A to B\n' >> in
