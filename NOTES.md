@@ -4,19 +4,6 @@
 - **Is `--to` itself a "new length" that an overlap comes before?** We take that to mean the lengths
   of records. A `--to` that isn't above the field's width is a wrong argument, with exit code 2,
   even if copies overlap.
-- **Does a layout that's laid over two areas join them?** We take it that it does, so
-  `overlay V on A` and `overlay V on B` carry the number from A to B. If V is only a description
-  that two programs share, B is widened for nothing. Declare a copy of V for each.
-- **Should the trace also run against a move?** The spec follows the number to "every place it can
-  reach", so it doesn't. A move that feeds the number from a place that it never reaches is listed
-  for attention, and its source isn't widened.
-- **Do the operations run in the order listed?** They come from many programs, so we assume any
-  order, any number of times. A buffer that two layouts share passes on what it gets from both.
-- **Which end of the number gets the new bytes?** The spec doesn't say, so a place that gets only
-  part of the number is left as it is. The operation that splits the number is listed, but not those
-  that pass the part on.
-- **What is meaningful data?** We take every byte of a named field or of a slice, and every byte
-  that a chain of operations links to one, in either direction.
 
 ## Rules that must always hold
 1. Every place that the number can reach is found.
@@ -34,6 +21,17 @@
    is refused.
 
 ## Other rules
+- A layout that's laid over two areas joins them, so `overlay V on A` and `overlay V on B` carry the
+  number from A to B. If V is only a description that two programs share, declare a copy for each.
+- The trace never runs against a move. A move that feeds the number from a place that it never
+  reaches is listed for attention, and its source isn't widened.
+- Operations run in any order, any number of times. A buffer that two layouts share passes on what
+  it gets from both.
+- The new bytes go at the number's end, and a place that gets only part of the number is left as it
+  is.
+- The operation that splits the number is listed, but not one that only passes a part on.
+- Meaningful data is every byte of a named field or of a slice, and every byte that a chain of
+  operations links to one, in either direction.
 - Every move works on bytes from the left, as a text move does. Nothing is aligned on the right or
   converted, as it would be between numeric fields.
 - A field grows once for each position in it at which a whole number can end. Filler does so even
