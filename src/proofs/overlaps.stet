@@ -30,7 +30,6 @@ proof fn neighbors_decide(inventory: Inventory, trace: Trace) {
       }
     }
   } by {
-    prove can_end_number(last_byte(record, copies[i - 1]), inventory.operations, trace.original)
     prove can_end_number(last_byte(record, copies[i]), inventory.operations, trace.original)
   }
 }
