@@ -53,7 +53,7 @@ and any other line break inside one is a mistake, even in a comment.
 - **Fields** are listed where the layout is a guess. If a whole copy lies across several fields, at
   least one of them named, the last one grows, and you have to choose which should. If a named field
   gives up the blanks that a move pads the number with, check that its file has nothing else there.
- are listed if they copy or blank only part of a whole copy, fill one from
+- **Moves and overlays** are listed if they copy or blank only part of a whole copy, fill one from
   bytes that aren't widened, or name a group of filler that's given up entirely. The others keep
   working, once their slices are changed.
 - **Slices** are listed with their new bounds. One that cuts through a number is left to you.
