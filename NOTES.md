@@ -1,9 +1,14 @@
 # Notes
 
 ## Open questions about the spec
-- **Is `--to` itself a "new length" that an overlap comes before?** We take that to mean the lengths
-  of records. A `--to` that isn't above the field's width is a wrong argument, with exit code 2,
-  even if copies overlap.
+- **Is a view of a view laid over the buffer too?** We take it to be, since it would see the same
+  data. After `overlay V on W` and `overlay PART on V.KEY`, it's a mistake to name PART wherever it
+  would be one to name V. The second overlay counts if it's in that program, or outside all of them.
+- **What does a view mean if it's also laid over something else?** As the ticket says, it may be
+  named while any use that it's laid over is current. So if V is laid over W and X, and W goes on to
+  a new use, V is taken to mean X, and doesn't see W's new data. Nor does a record that V is laid
+  over, or V in a program that doesn't lay it over W. If they really would, rule 10 needs W to be
+  declared as a record. Should these be mistakes too?
 
 ## Rules that must always hold
 1. Every place that the number can reach is found.
@@ -17,16 +22,23 @@
    proposed if two whole copies share a byte and either ends in a named field.
 8. A named field never gives up bytes, or shares a whole copy with another field, without that being
    listed.
-9. Reordering the moves and overlays never changes a new width or position, or whether the inventory
-   is refused.
+9. Reordering whole programs, or the moves and overlays outside them, never changes a new width or
+   position, or whether the inventory is refused.
+10. When programs run their lines in order, every place that the number reaches is found. Nothing
+    passes between the uses of a buffer unless operations carry it.
+11. A buffer's new length fits every use, and no move carries extra data because of that length
+    without being listed.
 
 ## Other rules
 - A layout that's laid over two areas joins them, so `overlay V on A` and `overlay V on B` carry the
   number from A to B. If V is only a description that two programs share, declare a copy for each.
 - The trace never runs against a move. A move that feeds the number from a place that it never
   reaches is listed for attention, and its source isn't widened.
-- Operations run in any order, any number of times. A buffer that two layouts share passes on what
-  it gets from both.
+- Operations run in any order, any number of times, even in a program. A record that two layouts
+  share passes on what it gets from both, and so does one use of a buffer.
+- A view that's laid over two uses joins them, as it would two records.
+- Programs have their own set of names. A nested program is reported at its own first line, and so
+  is one with no `end`.
 - The new bytes go at the number's end, and a place that gets only part of the number is left as it
   is.
 - The operation that splits the number is listed, but not one that only passes a part on.
@@ -40,17 +52,19 @@
   it is.
 - A slice's bytes are in use even if it only picks out filler in a move. To name a part of a record
   without putting it in use, make it a group.
-- A named field is in use from end to end, even if it's only a buffer, so the filler that's moved
-  through it isn't spare. Declare such a buffer as filler. The one exception is the blanks that a
-  move pads the number with, on any chain that brings a whole copy's last byte, whichever chain is
+- A named field is in use from end to end, even if it's only a work area, so the filler that's moved
+  through it isn't spare. Declare it as filler, or as a buffer. The one exception is the blanks that
+  a move pads the number with, on any chain that brings a whole copy's last byte, whichever chain is
   printed. Even those are in use if the number can reach them, or if an operation that splits a
   number, or fills one from bytes that aren't widened, carries them or a byte that's joined to them.
 - A record takes the first spare bytes after the number, and then the nearest run before it. It
   takes what there is even if that isn't enough, and never gets shorter.
 - Spare bytes are cut from both sides of an operation or from neither, unless that operation is
   listed for attention. Short records choose first, and no choice is undone, so the result isn't
-  always the shortest possible.
+  always the shortest possible. The uses of one buffer choose in the order of their programs' names,
+  and then by line, so renaming a program can change which filler is used.
 - A file has one record, and carries nothing between records. Give its other layouts as overlays.
 - A record can have up to 2^56 bytes, before and after the change. The new bytes count toward that,
   even if filler would make up for them. Overlapping copies are refused before any new length is
   checked.
+- A `--to` that isn't above the field's width exits with 2, even if copies overlap.
