@@ -96,11 +96,15 @@ pub fn FixedSlice.bounds(self) -> Span {
 
 pub data DataFile { name: Str, record: RecordId }
 
+// `operations` and `slices` are positions in the inventory's lists, in the order of their lines.
+pub data Program { name: Str, operations: List<Size>, slices: List<Size> }
+
 pub data Inventory {
   records: List<Record> = [],
   operations: List<Operation> = [],
   slices: List<FixedSlice> = [],  // Both those that stand alone and those in operations.
   files: List<DataFile> = [],
+  programs: List<Program> = [],
   areas_by_name: Map<(Str, Str?), Area> = Map(),
 }
 

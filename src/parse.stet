@@ -1,5 +1,7 @@
 // Reads an inventory from the text format that README.md describes.
-import ./inventory { Area, DataFile, Field, FixedSlice, Group, Inventory, Kind, Operation, Record }
+import ./inventory {
+  Area, DataFile, Field, FixedSlice, Group, Inventory, Kind, Operation, Program, Record,
+}
 import ./spans { Span }
 
 pub data Mistake { line: Int, message: Text }
@@ -175,29 +177,85 @@ fn read_statement(edit inventory: Inventory, edit file_names: Set<Text>, line: L
       inventory.files.push(DataFile { name, record: area.record })
     }
     ["record", ..] => fail line.mistake("expected 'record NAME'")
+    ["program", ..] => fail line.mistake("expected 'program NAME'")
     ["move", ..] => fail line.mistake("expected 'move PLACE to PLACE'")
     ["overlay", ..] => fail line.mistake("expected 'overlay PLACE on PLACE'")
     ["slice", ..] => fail line.mistake("expected 'slice PLACE(POSITION:LENGTH)'")
     ["file", ..] => fail line.mistake("expected 'file NAME of RECORD'")
-    else => fail line.mistake("expected 'record', 'move', 'overlay', 'slice' or 'file'")
+    else => fail line.mistake("expected 'record', 'move', 'overlay', 'slice', 'file' or 'program'")
   }
+}
+
+// Returns the lines between the first, which begins a program, and that program's end.
+fn program_body(name: Str, lines: [Line]) -> [Line] {
+  from lines
+
+  for at in 1..lines.size {
+    line = lines[at]
+    if line.text == "end" { return lines[1..at] }
+    if line.text.words().first() is some(word) and word is "program" | "record" | "file" {
+      fail line.mistake("a {word} can't be declared inside program {name}")
+    }
+  }
+
+  fail lines[0].mistake("program {name} has no 'end'")
+}
+
+fn positions(first: Size, past: Size) -> List<Size> { List.filled_by(past - first, i => first + i) }
+
+fn read_program(edit inventory: Inventory, edit file_names: Set<Text>, name: Str, body: [Line]) {
+  from name, body
+
+  first_operation = inventory.operations.size
+  first_slice = inventory.slices.size
+  for line in body { read_statement(edit inventory, edit file_names, line) }
+
+  inventory.programs.push(Program {
+    name,
+    operations: positions(first_operation, inventory.operations.size),
+    slices: positions(first_slice, inventory.slices.size),
+  })
+}
+
+// What's left to read once the layouts are known.
+type Item = statement(Line) | program(name: Str, body: [Line])
+
+// Most lines declare nothing, and this saves splitting those twice.
+fn Line.declaration(self) -> List<Str> {
+  if @text.words().first() is some("record" | "program") { @text.words().list() } else { [] }
 }
 
 pub fn parse(text: Str) -> Inventory {
   lines = read_lines(text)
 
   // Records are read first, so that a statement can name one that's declared below it.
-  var inventory = Inventory {}, statements = List<Line>(), at = 0
+  var inventory = Inventory {}, items = List<Item>(), program_names = Set<Text>(), at = 0
   while at < lines.size {
-    if lines[at].text.starts_with("record") and lines[at].text.words().list() is ["record", name] {
-      at += read_record(edit inventory, name, lines[at..])
-    } else {
-      statements.push(lines[at])
-      at += 1
+    line = lines[at]
+    match line.declaration() {
+      ["record", name] => at += read_record(edit inventory, name, lines[at..])
+      ["program", name] => {
+        line.check_name(name)
+        if not program_names.add(name) { fail line.mistake("program {name} is declared twice") }
+
+        body = program_body(name, lines[at..])
+        items.push(:program(name, body))
+        at += body.size + 2
+      }
+      else => {
+        items.push(:statement(line))
+        at += 1
+      }
     }
   }
 
   var file_names = Set<Text>()
-  for line in statements { read_statement(edit inventory, edit file_names, line) }
+  for item in items {
+    match item {
+      :statement(line) => read_statement(edit inventory, edit file_names, line)
+      :program(name, body) => read_program(edit inventory, edit file_names, name, body)
+    }
+  }
+
   inventory
 }

@@ -135,3 +135,34 @@ test "a mistake in a statement is reported with its line" {
   expect mistake_in_statement("slice {slice}")
     == "1: expected a slice such as WORK(1:8), not '{slice}'"
 }
+
+test "a program has the operations and slices up to its end" {
+  inventory = parse(
+    "move WORK(1:2) to WORK\nprogram WORK\nslice WORK(1:3)\nmove WORK(1:4) to CUSTOMER\nend\n"
+      + "program IDLE\nend\nmove CUSTOMER to WORK\n{layouts}"
+  )
+
+  expect inventory.operations.map(operation => operation.line) == [1, 4, 8]
+  expect inventory.programs.map(program => program.name) == ["WORK", "IDLE"]
+  expect inventory.programs.map(program => program.operations) == [[1], []]
+  expect inventory.programs.map(program => program.slices) == [[1, 2], []]
+}
+
+test "a mistake in a program is reported with its line" {
+  expect mistake_in("\nprogram P\nmove A to B") == "2: program P has no 'end'"
+  expect mistake_in("program P\nend\nprogram P\nend") == "3: program P is declared twice"
+  expect mistake_in("program P\nend\nend").starts_with("3: expected 'record', 'move'")
+  expect mistake_in("program P.Q\nend").starts_with("1: 'P.Q' isn't a name")
+  expect mistake_in("program\nend") == "1: expected 'program NAME'"
+  expect mistake_in("program P\nprogram Q\nend\nend")
+    == "2: a program can't be declared inside program P"
+  expect mistake_in("program P\nrecord A\nX 1\nend\nend")
+    == "2: a record can't be declared inside program P"
+  expect mistake_in_statement("program P\nfile F of WORK\nend")
+    == "2: a file can't be declared inside program P"
+}
+
+test "a field can still be called by a statement's first word" {
+  word = each("program", "buffer", "clear")
+  expect parse("record A\n{word} 2\nend").find("A.{word}") == area(0, 0, 2)
+}
