@@ -5,6 +5,9 @@ import ./spans { Span }
 // A position in `Inventory.records`.
 pub type RecordId = Size
 
+// A position in `Inventory.buffers`.
+pub type BufferId = Size
+
 // Filler has no name.
 pub data Field { name: Str?, span: Span }
 
@@ -14,8 +17,8 @@ pub fn Field.is_filler(self) -> Bool { @name is none }
 pub data Group { name: Str, span: Span }
 
 // The fields are in order, and cover the record's bytes with no holes. The groups are in the order
-// in which they open.
-pub data Record { name: Str, size: Size, fields: List<Field>, groups: List<Group> }
+// in which they open. Each use of a buffer is a record too, with a name such as W@22.
+pub data Record { name: Text, size: Size, fields: List<Field>, groups: List<Group> }
   where every i in 1..fields.size { fields[i - 1].span.end == fields[i].span.start }
 
 pub proof fn fields_are_in_order(record: Record) {
@@ -96,6 +99,14 @@ pub fn FixedSlice.bounds(self) -> Span {
 
 pub data DataFile { name: Str, record: RecordId }
 
+// What a buffer holds, from the line that fills or clears all of it until the next that does, or
+// the program's end.
+pub data Use { record: RecordId, line: Int, program: Str }
+
+// A work area. Its uses are in the order of their lines, and their records follow one another from
+// `first_record`.
+pub data Buffer { name: Str, size: Size, first_record: RecordId, uses: List<Use> = [] }
+
 // `operations` and `slices` are positions in the inventory's lists, in the order of their lines.
 pub data Program { name: Str, operations: List<Size>, slices: List<Size> }
 
@@ -104,8 +115,10 @@ pub data Inventory {
   operations: List<Operation> = [],
   slices: List<FixedSlice> = [],  // Both those that stand alone and those in operations.
   files: List<DataFile> = [],
+  buffers: List<Buffer> = [],
   programs: List<Program> = [],
   areas_by_name: Map<(Str, Str?), Area> = Map(),
+  buffers_by_name: Map<Str, BufferId> = Map(),
 }
 
 // The operations name only records that exist.

@@ -1,6 +1,7 @@
 // Reads an inventory from the text format that README.md describes.
 import ./inventory {
-  Area, DataFile, Field, FixedSlice, Group, Inventory, Kind, Operation, Program, Record,
+  Area, Buffer, BufferId, DataFile, Field, FixedSlice, Group, Inventory, Kind, Operation, Program,
+  Record, Use,
 }
 import ./spans { Span }
 
@@ -61,6 +62,13 @@ fn declare(edit inventory: Inventory, line: Line, record: Str, member: Str, area
   }
 }
 
+fn check_new_name(inventory: Inventory, line: Line, name: Str) {
+  line.check_name(name)
+  if inventory.find(name) is not none or inventory.buffers_by_name.has(name) {
+    fail line.mistake("{name} is declared twice")
+  }
+}
+
 // A group that hasn't ended yet. `index` is its position among the record's groups.
 data OpenGroup { line: Line, index: Size, start: Size }
 
@@ -68,8 +76,7 @@ data OpenGroup { line: Line, index: Size, start: Size }
 fn read_record(edit inventory: Inventory, name: Str, lines: [Line]) -> Size {
   from name, lines
 
-  lines[0].check_name(name)
-  if inventory.find(name) is not none { fail lines[0].mistake("{name} is declared twice") }
+  check_new_name(inventory, lines[0], name)
 
   id = inventory.records.size
   var size: Size = 0, fields = List<Field>(), groups = List<Group>(), open = List<OpenGroup>()
@@ -118,12 +125,82 @@ fn read_record(edit inventory: Inventory, name: Str, lines: [Line]) -> Size {
   fail lines[0].mistake("record {name} has no 'end'")
 }
 
+// Returns the numbers of the lines that begin a use of each buffer. A buffer's uses stand at its
+// place among the records, so they have to be known before the next record is read.
+fn find_use_lines(lines: [Line]) -> Map<Str, List<Int>> {
+  from lines
+
+  var use_lines = Map<Str, List<Int>>()
+  for line in lines {
+    if line.text.starts_with("buffer") and line.text.words().list() is ["buffer", name, _] {
+      use_lines[name] = []
+    }
+  }
+
+  if use_lines.is_empty() { return use_lines }
+
+  for line in lines {
+    match line.text.words().list() {
+      ["move", _, "to", name] | ["clear", name] => if edit use_lines.get(name) is some(numbers) {
+        numbers.push(line.number)
+      }
+      else => {}
+    }
+  }
+
+  use_lines
+}
+
+// Adds a buffer, and a record for each use that its programs will begin.
+fn read_buffer(edit inventory: Inventory, line: Line, name: Str, length: Str, use_lines: [Int]) {
+  from name
+
+  check_new_name(inventory, line, name)
+  size = line.read_count(length, "length")
+  inventory.buffers_by_name[name] = inventory.buffers.size
+  inventory.buffers.push(Buffer { name, size, first_record: inventory.records.size })
+  for number in use_lines {
+    filler = Field { name: none, span: Span { start: 0, end: size } }
+    inventory.records.push(Record { name: "{name}@{number}", size, fields: [filler], groups: [] })
+  }
+}
+
+fn Line.outside_program(self, buffer: Buffer) -> Mistake {
+  @mistake("buffer {buffer.name} can only be named inside a program")
+}
+
+fn begin_use(edit inventory: Inventory, program: Str?, line: Line, id: BufferId) {
+  from program
+
+  edit buffer = inventory.buffers[id]
+  buffer.uses.push(Use {
+    record: buffer.first_record + buffer.uses.size,
+    line: line.number,
+    program: program else fail line.outside_program(buffer),
+  })
+}
+
+// Finds a record, a group, a field, or the current use of a buffer.
+fn find_base(inventory: Inventory, program: Str?, line: Line, name: Str) -> Area {
+  if inventory.find(name) is some(area) { return area }
+
+  id = inventory.buffers_by_name.get(name)
+    else fail line.mistake("no record, group or field is named '{name}'")
+  buffer = inventory.buffers[id]
+  reader = program else fail line.outside_program(buffer)
+  if buffer.uses.last() is some(use) and use.program == reader {
+    return Area { record: use.record, span: Span { start: 0, end: buffer.size } }
+  }
+
+  fail line.mistake("program {reader} has to clear {name}, or move something to all of it, first")
+}
+
 // Reads a place, such as WORK, WORK.BODY or WORK.BODY(3:8), and notes it if it's a slice.
-fn read_place(edit inventory: Inventory, line: Line, word: Str) -> Area {
+fn read_place(edit inventory: Inventory, program: Str?, line: Line, word: Str) -> Area {
   from word
 
   (name, after_name) = word.cut('(')
-  base = inventory.find(name) else fail line.mistake("no record, group or field is named '{name}'")
+  base = find_base(inventory, program, line, name)
   bounds = after_name else return base
   (first, some(length)) = (bounds.strip_suffix(")") else "").cut(':')
     else fail line.mistake("expected a slice such as {name}(1:8), not '{word}'")
@@ -145,11 +222,25 @@ fn read_place(edit inventory: Inventory, line: Line, word: Str) -> Area {
   area
 }
 
-fn read_operation(edit inventory: Inventory, line: Line, kind: Kind, first: Str, second: Str) {
-  from line, first, second
+fn read_operation(
+  edit inventory: Inventory,
+  program: Str?,
+  line: Line,
+  kind: Kind,
+  first: Str,
+  second: Str,
+) {
+  from program, line, first, second
 
-  source = read_place(edit inventory, line, first)
-  target = read_place(edit inventory, line, second)
+  if kind is :overlay and inventory.buffers_by_name.has(first.cut('(').0) {
+    fail line.mistake("a buffer can't be an overlay's view: lay the record over the buffer")
+  }
+
+  // The source comes first, since it may be the use that this move ends.
+  source = read_place(edit inventory, program, line, first)
+  begins_use_of = if kind is :move { inventory.buffers_by_name.get(second) } else { none }
+  if begins_use_of is some(buffer) { begin_use(edit inventory, program, line, buffer) }
+  target = read_place(edit inventory, program, line, second)
 
   // The view would spill onto bytes that the line doesn't name, and we'd miss what they share.
   if kind is :overlay and source.span.size() > target.span.size() {
@@ -159,14 +250,30 @@ fn read_operation(edit inventory: Inventory, line: Line, kind: Kind, first: Str,
   inventory.operations.push(Operation { line: line.number, text: line.text, kind, source, target })
 }
 
-fn read_statement(edit inventory: Inventory, edit file_names: Set<Text>, line: Line) {
-  from line
+fn read_statement(
+  edit inventory: Inventory,
+  edit file_names: Set<Text>,
+  program: Str?,
+  line: Line,
+) {
+  from program, line
 
   match line.text.words().list() {
-    ["move", source, "to", target] => read_operation(edit inventory, line, :move, source, target)
-    ["overlay", view, "on", base] => read_operation(edit inventory, line, :overlay, view, base)
-    ["slice", place] if place.has('(') => _ = read_place(edit inventory, line, place)
+    ["move", source, "to", target] =>
+      read_operation(edit inventory, program, line, :move, source, target)
+    ["overlay", view, "on", base] =>
+      read_operation(edit inventory, program, line, :overlay, view, base)
+    ["slice", place] if place.has('(') => _ = read_place(edit inventory, program, line, place)
+    ["clear", name] => {
+      buffer = inventory.buffers_by_name.get(name)
+        else fail line.mistake("only a whole buffer can be cleared, not '{name}'")
+      begin_use(edit inventory, program, line, buffer)
+    }
     ["file", name, "of", record] => {
+      if inventory.buffers_by_name.has(record) {
+        fail line.mistake("buffer {record} can't be a file's record")
+      }
+
       area = inventory.areas_by_name.get((record, none))
         else fail line.mistake("no record is named '{record}'")
       if name.chars.any(c => c.is_unsafe_to_print()) {
@@ -177,12 +284,16 @@ fn read_statement(edit inventory: Inventory, edit file_names: Set<Text>, line: L
       inventory.files.push(DataFile { name, record: area.record })
     }
     ["record", ..] => fail line.mistake("expected 'record NAME'")
+    ["buffer", ..] => fail line.mistake("expected 'buffer NAME LENGTH'")
     ["program", ..] => fail line.mistake("expected 'program NAME'")
     ["move", ..] => fail line.mistake("expected 'move PLACE to PLACE'")
     ["overlay", ..] => fail line.mistake("expected 'overlay PLACE on PLACE'")
     ["slice", ..] => fail line.mistake("expected 'slice PLACE(POSITION:LENGTH)'")
+    ["clear", ..] => fail line.mistake("expected 'clear BUFFER'")
     ["file", ..] => fail line.mistake("expected 'file NAME of RECORD'")
-    else => fail line.mistake("expected 'record', 'move', 'overlay', 'slice', 'file' or 'program'")
+    else => fail line.mistake(
+      "expected 'record', 'move', 'overlay', 'slice', 'file', 'buffer', 'program' or 'clear'"
+    )
   }
 }
 
@@ -193,7 +304,8 @@ fn program_body(name: Str, lines: [Line]) -> [Line] {
   for at in 1..lines.size {
     line = lines[at]
     if line.text == "end" { return lines[1..at] }
-    if line.text.words().first() is some(word) and word is "program" | "record" | "file" {
+    if line.text.words().first() is some(word)
+        and word is "program" | "record" | "buffer" | "file" {
       fail line.mistake("a {word} can't be declared inside program {name}")
     }
   }
@@ -208,7 +320,7 @@ fn read_program(edit inventory: Inventory, edit file_names: Set<Text>, name: Str
 
   first_operation = inventory.operations.size
   first_slice = inventory.slices.size
-  for line in body { read_statement(edit inventory, edit file_names, line) }
+  for line in body { read_statement(edit inventory, edit file_names, name, line) }
 
   inventory.programs.push(Program {
     name,
@@ -222,18 +334,28 @@ type Item = statement(Line) | program(name: Str, body: [Line])
 
 // Most lines declare nothing, and this saves splitting those twice.
 fn Line.declaration(self) -> List<Str> {
-  if @text.words().first() is some("record" | "program") { @text.words().list() } else { [] }
+  if @text.words().first() is some("record" | "buffer" | "program") {
+    @text.words().list()
+  } else {
+    []
+  }
 }
 
 pub fn parse(text: Str) -> Inventory {
   lines = read_lines(text)
+  use_lines = find_use_lines(lines)
 
-  // Records are read first, so that a statement can name one that's declared below it.
+  // Records and buffers are read first, so that a statement can name one that's declared below it.
   var inventory = Inventory {}, items = List<Item>(), program_names = Set<Text>(), at = 0
   while at < lines.size {
     line = lines[at]
     match line.declaration() {
       ["record", name] => at += read_record(edit inventory, name, lines[at..])
+      ["buffer", name, length] => {
+        numbers = use_lines.get(name) else panic("it has every buffer")
+        read_buffer(edit inventory, line, name, length, numbers)
+        at += 1
+      }
       ["program", name] => {
         line.check_name(name)
         if not program_names.add(name) { fail line.mistake("program {name} is declared twice") }
@@ -252,7 +374,7 @@ pub fn parse(text: Str) -> Inventory {
   var file_names = Set<Text>()
   for item in items {
     match item {
-      :statement(line) => read_statement(edit inventory, edit file_names, line)
+      :statement(line) => read_statement(edit inventory, edit file_names, none, line)
       :program(name, body) => read_program(edit inventory, edit file_names, name, body)
     }
   }

@@ -166,3 +166,82 @@ test "a field can still be called by a statement's first word" {
   word = each("program", "buffer", "clear")
   expect parse("record A\n{word} 2\nend").find("A.{word}") == area(0, 0, 2)
 }
+
+const with_buffers = """
+  record A
+    N 8
+  end
+  buffer W 12
+  buffer X 9
+  record B
+    N 8
+  end
+  """
+
+test "each use is a record of filler, at its buffer's place" {
+  inventory = parse("""
+    program P
+      move A to X
+      move A to W
+      move W(3:8) to W
+      move X to W(1:9)
+      overlay B on W
+      clear W
+      slice W(2:1)
+    end
+    {with_buffers}
+    """)
+
+  expect inventory.records.map(record => record.name) == ["A", "W@3", "W@4", "W@7", "X@2", "B"]
+  expect inventory.records[1].fields == [Field { name: none, span: Span { start: 0, end: 12 } }]
+  expect inventory.operations.map(operation => (operation.source, operation.target)) == [
+    (area(0, 0, 8), area(4, 0, 9)),
+    (area(0, 0, 8), area(1, 0, 12)),
+    (area(1, 2, 10), area(2, 0, 12)),
+    (area(4, 0, 9), area(2, 0, 9)),
+    (area(5, 0, 8), area(2, 0, 12)),
+  ]
+
+  expect inventory.slices.map(slice => (slice.base_name, slice.area.record))
+    == [("W", 1), ("W", 2), ("W", 3)]
+}
+
+// The lines are separated by semicolons.
+fn mistake_with_buffers(lines: Str) -> Text {
+  mistake_in("{lines.replace(";", "\n")}\n{with_buffers}")
+}
+
+test "a mistake in a buffer's declaration is reported with its line" {
+  expect mistake_in("buffer W 1\nbuffer W 1") == "2: W is declared twice"
+  expect mistake_in("buffer W 1\nrecord W\nX 1\nend") == "2: W is declared twice"
+  expect mistake_in("record W\nX 1\nend\nbuffer W 1") == "4: W is declared twice"
+  expect mistake_in("buffer W") == "1: expected 'buffer NAME LENGTH'"
+  expect mistake_in("buffer W 0").starts_with("1: a length is a whole number")
+  expect mistake_in("buffer W@2 1").starts_with("1: 'W@2' isn't a name")
+  expect mistake_in("program P\nbuffer W 1\nend")
+    == "2: a buffer can't be declared inside program P"
+}
+
+test "a buffer can be named only in a program that has begun a use of it" {
+  outside = each("move A to W", "move W to A", "overlay A on W", "slice W(1:1)", "clear W")
+  expect mistake_with_buffers("program P; clear W; end; {outside}")
+    == "4: buffer W can only be named inside a program"
+
+  early = each("move W to A", "move W to W", "move A to W(1:12)", "overlay A on W", "slice W(1:1)")
+  expect mistake_with_buffers("program P; clear W; end; program Q; clear X; {early}; clear W; end")
+    == "6: program Q has to clear W, or move something to all of it, first"
+}
+
+fn mistake_in_use(line: Str) -> Text { mistake_with_buffers("program P; clear W; {line}; end") }
+
+test "a buffer isn't a file's record or a view, and nothing else can be cleared" {
+  expect mistake_with_buffers("file F of W") == "1: buffer W can't be a file's record"
+  expect mistake_in_use("overlay {each("W", "W(1:4)")} on {each("A", "W")}")
+    == "3: a buffer can't be an overlay's view: lay the record over the buffer"
+  expect mistake_in_use("clear") == "3: expected 'clear BUFFER'"
+  expect mistake_in_use("move W@2 to A") == "3: no record, group or field is named 'W@2'"
+  expect mistake_in_use("slice W(12:2)") == "3: W(12:2) goes past the end of W, whose width is 12"
+
+  name = each("A", "A.N", "W(1:12)", "Y")
+  expect mistake_in_use("clear {name}") == "3: only a whole buffer can be cleared, not '{name}'"
+}
