@@ -40,7 +40,12 @@ pub fn SampleOperation.byte_pairs(self) -> List<((Int, Int), (Int, Int))> {
 }
 
 // Most records embed the same few widths as a group, so that moves between them often line up.
-fn Sample.add_record(edit self, edit rng: random.Rng, body: [Int], is_body_filler: Bool = false) {
+pub fn Sample.add_record(
+  edit self,
+  edit rng: random.Rng,
+  body: [Int],
+  is_body_filler: Bool = false,
+) {
   record = @records.size
   var widths = List.filled_by(rng.below(3), _ => 1 + rng.below(3))
   body_first = widths.size
@@ -81,7 +86,7 @@ fn Sample.add_record(edit self, edit rng: random.Rng, body: [Int], is_body_fille
   @records.push(fields)
 }
 
-fn Sample.pick(self, edit rng: random.Rng, suffix: Str) -> Place {
+pub fn Sample.pick(self, edit rng: random.Rng, suffix: Str) -> Place {
   rng.choice(@named_places.filter(place => place.text.ends_with(suffix))) else panic("R0 has one")
 }
 
