@@ -128,6 +128,24 @@ pub fn Inventory.has_all_records(self) -> Bool {
   )
 }
 
+pub data Mention { line: Int, record: RecordId }
+
+// Returns one for each place that the program's operations and slices name.
+pub fn Inventory.mentions(self, program: Program) -> List<Mention> {
+  var found = List<Mention>()
+  for id in program.operations {
+    operation = @operations[id]
+    found.push(Mention { line: operation.line, record: operation.source.record })
+    found.push(Mention { line: operation.line, record: operation.target.record })
+  }
+
+  for id in program.slices {
+    found.push(Mention { line: @slices[id].line, record: @slices[id].area.record })
+  }
+
+  found
+}
+
 // Finds a record by its name, or a field or a group by a name such as CUSTOMER.NUMBER.
 pub fn Inventory.find(self, name: Str) -> Area? { @areas_by_name.get(name.cut('.')) }
 

@@ -4,6 +4,7 @@ import ./inventory {
   Record, Use,
 }
 import ./spans { Span }
+import ./views { find_stale_view }
 
 pub data Mistake { line: Int, message: Text }
 
@@ -376,6 +377,14 @@ pub fn parse(text: Str) -> Inventory {
     match item {
       :statement(line) => read_statement(edit inventory, edit file_names, none, line)
       :program(name, body) => read_program(edit inventory, edit file_names, name, body)
+    }
+  }
+
+  if find_stale_view(inventory) is some(stale) {
+    name = inventory.records[stale.record].name
+    fail Mistake {
+      line: stale.line,
+      message: "{name} is laid over a buffer, but not over the use that's current here",
     }
   }
 

@@ -1,4 +1,5 @@
 // Reads a report back as an analyst would, from its text alone. Offsets here count from 0.
+import ./samples { Sample }
 
 // One line of a chain. `from` and `to` are positions in the list of places.
 pub data Link { from: Int, to: Int, line: Int, text: Text }
@@ -56,6 +57,19 @@ pub fn read_places(report: Str) -> List<PrintedPlace> {
   }
 
   places
+}
+
+// Returns each (record, offset, byte of the number) that a place says it has.
+pub fn facts_of(place: PrintedPlace, sample: Sample) -> List<(Int, Int, Int)> {
+  (first, last) = match numbers(place.contents) {
+    [only] => (only, only)
+    [low, high] => (low, high)
+    else => (1, sample.number().size())
+  }
+
+  Bytes { record, start, end } = place.bytes
+  expect last - first + 1 == end - start
+  List.filled_by(end - start, k => (record, start + k, first - 1 + k))
 }
 
 // A position or a width, before and after the change.

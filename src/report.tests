@@ -3,9 +3,7 @@
 import random
 import ./main { Refusal, analyze }
 import ./model
-import ./printed {
-  PrintedPlace, numbers, read_bytes, read_cuts, read_layouts, read_places, section,
-}
+import ./printed { facts_of, numbers, read_bytes, read_cuts, read_layouts, read_places, section }
 import ./samples { Place, Sample, for_samples, number_name }
 
 fn output_of(text: Str, width: Size) -> Text {
@@ -14,19 +12,6 @@ fn output_of(text: Str, width: Size) -> Text {
 
 fn report_on(sample: Sample) -> Text {
   output_of(sample.text, sample.number().size() + sample.extra)
-}
-
-// Returns each (record, offset, byte of the number) that a place says it has.
-fn facts_of(place: PrintedPlace, sample: Sample) -> List<(Int, Int, Int)> {
-  (first, last) = match numbers(place.contents) {
-    [only] => (only, only)
-    [low, high] => (low, high)
-    else => (1, sample.number().size())
-  }
-
-  printed.Bytes { record, start, end } = place.bytes
-  expect last - first + 1 == end - start
-  List.filled_by(end - start, k => (record, start + k, first - 1 + k))
 }
 
 test "the places that are printed are just those that the number reaches" (seed: u32) {

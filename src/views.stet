@@ -1,0 +1,101 @@
+// Finds a view that's named while no use that it's laid over is current.
+//
+// An overlay joins a record to one use of a buffer, but the real view stays where it is, and sees
+// what the other uses hold. So does a view of that view.
+import ./inventory { Buffer, Inventory, Mention, RecordId }
+import ./spans { Span, SpanSet }
+
+// The records that are laid over each record.
+type Views = Map<RecordId, Set<RecordId>>
+
+// Returns the first, by its line.
+pub fn find_stale_view(inventory: Inventory) -> Mention? {
+  if inventory.buffers.is_empty() { return none }
+
+  lifetimes = find_lifetimes(inventory.buffers)
+  shared_views = find_views(inventory, operations_outside_programs(inventory))
+  for program in inventory.programs {
+    allowed = allowed_lines(find_views(inventory, program.operations), shared_views, lifetimes)
+    stale = inventory.mentions(program).filter(
+      mention => allowed.get(mention.record) is some(lines) and not lines.has_any(at(mention.line))
+    )
+
+    if stale.min_by(mention => mention.line) is some(first) { return first }
+  }
+
+  none
+}
+
+fn at(line: Int) -> Span { Span { start: line, end: line + 1 } }
+
+// Returns the lines of its program at which each use is current. They include the line that ends
+// it, since a move reads its source first.
+fn find_lifetimes(buffers: [Buffer]) -> Map<RecordId, Span> {
+  var lifetimes = Map<RecordId, Span>()
+  for buffer in buffers {
+    for i, use in buffer.uses {
+      end = if buffer.uses.get(i + 1) is some(next) { next.line + 1 } else { Size.largest() }
+      lifetimes[use.record] = Span { start: use.line + 1, end }
+    }
+  }
+
+  lifetimes
+}
+
+fn operations_outside_programs(inventory: Inventory) -> List<Size> {
+  inside = Set.of(inventory.programs.flat_map(program => program.operations))
+  List.filled_by(inventory.operations.size, id => Size(id)).filter(id => not inside.has(id))
+}
+
+fn find_views(inventory: Inventory, operations: [Size]) -> Views {
+  var views: Views = Map()
+  for id in operations {
+    operation = inventory.operations[id]
+    if operation.kind is :overlay {
+      views.get_or_insert(operation.target.record, Set()).add(operation.source.record)
+    }
+  }
+
+  views
+}
+
+// Returns the lines at which a program may name each record that it lays over a buffer. They spread
+// from the uses to their views, and on to the views of those.
+fn allowed_lines(
+  own_views: Views,
+  shared_views: Views,
+  lifetimes: Map<RecordId, Span>,
+) -> Map<RecordId, SpanSet> {
+  var allowed = Map<RecordId, SpanSet>(), changed = Set<RecordId>()
+  for base, views in own_views {
+    lifetime = lifetimes.get(base) else continue
+    pass_on([lifetime], views, edit allowed, edit changed)
+  }
+
+  while not changed.is_empty() {
+    for base in replace(edit changed, Set()) {
+      lines = (allowed.get(base) else panic("it has changed")).runs
+      if own_views.get(base) is some(views) { pass_on(lines, views, edit allowed, edit changed) }
+      if shared_views.get(base) is some(views) { pass_on(lines, views, edit allowed, edit changed) }
+    }
+  }
+
+  allowed
+}
+
+fn pass_on(
+  lines: [Span],
+  views: Set<RecordId>,
+  edit allowed: Map<RecordId, SpanSet>,
+  edit changed: Set<RecordId>,
+) {
+  for view in views {
+    edit known = allowed.get_or_insert(view, SpanSet())
+    for run in lines {
+      if known.has_all(run) { continue }
+
+      known.add(run)
+      changed.add(view)
+    }
+  }
+}
