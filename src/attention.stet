@@ -79,9 +79,10 @@ fn named_cuts(record: Record, resize: Resize) -> List<Span> {
 }
 
 pub type OperationConcern =
-  | splits(WholeCopy)  // It takes, overwrites or blanks only a part of this number.
-  | feeds(WholeCopy)   // It fills this number from bytes that weren't widened.
-  | vanishes(Area)     // This side is a group of filler, and all of it is given up.
+  | splits(WholeCopy)       // It takes, overwrites or blanks only a part of this number.
+  | feeds(WholeCopy)        // It fills this number from bytes that weren't widened.
+  | vanishes(Area)          // This side is a group of filler, and all of it is given up.
+  | no_longer_cut_at(Size)  // It begins a use of this new length, and would now run past its end.
 
 // Some whole number has bytes both inside and outside the first `count` bytes of the area.
 spec fn splits_a_copy(area: Area, count: Int, trace: Trace) -> Bool {
@@ -106,11 +107,17 @@ pub spec fn keeps_numbers_whole(operation: Operation, trace: Trace) -> Bool {
     }
 }
 
+spec fn new_size(area: Area, resizes: [Resize]) -> Int {
+  new_width(area, area.span.end - area.span.start, resizes)
+}
+
 // Returns none if the operation can stay as it is in the new layouts, apart from its slices.
+// `buffer_lengths` has each buffer's new length.
 pub fn operation_concern(
   operation: Operation,
   trace: Trace,
   resizes: [Resize],
+  buffer_lengths: [Size],
 ) -> OperationConcern? {
   // Rule 5. Both its sides still have bytes, and it's one that `plan` claims to keep lined up.
   claim if result is none {
@@ -120,13 +127,33 @@ pub fn operation_concern(
       }
   }
 
+  // Rule 11. Each byte that it copies into a lengthened buffer is one that the use has room for.
+  claim if result is none and operation.begins_use_of is some(buffer) {
+    every k in 0..min(new_size(operation.source, resizes), buffer_lengths[buffer]) {
+      k < new_size(operation.target, resizes)
+    }
+  }
+
+  // That reason comes last, and is given only if the source and the buffer are both longer.
+  claim if result is some(:no_longer_cut_at(length)) {
+    number_concern(operation, trace) is none
+      and length == new_size(operation.target, resizes)
+      and length < new_size(operation.source, resizes)
+      and operation.begins_use_of is some(buffer)
+      and length < buffer_lengths[buffer]
+  }
+
   if number_concern(operation, trace) is some(concern) { return concern }
 
   for side in [operation.source, operation.target] {
     if resizes[side.record].new_size(side.span) == 0 { return :vanishes(side) }
   }
 
-  none
+  buffer = try operation.begins_use_of
+  Operation { source, target, .. } = operation
+  copied = min(resizes[source.record].new_size(source.span), buffer_lengths[buffer])
+  use_length = resizes[target.record].new_size(target.span)
+  if copied > use_length { :no_longer_cut_at(use_length) } else { none }
 }
 
 // Returns none if the operation will carry the same data as before, and the new bytes with it.

@@ -71,7 +71,14 @@ pub fn Area.carried(self, source: Area, target: Area) -> Area? {
 // An overlay makes its source another view of the first bytes of its target.
 pub type Kind = move | overlay
 
-pub data Operation { line: Int, text: Str, kind: Kind, source: Area, target: Area }
+pub data Operation {
+  line: Int,
+  text: Str,
+  kind: Kind,
+  source: Area,
+  target: Area,
+  begins_use_of: BufferId? = none,  // If it does, its target is all of the new use.
+}
 
 // Returns the side that data leaves and the side that it reaches.
 pub fn Operation.sides(self, is_reversed: Bool) -> (Area, Area) {

@@ -248,7 +248,14 @@ fn read_operation(
     fail line.mistake("{first} is longer than {second}, so it can't be an overlay on it")
   }
 
-  inventory.operations.push(Operation { line: line.number, text: line.text, kind, source, target })
+  inventory.operations.push(Operation {
+    line: line.number,
+    text: line.text,
+    kind,
+    source,
+    target,
+    begins_use_of,
+  })
 }
 
 fn read_statement(

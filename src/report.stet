@@ -1,6 +1,7 @@
 // Writes the findings for people. Positions count from 1, as they do in a slice.
 import unicode
 import ./attention { field_concerns, file_concern, operation_concern, slice_concern }
+import ./buffers { lengthened_for, new_lengths }
 import ./inventory { Area, Inventory, Record, RecordId }
 import ./overlaps { Overlap }
 import ./resize { Resize }
@@ -18,10 +19,18 @@ pub fn report(field: Str, inventory: Inventory, trace: Trace, resizes: [Resize])
   }
 
   add_section(edit out, "Fields that need attention", field_lines(inventory, trace, resizes))
-  operations = operation_lines(inventory, trace, resizes)
+  buffer_lengths = new_lengths(inventory, resizes)
+  operations = operation_lines(inventory, trace, resizes, buffer_lengths)
   add_section(edit out, "Moves and overlays that need attention", operations)
   add_section(edit out, "Slices that need attention", slice_lines(inventory, trace, resizes))
   add_section(edit out, "Files that need attention", file_lines(inventory, trace, resizes))
+  if inventory.buffers.is_empty() and inventory.programs.is_empty() { return out }
+
+  add_section(
+    edit out,
+    "Buffers that need attention",
+    buffer_lines(inventory, resizes, buffer_lengths),
+  )
   out
 }
 
@@ -156,15 +165,21 @@ fn copy_text(inventory: Inventory, trace: Trace, whole: WholeCopy) -> Text {
   "the number at {slice_text(record.name, whole.span)}"
 }
 
-fn operation_lines(inventory: Inventory, trace: Trace, resizes: [Resize]) -> List<Text> {
+fn operation_lines(
+  inventory: Inventory,
+  trace: Trace,
+  resizes: [Resize],
+  buffer_lengths: [Size],
+) -> List<Text> {
   inventory.operations.filter_map(operation => {
-    reason = match try operation_concern(operation, trace, resizes) {
+    reason = match try operation_concern(operation, trace, resizes, buffer_lengths) {
       :splits(whole) => "covers only part of {copy_text(inventory, trace, whole)}"
       :feeds(whole) => "fills {copy_text(inventory, trace, whole)} from bytes that aren't widened"
       :vanishes(side) => {
         bytes = slice_text(inventory.records[side.record].name, side.span)
         "names a group that shrinks to nothing, at {bytes}"
       }
+      :no_longer_cut_at(length) => "would no longer be cut at {length} bytes"
     }
 
     "line {operation.line}: {operation.text}: {reason}"
@@ -196,4 +211,17 @@ fn file_lines(inventory: Inventory, trace: Trace, resizes: [Resize]) -> List<Tex
 
     "{file.name}: {advice}"
   })
+}
+
+fn buffer_lines(inventory: Inventory, resizes: [Resize], buffer_lengths: [Size]) -> List<Text> {
+  var lines = List<Text>()
+  for id, buffer in inventory.buffers {
+    use = lengthened_for(buffer, buffer_lengths[id], resizes) else continue
+    name = inventory.records[use.record].name
+    lines.push(
+      "{buffer.name}: lengthen from {buffer.size} to {buffer_lengths[id]} bytes, for {name}"
+    )
+  }
+
+  lines
 }
