@@ -1,6 +1,6 @@
-// Decides which fields, operations, slices and files someone has to look at once the layouts
-// change.
-import ./inventory { Area, DataFile, FixedSlice, Operation, Record }
+// Decides which fields, operations, slices, files and programs someone has to look at once the
+// layouts change.
+import ./inventory { Area, DataFile, FixedSlice, Inventory, Operation, Program, Record }
 import ./resize { Resize }
 import ./routes { Byte, lands_on }
 import ./rules { new_width }
@@ -261,4 +261,33 @@ pub fn file_concern(file: DataFile, trace: Trace, resizes: [Resize]) -> FileConc
   if not resizes[file.record].is_unchanged() { return :new_layout }
 
   if trace.parts[file.record].runs.is_empty() { none } else { :holds_part }
+}
+
+pub type ProgramConcern =
+  | edit_at(List<Int>)  // The lines of its operations and slices that are listed, in order.
+  | rebuild
+
+pub fn program_concern(
+  program: Program,
+  inventory: Inventory,
+  trace: Trace,
+  resizes: [Resize],
+  buffer_lengths: [Size],
+) -> ProgramConcern? {
+  operations = program.operations
+    .filter(
+      id => operation_concern(inventory.operations[id], trace, resizes, buffer_lengths) is not none
+    )
+    .map(id => inventory.operations[id].line)
+  slices = program.slices
+    .filter(id => slice_concern(inventory.slices[id], trace, resizes) is not none)
+    .map(id => inventory.slices[id].line)
+
+  var lines = (operations + slices).sorted()
+  lines.dedup()
+  if not lines.is_empty() { return :edit_at(lines) }
+
+  names_a_change = inventory.mentions(program).any(each => not resizes[each.record].is_unchanged())
+    or program.buffers.any(id => buffer_lengths[id] > inventory.buffers[id].size)
+  if names_a_change { :rebuild } else { none }
 }

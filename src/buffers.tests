@@ -3,7 +3,7 @@ import random
 import ./main { Failure, analyze }
 import ./printed { facts_of, numbers, read_layouts, read_places, section }
 import ./program_model { for_valid_samples }
-import ./program_samples { DrawnUse, ProgramSample, for_program_samples }
+import ./program_samples { DrawnUse, ProgramSample, first_use, for_program_samples }
 import ./samples { Place }
 
 // Quoted statements and slices keep a buffer's name as it's written, so lines that quote one are
@@ -130,14 +130,11 @@ test "just the moves that a longer buffer would no longer cut are listed for it"
 }
 
 // Widens A.N to 10 bytes. The program's lines are separated by semicolons, and begin on line 2.
-fn section_for(program: Str, declarations: Str, title: Str) -> List<Text> {
-  text = "program P\n{program.replace(";", "\n")}\nend\nbuffer W 12\nbuffer X 12\n"
-  section(analyze(text + samples.expand(declarations), "A.N", 10), title).map(line => copy line)
-}
-
 fn listed_moves(program: Str) -> List<Text> {
-  records = "A N:8 K:4; TWO N:8 M:8; NOTE T:20; SHORT T:12"
-  section_for(program, records, "Moves and overlays that need attention")
+  text = "program P\n{program.replace(";", "\n")}\nend\nbuffer W 12\nbuffer X 12\n"
+  records = samples.expand("A N:8 K:4; TWO N:8 M:8; NOTE T:20; SHORT T:12")
+  report = analyze(text + records, "A.N", 10)
+  section(report, "Moves and overlays that need attention").map(line => copy line)
 }
 
 test "a use that needs all of the new length still cuts a longer source" {
@@ -159,4 +156,42 @@ test "a move isn't listed for a longer buffer if it's to a slice, or has another
   expect listed_moves("move A to W; clear W; move NOTE to W(1:12)") == []
   expect listed_moves("move A to W; move A.N to TWO.M; move TWO to W")
     == ["line 4: move TWO to W: covers only part of the number at TWO(9:8)"]
+}
+
+test "a program is edited at its listed lines, or else rebuilt if it names a change" (seed: u32) {
+  for_reports(seed, (sample, report) => {
+    listed = (
+      section(report, "Moves and overlays that need attention")
+        + section(report, "Slices that need attention")
+    ).map(line => numbers(line)[0])
+    changed = read_layouts(report).map(layout => layout.record).filter(record => record < first_use)
+    lengthened = section(report, "Buffers that need attention").map(line => line[..2])
+
+    var lines = section(report, "Programs that need attention")
+    for program in sample.blocks {
+      name = program.name else continue
+      edits =
+        program.statements.filter(each => listed.has(each.line)).map(each => "line {each.line}")
+      places = program.statements.flat_map(statement => statement.places)
+      if not edits.is_empty() {
+        expect lines.remove(0) == "{name}: edit at {edits.join(", ")}"
+      } else if places.any(place => changed.has(place.record) or lengthened.has(place.text[..2])) {
+        expect lines.remove(0) == "{name}: rebuild"
+      }
+    }
+
+    expect lines == []
+  })
+}
+
+test "a buffer or a program is enough to bring both sections" {
+  text = "record A\nN 8\nend\n{each("buffer W 1", "program P\nend")}"
+  expect analyze(text, "A.N", 10)
+    .ends_with("\nBuffers that need attention\n  none\n\nPrograms that need attention\n  none\n")
+}
+
+test "a program that only clears a lengthened buffer is rebuilt" {
+  text = "program P\nmove A to W\nend\nprogram Q\nclear W\nend\nbuffer W 8\nrecord A\nN 8\nend"
+  expect section(analyze(text, "A.N", 10), "Programs that need attention")
+    == ["P: rebuild", "Q: rebuild"]
 }

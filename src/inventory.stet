@@ -8,6 +8,9 @@ pub type RecordId = Size
 // A position in `Inventory.buffers`.
 pub type BufferId = Size
 
+// A position in `Inventory.programs`.
+pub type ProgramId = Size
+
 // Filler has no name.
 pub data Field { name: Str?, span: Span }
 
@@ -108,14 +111,20 @@ pub data DataFile { name: Str, record: RecordId }
 
 // What a buffer holds, from the line that fills or clears all of it until the next that does, or
 // the program's end.
-pub data Use { record: RecordId, line: Int, program: Str }
+pub data Use { record: RecordId, line: Int, program: ProgramId }
 
 // A work area. Its uses are in the order of their lines, and their records follow one another from
 // `first_record`.
 pub data Buffer { name: Str, size: Size, first_record: RecordId, uses: List<Use> = [] }
 
 // `operations` and `slices` are positions in the inventory's lists, in the order of their lines.
-pub data Program { name: Str, operations: List<Size>, slices: List<Size> }
+// `buffers` has an item for each use that the program begins.
+pub data Program {
+  name: Str,
+  operations: List<Size> = [],
+  slices: List<Size> = [],
+  buffers: List<BufferId> = [],
+}
 
 pub data Inventory {
   records: List<Record> = [],

@@ -1,7 +1,7 @@
 // Reads an inventory from the text format that README.md describes.
 import ./inventory {
   Area, Buffer, BufferId, DataFile, Field, FixedSlice, Group, Inventory, Kind, Operation, Program,
-  Record, Use,
+  ProgramId, Record, Use,
 }
 import ./spans { Span }
 import ./views { find_stale_view }
@@ -170,19 +170,16 @@ fn Line.outside_program(self, buffer: Buffer) -> Mistake {
   @mistake("buffer {buffer.name} can only be named inside a program")
 }
 
-fn begin_use(edit inventory: Inventory, program: Str?, line: Line, id: BufferId) {
-  from program
-
+fn begin_use(edit inventory: Inventory, program: ProgramId?, line: Line, id: BufferId) {
   edit buffer = inventory.buffers[id]
-  buffer.uses.push(Use {
-    record: buffer.first_record + buffer.uses.size,
-    line: line.number,
-    program: program else fail line.outside_program(buffer),
-  })
+  owner = program else fail line.outside_program(buffer)
+  record = buffer.first_record + buffer.uses.size
+  buffer.uses.push(Use { record, line: line.number, program: owner })
+  inventory.programs[owner].buffers.push(id)
 }
 
 // Finds a record, a group, a field, or the current use of a buffer.
-fn find_base(inventory: Inventory, program: Str?, line: Line, name: Str) -> Area {
+fn find_base(inventory: Inventory, program: ProgramId?, line: Line, name: Str) -> Area {
   if inventory.find(name) is some(area) { return area }
 
   id = inventory.buffers_by_name.get(name)
@@ -193,11 +190,14 @@ fn find_base(inventory: Inventory, program: Str?, line: Line, name: Str) -> Area
     return Area { record: use.record, span: Span { start: 0, end: buffer.size } }
   }
 
-  fail line.mistake("program {reader} has to clear {name}, or move something to all of it, first")
+  program_name = inventory.programs[reader].name
+  fail line.mistake(
+    "program {program_name} has to clear {name}, or move something to all of it, first"
+  )
 }
 
 // Reads a place, such as WORK, WORK.BODY or WORK.BODY(3:8), and notes it if it's a slice.
-fn read_place(edit inventory: Inventory, program: Str?, line: Line, word: Str) -> Area {
+fn read_place(edit inventory: Inventory, program: ProgramId?, line: Line, word: Str) -> Area {
   from word
 
   (name, after_name) = word.cut('(')
@@ -225,13 +225,13 @@ fn read_place(edit inventory: Inventory, program: Str?, line: Line, word: Str) -
 
 fn read_operation(
   edit inventory: Inventory,
-  program: Str?,
+  program: ProgramId?,
   line: Line,
   kind: Kind,
   first: Str,
   second: Str,
 ) {
-  from program, line, first, second
+  from line, first, second
 
   if kind is :overlay and inventory.buffers_by_name.has(first.cut('(').0) {
     fail line.mistake("a buffer can't be an overlay's view: lay the record over the buffer")
@@ -261,10 +261,10 @@ fn read_operation(
 fn read_statement(
   edit inventory: Inventory,
   edit file_names: Set<Text>,
-  program: Str?,
+  program: ProgramId?,
   line: Line,
 ) {
-  from program, line
+  from line
 
   match line.text.words().list() {
     ["move", source, "to", target] =>
@@ -328,13 +328,12 @@ fn read_program(edit inventory: Inventory, edit file_names: Set<Text>, name: Str
 
   first_operation = inventory.operations.size
   first_slice = inventory.slices.size
-  for line in body { read_statement(edit inventory, edit file_names, name, line) }
+  id = inventory.programs.size
+  inventory.programs.push(Program { name })
+  for line in body { read_statement(edit inventory, edit file_names, id, line) }
 
-  inventory.programs.push(Program {
-    name,
-    operations: positions(first_operation, inventory.operations.size),
-    slices: positions(first_slice, inventory.slices.size),
-  })
+  inventory.programs[id].operations = positions(first_operation, inventory.operations.size)
+  inventory.programs[id].slices = positions(first_slice, inventory.slices.size)
 }
 
 // What's left to read once the layouts are known.

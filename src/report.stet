@@ -1,6 +1,8 @@
 // Writes the findings for people. Positions count from 1, as they do in a slice.
 import unicode
-import ./attention { field_concerns, file_concern, operation_concern, slice_concern }
+import ./attention {
+  field_concerns, file_concern, operation_concern, program_concern, slice_concern,
+}
 import ./buffers { lengthened_for, new_lengths }
 import ./inventory { Area, Inventory, Record, RecordId }
 import ./overlaps { Overlap }
@@ -26,11 +28,10 @@ pub fn report(field: Str, inventory: Inventory, trace: Trace, resizes: [Resize])
   add_section(edit out, "Files that need attention", file_lines(inventory, trace, resizes))
   if inventory.buffers.is_empty() and inventory.programs.is_empty() { return out }
 
-  add_section(
-    edit out,
-    "Buffers that need attention",
-    buffer_lines(inventory, resizes, buffer_lengths),
-  )
+  buffers = buffer_lines(inventory, resizes, buffer_lengths)
+  add_section(edit out, "Buffers that need attention", buffers)
+  programs = program_lines(inventory, trace, resizes, buffer_lengths)
+  add_section(edit out, "Programs that need attention", programs)
   out
 }
 
@@ -224,4 +225,20 @@ fn buffer_lines(inventory: Inventory, resizes: [Resize], buffer_lengths: [Size])
   }
 
   lines
+}
+
+fn program_lines(
+  inventory: Inventory,
+  trace: Trace,
+  resizes: [Resize],
+  buffer_lengths: [Size],
+) -> List<Text> {
+  inventory.programs.filter_map(program => {
+    advice = match try program_concern(program, inventory, trace, resizes, buffer_lengths) {
+      :edit_at(lines) => "edit at " + lines.map(line => "line {line}").join(", ")
+      :rebuild => "rebuild"
+    }
+
+    "{program.name}: {advice}"
+  })
 }
