@@ -53,6 +53,28 @@ test "blanks count even if the chain that's printed doesn't leave them" with sce
   with_tool(() => expect_example("padded-by-second-move"))
 }
 
+test "each use of a buffer is followed separately" with scenarios {
+  name = each("buffer-shared", "buffer-lengthened", "buffer-cleared", "buffer-to-buffer")
+  with_tool(() => expect_example(name))
+}
+
+test "a program's operations still run in any order" with scenarios {
+  with_tool(() => expect_example("program-any-order"))
+}
+
+test "uses that meet in a record can still overlap there" with scenarios {
+  with_tool(() => expect_example("buffer-overlap", exit_code: 4))
+}
+
+test "a program can't read a use that it hasn't begun, or a stale view" with scenarios {
+  with_tool(() => {
+    expect run_command("- A.N --to 10", input: example_file("buffer-not-begun.txt"))
+      == failure(1, "line 12: program GET has to clear W, or move something to all of it, first")
+    expect run_command("- A.N --to 10", input: example_file("buffer-stale-view.txt"))
+      == failure(1, "line 18: VIEW is laid over a buffer, but not over the use that's current here")
+  })
+}
+
 test "each failure has its message and exit code" with scenarios {
   with_tool(() => {
     write_file("latin", [0xe9])
