@@ -1,7 +1,7 @@
 // These tests judge the printed report on inventories with buffers and programs.
 import random
 import ./main { Failure, analyze }
-import ./printed { facts_of, numbers, read_layouts, read_places, section }
+import ./printed { bare_layouts, facts_of, numbers, read_cuts, read_layouts, read_places, section }
 import ./program_model { for_valid_samples }
 import ./program_samples { DrawnUse, ProgramSample, first_use, for_program_samples }
 import ./samples { Place }
@@ -194,4 +194,27 @@ test "a program that only clears a lengthened buffer is rebuilt" {
   text = "program P\nmove A to W\nend\nprogram Q\nclear W\nend\nbuffer W 8\nrecord A\nN 8\nend"
   expect section(analyze(text, "A.N", 10), "Programs that need attention")
     == ["P: rebuild", "Q: rebuild"]
+}
+
+test "reordering programs and the moves outside them changes no layout or refusal" (seed: u32) {
+  var rng = random.new(Int(seed))
+  for_valid_samples(seed, sample => {
+    report = sample.report()
+    shuffled = sample.shuffled(edit rng).report()
+    expect shuffled.lines()[0] == report.lines()[0]
+    if report.starts_with("R0.F0 grows") {
+      expect bare_layouts(shuffled).sorted_by(layout => layout.record)
+        == bare_layouts(report).sorted_by(layout => layout.record)
+      expect read_cuts(shuffled) == read_cuts(report)
+    }
+  })
+}
+
+test "two uses that want one record's filler choose by their programs' names" {
+  // A can give up either filler but not both, so one of the uses has to grow.
+  declarations = "buffer W 10\n" + samples.expand("A filler:2 G[ N:8 filler:2 ]")
+  first = "program FIRST\nmove A to W\nend\n"
+  second = "program SECOND\nmove A.G to W\nend\n"
+  report = analyze(each(first + second, second + first) + declarations, "A.N", 10)
+  expect report.contains("gives up spare A(1:2)") and not report.contains("A(11:2)")
 }

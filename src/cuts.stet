@@ -52,10 +52,7 @@ pub fn choose_cuts(
     cuts: SpanSet(),
   })
 
-  // Short records choose first. They have the least choice, and those that hold them can follow.
-  var order = List.filled_by(spare.size, record => record)
-  order.sort_by_int(record => inventory.records[record].size)
-  for record in order {
+  for record in choosing_order(inventory) {
     invariant are_within(accounts, spare) and are_in_step(accounts, joins)
 
     copies = trace.copies[record]
@@ -77,6 +74,20 @@ pub fn choose_cuts(
   }
 
   accounts.map(account => account.cuts)
+}
+
+// Short records choose first. They have the least choice, and those that hold them can follow. The
+// uses of a buffer go by their programs' names, since their lines change if programs are reordered.
+fn choosing_order(inventory: Inventory) -> List<RecordId> {
+  var order = List.filled_by(inventory.records.size, record => RecordId(record))
+  for buffer in inventory.buffers {
+    for i, use in buffer.uses.sorted_by(each => inventory.programs[each.program].name) {
+      order[buffer.first_record + i] = use.record
+    }
+  }
+
+  order.sort_by_int(record => inventory.records[record].size)
+  order
 }
 
 // Prefers the first run after the number, which leaves the number where it is, and then the last

@@ -118,3 +118,13 @@ pub fn read_cuts(report: Str) -> Set<(Int, Int)> {
 
   cut
 }
+
+// The layouts without their notes, whose places are numbered in the order of the operations.
+pub fn bare_layouts(output: Str) -> List<Layout> {
+  var layouts = read_layouts(output)
+  for edit layout in layouts {
+    for edit row in layout.rows { row.notes.clear() }
+  }
+
+  layouts
+}

@@ -18,7 +18,6 @@ pub data DrawnUse { buffer: Int, line: Int }
 pub const first_use = 100
 
 pub fn DrawnUse.record(self) -> Int { first_use + @line }
-pub fn DrawnUse.name(self) -> Text { "W{@buffer}@{@line}" }
 
 // The blocks come first. W0 is declared above the records, and W1 below them.
 pub data ProgramSample {
@@ -82,9 +81,22 @@ pub fn ProgramSample.output_of(self, text: Str) -> Text {
 }
 
 // The report, with each use called as it is in `text_by_hand`, so that printed.tests can read it.
+// The last lines go first, since W0@2 is also how W0@25 begins.
 pub fn ProgramSample.report(self) -> Text {
-  var report = @output_of(@text())
-  for use in reverse @uses { report = report.replace(use.name(), "R{use.record()}") }
+  var report = @output_of(@text()), line = @next_line - 1
+  for block in reverse @blocks {
+    if block.name is not none { line -= 1 }
+    for statement in reverse block.statements {
+      if @uses.first_where(each => each.line == statement.line) is some(use) {
+        report = report.replace("W{use.buffer}@{line}", "R{use.record()}")
+      }
+
+      line -= 1
+    }
+
+    if block.name is not none { line -= 1 }
+  }
+
   report
 }
 
@@ -187,4 +199,11 @@ pub fn make_program_sample(seed: Int) -> ProgramSample {
 
 pub fn for_program_samples<E>(seed: u32, check: fn(ProgramSample) fails E) {
   for i in 0..30 { check(make_program_sample(Int(seed) * 30 + i)) }
+}
+
+// The same inventory, with its blocks in another order. Each use keeps its number in `report`.
+pub fn ProgramSample.shuffled(self, edit rng: random.Rng) -> ProgramSample {
+  var sample = self
+  rng.shuffle(edit sample.blocks)
+  sample
 }

@@ -3,7 +3,9 @@
 import random
 import ./main { Refusal, analyze }
 import ./model
-import ./printed { facts_of, numbers, read_bytes, read_cuts, read_layouts, read_places, section }
+import ./printed {
+  bare_layouts, facts_of, numbers, read_bytes, read_cuts, read_layouts, read_places, section,
+}
 import ./samples { Place, Sample, for_samples, number_name }
 
 fn output_of(text: Str, width: Size) -> Text {
@@ -319,16 +321,6 @@ test "the slices and files that are printed have the right new bounds and length
 
     expect lines == []
   })
-}
-
-// The layouts without their notes, whose places are numbered in the order of the operations.
-fn bare_layouts(output: Str) -> List<printed.Layout> {
-  var layouts = read_layouts(output)
-  for edit layout in layouts {
-    for edit row in layout.rows { row.notes.clear() }
-  }
-
-  layouts
 }
 
 test "reordering the moves and overlays changes no layout and no refusal" (seed: u32) {
