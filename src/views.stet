@@ -59,22 +59,22 @@ fn find_views(inventory: Inventory, operations: [Size]) -> Views {
   views
 }
 
-// Returns the lines at which a program may name each record that it lays over a buffer. They spread
-// from the uses to their views, and on to the views of those.
-fn allowed_lines(
-  own_views: Views,
-  shared_views: Views,
-  lifetimes: Map<RecordId, Span>,
-) -> Map<RecordId, SpanSet> {
-  var allowed = Map<RecordId, SpanSet>(), changed = Set<RecordId>()
+// The lines at which a program may name each record that it lays over a buffer. A record that's
+// laid over just one other shares that one's lines, so many views of one view cost little.
+type Allowed = Map<RecordId, Frozen<SpanSet>>
+
+// The lines spread from the uses to their views, and on to the views of those.
+fn allowed_lines(own_views: Views, shared_views: Views, lifetimes: Map<RecordId, Span>) -> Allowed {
+  var allowed: Allowed = Map(), changed = Set<RecordId>()
   for base, views in own_views {
-    lifetime = lifetimes.get(base) else continue
-    pass_on([lifetime], views, edit allowed, edit changed)
+    var lines = SpanSet()
+    lines.add(lifetimes.get(base) else continue)
+    pass_on(Frozen.of(lines), views, edit allowed, edit changed)
   }
 
   while not changed.is_empty() {
     for base in replace(edit changed, Set()) {
-      lines = (allowed.get(base) else panic("it has changed")).runs
+      lines = allowed.get(base) else panic("it has changed")
       if own_views.get(base) is some(views) { pass_on(lines, views, edit allowed, edit changed) }
       if shared_views.get(base) is some(views) { pass_on(lines, views, edit allowed, edit changed) }
     }
@@ -84,18 +84,20 @@ fn allowed_lines(
 }
 
 fn pass_on(
-  lines: [Span],
+  lines: Frozen<SpanSet>,
   views: Set<RecordId>,
-  edit allowed: Map<RecordId, SpanSet>,
+  edit allowed: Allowed,
   edit changed: Set<RecordId>,
 ) {
   for view in views {
-    edit known = allowed.get_or_insert(view, SpanSet())
-    for run in lines {
-      if known.has_all(run) { continue }
+    if edit allowed.get(view) is some(known) {
+      if lines.runs.all(run => known.has_all(run)) { continue }
 
-      known.add(run)
-      changed.add(view)
+      known.edit_value(set => set.add_all(lines))
+    } else {
+      allowed[view] = lines
     }
+
+    changed.add(view)
   }
 }

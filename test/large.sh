@@ -66,3 +66,41 @@ printf 'record A\nN 1000000000000\nfiller 9000000000000\nend\n' > in
 printf 'record B\nfiller 10000000000000\nend\nmove A to B\n' >> in
 "$PROGRAM" in A.N --to 2000000000000 > out
 expect_count 2 '^  [AB], length 10000000000000$'
+
+# Prints its argument 100,000 times, with a different number for % each time.
+repeat() {
+  awk -v text="$1" 'BEGIN {
+    count = split(text, parts, "%")
+    for (i = 0; i < 100000; i++) {
+      for (j = 1; j < count; j++) printf "%s%d", parts[j], i
+      print parts[count]
+    }
+  }'
+}
+
+with_buffer='record A\nN 8\nNAME 20\nend\nrecord V\nN 8\nend\nbuffer W 28\n'
+
+# One program with 100,000 uses that get the number, and as many that would no longer be cut.
+printf "${with_buffer}record NOTE\nTEXT 40\nend\nprogram P\n" > in
+repeat 'move A to W\noverlay V on W\nmove NOTE to W' >> in
+echo end >> in
+"$PROGRAM" in A.N --to 10 > out
+expect_count 100000 '^  W@[0-9]*, length 28 -> 30$'
+expect_count 100000 ': would no longer be cut at 28 bytes$'
+expect_count 1 '^  P: edit at line 15, line 18, .*, line 300012$'
+
+# 100,000 programs, which share one buffer and have another each.
+printf "$with_buffer" > in
+repeat 'buffer X% 28\nprogram P%\nmove A to W\nmove W to X%\nend' >> in
+"$PROGRAM" in A.N --to 10 > out
+expect_count 100001 ': lengthen from 28 to 30 bytes, for '
+expect_count 100000 '^  P[0-9]*: rebuild$'
+
+# A view that's laid over every other use, and has 100,000 views of its own.
+printf "$with_buffer" > in
+repeat 'record R%\nN 8\nend' >> in
+echo 'program P' >> in
+repeat 'move A to W\noverlay V on W\noverlay R% on V\nclear W' >> in
+echo end >> in
+"$PROGRAM" in A.N --to 10 > out
+expect_count 100000 '^  R[0-9]*, length 8 -> 10$'
