@@ -274,6 +274,28 @@ pub fn program_concern(
   resizes: [Resize],
   buffer_lengths: [Size],
 ) -> ProgramConcern? {
+  // The lines to edit have each of the program's operations and slices that's listed.
+  claim every id in program.operations {
+    if operation_concern(inventory.operations[id], trace, resizes, buffer_lengths) is not none {
+      result is some(:edit_at(lines)) and lines.has(inventory.operations[id].line)
+    }
+  }
+
+  claim every id in program.slices {
+    if slice_concern(inventory.slices[id], trace, resizes) is not none {
+      result is some(:edit_at(lines)) and lines.has(inventory.slices[id].line)
+    }
+  }
+
+  // A program that isn't listed names no record that changes, and no buffer that's lengthened.
+  claim every record, resize in resizes {
+    if inventory.names(program, record) and not resize.is_unchanged() { result is not none }
+  }
+
+  claim if result is none {
+    every id in program.buffers { buffer_lengths[id] <= inventory.buffers[id].size }
+  }
+
   operations = program.operations
     .filter(
       id => operation_concern(inventory.operations[id], trace, resizes, buffer_lengths) is not none

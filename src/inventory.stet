@@ -144,10 +144,27 @@ pub fn Inventory.has_all_records(self) -> Bool {
   )
 }
 
+// One of the program's operations or slices names some of the record.
+pub spec fn Inventory.names(self, program: Program, record: Int) -> Bool {
+  (any id in program.operations {
+    @operations.get(id) is some(operation)
+      and (operation.source.record == record or operation.target.record == record)
+  })
+    or any id in program.slices {
+      @slices.get(id) is some(slice) and slice.area.record == record
+    }
+}
+
 pub data Mention { line: Int, record: RecordId }
 
 // Returns one for each place that the program's operations and slices name.
 pub fn Inventory.mentions(self, program: Program) -> List<Mention> {
+  claim every record: RecordId {
+    if @names(program, record) {
+      any mention in result { mention.record == record }
+    }
+  }
+
   var found = List<Mention>()
   for id in program.operations {
     operation = @operations[id]
