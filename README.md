@@ -3,8 +3,8 @@
 Shows everything that must change when a field is made longer. Given record layouts and the moves,
 overlays and slices that programs do on them, it follows the field's bytes to every place they can
 reach, even inside larger records and filler. It proposes new widths and offsets, uses spare filler
-where it can, and lists the fields, operations, slices and files that need attention. It changes no
-files.
+where it can, and lists the fields, operations, slices, files, buffers and programs that need
+attention. It changes no files.
 
     stet release -o out/widen
     out/widen examples/bank.txt CUSTOMER.NUMBER --to 10
@@ -42,6 +42,39 @@ written `(POSITION:LENGTH)` with positions from 1. Records and statements can co
 Names are made of letters, digits, `-` and `_`, and their case matters. Lines end with LF or CR LF,
 and any other line break inside one is a mistake, even in a comment.
 
+## Buffers and programs
+
+A work area that's declared as a record mixes all the layouts that pass through it. Declare it as a
+buffer, and each use of it is followed separately.
+
+    buffer W 80                 # Buffers and records share one set of names.
+
+    program POST                # Moves, overlays, slices and clears, in running order.
+      move CUSTOMER to W        # A move to the bare name begins a use.
+      move W(2:8) to W          # This reads that use, and then begins the next.
+      clear W                   # So does this.
+      move TAG to W(1:9)        # Anything else means the current use.
+      overlay TAG on W
+    end
+
+A use lasts until the next one or the program's end, and is treated as a record of one filler field.
+The one that's begun at line 22 is called `W@22`. The order of the lines decides only which use is
+meant: otherwise operations still run in any order.
+
+**Branches and loops aren't followed.** Declare a record instead of a buffer if a line can see data
+that isn't from the last use begun above it. That happens if a branch can skip the move or the
+`clear`, if a loop comes back with a later use's data, or if one program leaves data for another,
+even in a view that only one of them declares. With a buffer, the places that the number reaches in
+those ways would be missed.
+
+These are mistakes:
+- Naming a buffer outside a program, before that program begins a use of it, as a file's record, or
+  as an overlay's view.
+- Clearing anything but a whole buffer.
+- A program that's nested, unended or declared twice, or that declares a record, a buffer or a file.
+- In a program that lays a record over a buffer, even through another view, naming that record while
+  no use that it's laid over is current. Repeat the overlay in each use that the view is to see.
+
 ## The report
 
 - **The first line** gives the field's new width, which is always the one that you asked for.
@@ -54,10 +87,18 @@ and any other line break inside one is a mistake, even in a comment.
   least one of them named, the last one grows, and you have to choose which should. If a named field
   gives up the blanks that a move pads the number with, check that its file has nothing else there.
 - **Moves and overlays** are listed if they copy or blank only part of a whole copy, fill one from
-  bytes that aren't widened, or name a group of filler that's given up entirely. The others keep
-  working, once their slices are changed.
+  bytes that aren't widened, or name a group of filler that's given up entirely. Failing those, a
+  move that begins a use is listed if its source and the buffer will both be longer than that use,
+  since it would no longer be cut there. The others keep working, once their slices are changed.
 - **Slices** are listed with their new bounds. One that cuts through a number is left to you.
 - **Files** are listed if their layout changes, or if they hold a part of the number.
+- **Buffers** are listed if they have to be lengthened to fit their longest use, with the first use
+  that needs that length.
+- **Programs** are listed with the lines to edit, which are those listed above. One with none is to
+  be rebuilt if it names a record whose layout changes, or a buffer that's lengthened.
+
+The last two are there only if the inventory has a buffer or a program, as in
+[examples/buffer-lengthened.out](examples/buffer-lengthened.out).
 
 [NOTES.md](NOTES.md) has the finer rules, and the questions that the spec leaves open.
 
@@ -70,10 +111,10 @@ then the overlapping pairs, as in
 whole copy starts between its two. Copies that both end in filler each get their new bytes, and
 neither copies that only touch nor parts of the number cause a refusal.
 
-The usual cause is a buffer that's shared by layouts with the number in different places. Follow the
-chains of a pair back to where they meet. If each program reads back only what it put there, declare
-the buffer once for each layout, and name that one in its moves. Do the same for a layout that's
-laid over unrelated areas. If a record really does get the number in both places, change the
+The usual cause is a work area that's shared by layouts with the number in different places. Follow
+the chains of a pair back to where they meet. If each program reads back only what it put there,
+declare it as a [buffer](#buffers-and-programs). If a layout is laid over unrelated areas or uses,
+declare a copy of it for each. If a record really does get the number in both places, change the
 programs so that they agree on one, or keep the two apart, and run this again.
 
 ## What's proved and what's tested
@@ -81,7 +122,7 @@ programs so that they agree on one, or keep the two apart, and run this again.
 The numbers are those of the rules in NOTES.md. [src/routes.stet](src/routes.stet) and
 [src/rules.stet](src/rules.stet) say what they mean, a byte at a time.
 
-Proved, for every inventory once it has been read:
+Proved, for every inventory once it has been read, with each use of a buffer as a record:
 1. The trace has each byte of the number wherever some sequence of operations can take it, and
    nowhere else. The whole copies are just the places that all of its bytes can reach, in order.
    Each has the number's width, and gets the new bytes at its end.
@@ -104,6 +145,12 @@ Proved, for every inventory once it has been read:
 8. Each byte that a named field gives up is listed, and so is each whole copy that a named field
    shares with another field.
 
+And for buffers and programs:
+- A buffer's new length fits every use, and is either its old length or one that a use needs. A move
+  that begins a use, and isn't listed, copies nothing past that use's new length (rule 11).
+- A program's lines to edit include each of its operations and slices that's listed. A program that
+  isn't listed names no record that changes, and no buffer that's lengthened.
+
 The proofs begin after the inventory and the arguments are read, and stop before the report is
 written: "listed" above is the decision to list. They don't say that a run ends, or can't panic.
 
@@ -113,10 +160,14 @@ Only tested, on examples and against byte-by-byte models on random inventories:
 - An odd line break doesn't hide a statement, and very long fields don't stall a run.
 - The bytes that a named field gives up are ones that a move fills with blanks, and the blanks of
   every chain are found.
-- Reordering the moves and overlays changes no width or position, and no refusal (rule 9).
+- Reordering the programs, moves and overlays changes no width or position, and no refusal (rule 9).
+- Which use a line means, and when a view may be named (rule 10). Each use gets the answer that a
+  record declared by hand would, and running the programs in order takes the number only to places
+  that are printed. The runs lay a view over one buffer at most: see the questions in NOTES.md.
+- Which use a buffer is lengthened for.
 - All the spare filler is found, a record that no operation names uses all that it needs, and no
   record gets shorter. A plan that used no filler would pass the proofs.
-- No field, operation, slice or file is listed without need.
+- No field, operation, slice, file or program is listed without need.
 
 Only tested on examples: the arguments, the messages for a mistake in the inventory, which filler
 is chosen, and that joined records and padded fields use their spare bytes at all.
@@ -126,7 +177,8 @@ Checked on every run: a record's fields follow one another, and operations name 
 ## Speed
 
 The work goes by ranges, so a long field costs little more than a short one. On a small machine,
-100,000 records with 500,000 moves take about 3 seconds and 300 MB. Some shapes cost more:
+100,000 records with 500,000 moves take about 3 seconds and 300 MB, and 100,000 uses, of one buffer
+or many, about a second. Some shapes cost more:
 - A move that shifts a record onto itself takes a step for each shift, even in filler: 10 million
   take 2 seconds.
 - Time grows with the square of the number of separate fillers in one record: 100,000 of them take
@@ -135,3 +187,5 @@ The work goes by ranges, so a long field costs little more than a short one. On 
   same filler or padding: 8,000 such records take 3 seconds.
 - A place is followed again when a chain brings it more blanks, at most once for each byte that you
   add. If you add 10,000 bytes, a chain of 10,000 ever wider fields can take 7 seconds.
+- Each program that lays a view over a buffer goes through all the views of that view that are
+  declared outside programs: 100,000 programs with 100 such views take under a second.
