@@ -1,16 +1,13 @@
 # Notes
 
 ## Open questions about the spec
-- **Is a view of a view laid over the buffer too?** We take it to be, since it would see the same
-  data. After `overlay V on W` and `overlay PART on V.KEY`, it's a mistake to name PART wherever it
-  would be one to name V. The second overlay counts if it's in that program, or outside all of them.
-- **What does a view mean if it's also laid over something else?** As the ticket says, it may be
-  named while any use that it's laid over is current. So if V is laid over W and X, and W goes on to
-  a new use, V is taken to mean X, and doesn't see W's new data. Nor does a record that V is laid
-  over, or V in a program that doesn't lay it over W. If they really would, rule 10 needs W to be
-  declared as a record. Should these be mistakes too?
+- **With `--program`, may a long chain be written out?** A chain of over six operations refers to
+  the chain of the place before it, and that place may be left out. Rule 2 still has to hold, so the
+  chain then goes back as far as a place that an earlier chain reaches, or to the original. That can
+  be many lines. Would you rather look it up in the full report?
 
 ## Rules that must always hold
+"Listed" means in the full report, of which `--program` prints a part.
 1. Every place that the number can reach is found.
 2. Every affected field comes with a real chain of operations that leads from the original.
 3. No field is widened just because it shares a record with the number.
@@ -24,10 +21,13 @@
    listed.
 9. Reordering whole programs, or the moves and overlays outside them, never changes a new width or
    position, or whether the inventory is refused.
-10. When programs run their lines in order, every place that the number reaches is found. Nothing
-    passes between the uses of a buffer unless operations carry it.
+10. When programs run their lines in order, every place that the number reaches is found, within the
+    limits on buffers that README.md names. Nothing passes between the uses of a buffer unless
+    operations carry it.
 11. A buffer's new length fits every use, and no move carries extra data because of that length
     without being listed.
+12. Every width, position and line to edit that `--program` shows is the same as in the full report.
+    It leaves out nothing that concerns that program, and no part of a refusal.
 
 ## Other rules
 - A layout that's laid over two areas joins them, so `overlay V on A` and `overlay V on B` carry the
@@ -37,6 +37,10 @@
 - Operations run in any order, any number of times, even in a program. A record that two layouts
   share passes on what it gets from both, and so does one use of a buffer.
 - A view that's laid over two uses joins them, as it would two records.
+- A view of a view is laid over the buffer too, if the second overlay is in that program or outside
+  all of them.
+- A view may be named while any use that it's laid over is current. It's no mistake to lay it over
+  two buffers, or over a record as well, or to name it in a program that doesn't lay it.
 - Programs have their own set of names. A nested program is reported at its own first line, and so
   is one with no `end`.
 - The new bytes go at the number's end, and a place that gets only part of the number is left as it
@@ -68,3 +72,8 @@
   even if filler would make up for them. Overlapping copies are refused before any new length is
   checked.
 - A `--to` that isn't above the field's width exits with 2, even if copies overlap.
+- A program's records are those that its own lines name, and the uses that it begins. A record that
+  it reaches only through someone else's overlay isn't one of them, so `--program` leaves out that
+  record's layout and files.
+- A name after `--program` that's no program's exits with 2. That's checked after the inventory, the
+  field and `--to`, and before overlapping copies and new lengths.
