@@ -67,6 +67,14 @@ that isn't from the last use begun above it. That happens if a branch can skip t
 even in a view that only one of them declares. With a buffer, the places that the number reaches in
 those ways would be missed.
 
+**Views have three limits.** Each of these is accepted, though the real view may see data that isn't
+followed. In each, declare a record in place of every buffer that the view is laid over.
+- **A view of two buffers.** If V is laid over W and X, and W goes on to a new use, V is taken to
+  mean only X, and doesn't see W's new data.
+- **A record that the view is also laid over.** If V is laid over W and over the record R, then R
+  sees only the uses of W that V is laid over.
+- **The view in a program that doesn't lay it.** There V doesn't see what that program puts in W.
+
 These are mistakes:
 - Naming a buffer outside a program, before that program begins a use of it, as a file's record, or
   as an overlay's view.
@@ -101,6 +109,26 @@ The last two are there only if the inventory has a buffer or a program, as in
 [examples/buffer-lengthened.out](examples/buffer-lengthened.out).
 
 [NOTES.md](NOTES.md) has the finer rules, and the questions that the spec leaves open.
+
+## One program's part
+
+    out/widen examples/only-four-programs.txt A.N --to 10 --program POST
+
+That prints [examples/only-four-programs.POST.out](examples/only-four-programs.POST.out). The answer
+is still worked out from the whole inventory, but only what concerns that program is shown, as the
+second line says. Its *records* are those that its own lines name, whole or in part, and the uses
+that it begins. Every section is there, with `none` if it's empty:
+- **Places:** the original, and those in its records. They keep their numbers from the full report.
+- **Layouts, fields and files:** those of its records.
+- **Moves, overlays and slices:** those on its own lines.
+- **Buffers:** those that it names, even if another program's use needs the new length.
+- **Programs:** its own entry.
+
+So a line outside every program, or a record that no program names, needs the full report.
+
+A name that's no program's exits with 2. A mistake in the inventory comes before that, and a refusal
+for overlapping copies after it. A refusal is printed whole, since no program can be changed until
+it's settled.
 
 ## Overlapping copies
 
@@ -163,7 +191,7 @@ Only tested, on examples and against byte-by-byte models on random inventories:
 - Reordering the programs, moves and overlays changes no width or position, and no refusal (rule 9).
 - Which use a line means, and when a view may be named (rule 10). Each use gets the answer that a
   record declared by hand would, and running the programs in order takes the number only to places
-  that are printed. The runs lay a view over one buffer at most: see the questions in NOTES.md.
+  that are printed. The runs lay a view over one buffer at most: see the limits on views above.
 - Which use a buffer is lengthened for.
 - All the spare filler is found, a record that no operation names uses all that it needs, and no
   record gets shorter. A plan that used no filler would pass the proofs.

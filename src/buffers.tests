@@ -218,3 +218,16 @@ test "two uses that want one record's filler choose by their programs' names" {
   report = analyze(each(first + second, second + first) + declarations, "A.N", 10)
   expect report.contains("gives up spare A(1:2)") and not report.contains("A(11:2)")
 }
+
+test "past each limit on views, declaring a record finds the place that a buffer misses" {
+  laid = "program P; move B to W; overlay V on W"
+  programs = each(
+    "{laid}; move B to X; overlay V on X; move A to W; move V to OUT; end",
+    "{laid}; overlay V on R; move A to W; move R to OUT; end",
+    "{laid}; end; program Q; move A to W; move V to OUT; end",
+  )
+
+  text = "{programs.replace(";", "\n")}\n" + samples.expand("A N:8; B N:8; V N:8; R N:8; OUT N:8")
+  expect not analyze(text + "buffer W 8\nbuffer X 8", "A.N", 10).contains("OUT(1:8)")
+  expect analyze(text + samples.expand("W filler:8; X filler:8"), "A.N", 10).contains("OUT(1:8)")
+}

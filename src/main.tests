@@ -75,6 +75,51 @@ test "a program can't read a use that it hasn't begun, or a stale view" with sce
   })
 }
 
+// Like `expect_example`, but for one program's part, which is in examples/NAME.PROGRAM.out.
+fn expect_part(name: Str, program: Str) {
+  expect run_command("- A.N --to 10 --program {program}", input: example_file("{name}.txt"))
+    == CommandResult { stdout: example_file("{name}.{program}.out") }
+}
+
+test "--program shows only what concerns that program" with scenarios {
+  program = each("POST", "MAIL", "STOCK")
+  with_tool(() => expect_part("only-four-programs", program))
+}
+
+test "a program sees a buffer that's lengthened for another's use" with scenarios {
+  with_tool(() => expect_part("only-shared-length", "TRIM"))
+}
+
+test "a program sees all of a record that it names a part of" with scenarios {
+  with_tool(() => expect_part("only-named-in-part", "SEND"))
+}
+
+test "a refusal is printed whole, even for a program that has no part in it" with scenarios {
+  input = example_file("only-refused-elsewhere.txt")
+  expected = CommandResult { exit_code: 4, stdout: example_file("only-refused-elsewhere.out") }
+  with_tool(() => {
+    expect run_command("- A.N --to 10 --program STOCK", input: input) == expected
+    expect run_command("- A.N --to 10", input: input) == expected
+  })
+}
+
+test "an unknown program comes after a mistake, and before a refusal" with scenarios {
+  with_tool(() => {
+    mistaken = "record A\n  N 8\nend\nprogram POST\n  move A to GONE\nend\n"
+    expect run_command("- A.N --to 10 --program OTHER", input: mistaken)
+      == failure(1, "line 5: no record, group or field is named 'GONE'")
+
+    refused = example_file("only-refused-elsewhere.txt")
+    for name in ["post", "stock", "STOC", "A", ""] {
+      expect run_command("- A.N --to 10 --program={name}", input: refused)
+        == failure(2, "no program is named '{name}'")
+    }
+
+    expect run_command("bank CUSTOMER.NUMBER --to 10 --program POST")
+      == failure(2, "no program is named 'POST'")
+  })
+}
+
 test "each failure has its message and exit code" with scenarios {
   with_tool(() => {
     write_file("latin", [0xe9])
@@ -93,6 +138,7 @@ test "each failure has its message and exit code" with scenarios {
       == failure(2, "record CUSTOMER would be longer than 72057594037927936 bytes")
     expect run_command("bank CUSTOMER.NUMBER").exit_code == 2
     expect run_command("--help").stdout.contains("usage")
+    expect run_command("--help").stdout.contains("--program NAME")
   })
 }
 

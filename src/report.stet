@@ -7,37 +7,46 @@ import ./buffers { lengthened_for, new_lengths }
 import ./inventory { Area, Inventory, Record, RecordId }
 import ./overlaps { Overlap }
 import ./resize { Resize }
+import ./scope { Scope }
 import ./spans { Span }
 import ./trace { Step, Trace, WholeCopy }
 
-pub fn report(field: Str, inventory: Inventory, trace: Trace, resizes: [Resize]) -> Text {
+pub fn report(
+  field: Str,
+  inventory: Inventory,
+  trace: Trace,
+  resizes: [Resize],
+  scope: Scope,
+) -> Text {
   width = resizes[trace.original.record].new_size(trace.original.span)
-  var out = "{field} grows from {trace.width} to {width} bytes.\n\n"
-  add_places(edit out, inventory, trace)
-
-  out.add("\nNew layouts\n")
-  for id, record in inventory.records {
-    if not resizes[id].is_unchanged() { add_layout(edit out, id, record, trace, resizes[id]) }
+  var out = "{field} grows from {trace.width} to {width} bytes.\n"
+  if scope.program is some(id) {
+    out.add("Only what concerns {inventory.programs[id].name} is shown.\n")
   }
 
-  add_section(edit out, "Fields that need attention", field_lines(inventory, trace, resizes))
+  add_places(edit out, inventory, trace, scope)
+  add_layouts(edit out, inventory, trace, resizes, scope)
+
+  fields = field_lines(inventory, trace, resizes, scope)
+  add_section(edit out, "Fields that need attention", fields)
   buffer_lengths = new_lengths(inventory, resizes)
-  operations = operation_lines(inventory, trace, resizes, buffer_lengths)
+  operations = operation_lines(inventory, trace, resizes, buffer_lengths, scope)
   add_section(edit out, "Moves and overlays that need attention", operations)
-  add_section(edit out, "Slices that need attention", slice_lines(inventory, trace, resizes))
-  add_section(edit out, "Files that need attention", file_lines(inventory, trace, resizes))
+  slices = slice_lines(inventory, trace, resizes, scope)
+  add_section(edit out, "Slices that need attention", slices)
+  add_section(edit out, "Files that need attention", file_lines(inventory, trace, resizes, scope))
   if inventory.buffers.is_empty() and inventory.programs.is_empty() { return out }
 
-  buffers = buffer_lines(inventory, resizes, buffer_lengths)
+  buffers = buffer_lines(inventory, resizes, buffer_lengths, scope)
   add_section(edit out, "Buffers that need attention", buffers)
-  programs = program_lines(inventory, trace, resizes, buffer_lengths)
+  programs = program_lines(inventory, trace, resizes, buffer_lengths, scope)
   add_section(edit out, "Programs that need attention", programs)
   out
 }
 
 pub fn refusal_report(field: Str, inventory: Inventory, trace: Trace, overlaps: [Overlap]) -> Text {
-  var out = "{field} can't be widened, since copies of the number overlap.\n\n"
-  add_places(edit out, inventory, trace)
+  var out = "{field} can't be widened, since copies of the number overlap.\n"
+  add_places(edit out, inventory, trace, Scope.everything())
   add_section(edit out, "Copies that overlap", overlaps.map(overlap => {
     name = inventory.records[overlap.record].name
     "{slice_text(name, overlap.first)} and {slice_text(name, overlap.second)}"
@@ -52,10 +61,12 @@ fn field_names(record: Record, span: Span) -> Text {
   record.fields_in(span).map(field => field.name else "filler").join(", ")
 }
 
-// Places are numbered from 1, in the order of the trace's steps.
-fn add_places(edit out: Text, inventory: Inventory, trace: Trace) {
-  out.add("Where the number goes\n")
+// Places are numbered from 1, in the order of the trace's steps, even if some are left out.
+fn add_places(edit out: Text, inventory: Inventory, trace: Trace, scope: Scope) {
+  out.add("\nWhere the number goes\n")
   for id, step in trace.steps {
+    if step.cause is not none and not scope.has_record(step.area.record) { continue }
+
     record = inventory.records[step.area.record]
     fields = field_names(record, step.area.span)
     out.add("  [{id + 1}] {slice_text(record.name, step.area.span)} in {fields}: ")
@@ -97,6 +108,24 @@ fn add_chain(edit out: Text, inventory: Inventory, trace: Trace, last: Size) {
 
 fn change_text(before: Int, after: Int) -> Text {
   if before == after { "{before}" } else { "{before} -> {after}" }
+}
+
+fn add_layouts(
+  edit out: Text,
+  inventory: Inventory,
+  trace: Trace,
+  resizes: [Resize],
+  scope: Scope,
+) {
+  out.add("\nNew layouts\n")
+  start = out.size
+  for id, record in inventory.records {
+    if scope.has_record(id) and not resizes[id].is_unchanged() {
+      add_layout(edit out, id, record, trace, resizes[id])
+    }
+  }
+
+  if out.size == start { out.add("  none\n") }
 }
 
 fn add_layout(edit out: Text, id: RecordId, record: Record, trace: Trace, resize: Resize) {
@@ -144,9 +173,11 @@ fn add_section(edit out: Text, title: Str, lines: [Text]) {
   for line in lines { out.add("  {line}\n") }
 }
 
-fn field_lines(inventory: Inventory, trace: Trace, resizes: [Resize]) -> List<Text> {
+fn field_lines(inventory: Inventory, trace: Trace, resizes: [Resize], scope: Scope) -> List<Text> {
   var lines = List<Text>()
   for id, record in inventory.records {
+    if not scope.has_record(id) { continue }
+
     for concern in field_concerns(record, trace.copies[id], resizes[id]) {
       bytes = slice_text(record.name, concern.span())
       names = field_names(record, concern.span())
@@ -171,9 +202,14 @@ fn operation_lines(
   trace: Trace,
   resizes: [Resize],
   buffer_lengths: [Size],
+  scope: Scope,
 ) -> List<Text> {
-  inventory.operations.filter_map(operation => {
-    reason = match try operation_concern(operation, trace, resizes, buffer_lengths) {
+  var lines = List<Text>()
+  for id, operation in inventory.operations {
+    if not scope.has_operation(id) { continue }
+
+    concern = operation_concern(operation, trace, resizes, buffer_lengths) else continue
+    reason = match concern {
       :splits(whole) => "covers only part of {copy_text(inventory, trace, whole)}"
       :feeds(whole) => "fills {copy_text(inventory, trace, whole)} from bytes that aren't widened"
       :vanishes(side) => {
@@ -183,24 +219,34 @@ fn operation_lines(
       :no_longer_cut_at(length) => "would no longer be cut at {length} bytes"
     }
 
-    "line {operation.line}: {operation.text}: {reason}"
-  })
+    lines.push("line {operation.line}: {operation.text}: {reason}")
+  }
+
+  lines
 }
 
-fn slice_lines(inventory: Inventory, trace: Trace, resizes: [Resize]) -> List<Text> {
-  inventory.slices.filter_map(slice => {
-    advice = match try slice_concern(slice, trace, resizes) {
+fn slice_lines(inventory: Inventory, trace: Trace, resizes: [Resize], scope: Scope) -> List<Text> {
+  var lines = List<Text>()
+  for id, slice in inventory.slices {
+    if not scope.has_slice(id) { continue }
+
+    concern = slice_concern(slice, trace, resizes) else continue
+    advice = match concern {
       :splits(whole) => "cuts {copy_text(inventory, trace, whole)}: choose its new bounds by hand"
       :becomes(bounds) => "becomes {slice_text(slice.base_name, bounds)}"
       :holds_part => "stays where it is, but holds part of the number"
     }
 
-    "line {slice.line}: {slice_text(slice.base_name, slice.bounds())} {advice}"
-  })
+    lines.push("line {slice.line}: {slice_text(slice.base_name, slice.bounds())} {advice}")
+  }
+
+  lines
 }
 
-fn file_lines(inventory: Inventory, trace: Trace, resizes: [Resize]) -> List<Text> {
+fn file_lines(inventory: Inventory, trace: Trace, resizes: [Resize], scope: Scope) -> List<Text> {
   inventory.files.filter_map(file => {
+    if not scope.has_record(file.record) { return none }
+
     record = inventory.records[file.record]
     advice = match try file_concern(file, trace, resizes) {
       :new_layout => {
@@ -214,9 +260,16 @@ fn file_lines(inventory: Inventory, trace: Trace, resizes: [Resize]) -> List<Tex
   })
 }
 
-fn buffer_lines(inventory: Inventory, resizes: [Resize], buffer_lengths: [Size]) -> List<Text> {
+fn buffer_lines(
+  inventory: Inventory,
+  resizes: [Resize],
+  buffer_lengths: [Size],
+  scope: Scope,
+) -> List<Text> {
   var lines = List<Text>()
   for id, buffer in inventory.buffers {
+    if not scope.has_buffer(id) { continue }
+
     use = lengthened_for(buffer, buffer_lengths[id], resizes) else continue
     name = inventory.records[use.record].name
     lines.push(
@@ -232,13 +285,20 @@ fn program_lines(
   trace: Trace,
   resizes: [Resize],
   buffer_lengths: [Size],
+  scope: Scope,
 ) -> List<Text> {
-  inventory.programs.filter_map(program => {
-    advice = match try program_concern(program, inventory, trace, resizes, buffer_lengths) {
-      :edit_at(lines) => "edit at " + lines.map(line => "line {line}").join(", ")
+  var lines = List<Text>()
+  for id, program in inventory.programs {
+    if not scope.has_program(id) { continue }
+
+    concern = program_concern(program, inventory, trace, resizes, buffer_lengths) else continue
+    advice = match concern {
+      :edit_at(edits) => "edit at " + edits.map(line => "line {line}").join(", ")
       :rebuild => "rebuild"
     }
 
-    "{program.name}: {advice}"
-  })
+    lines.push("{program.name}: {advice}")
+  }
+
+  lines
 }
