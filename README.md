@@ -119,6 +119,8 @@ is still worked out from the whole inventory, but only what concerns that progra
 second line says. Its *records* are those that its own lines name, whole or in part, and the uses
 that it begins. Every section is there, with `none` if it's empty:
 - **Places:** the original, and those in its records. They keep their numbers from the full report.
+  If a long chain would refer to a place that's left out, it's written out, back to a place that an
+  earlier chain reaches, or to the original.
 - **Layouts, fields and files:** those of its records.
 - **Moves, overlays and slices:** those on its own lines.
 - **Buffers:** those that it names, even if another program's use needs the new length.

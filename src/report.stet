@@ -64,6 +64,7 @@ fn field_names(record: Record, span: Span) -> Text {
 // Places are numbered from 1, in the order of the trace's steps, even if some are left out.
 fn add_places(edit out: Text, inventory: Inventory, trace: Trace, scope: Scope) {
   out.add("\nWhere the number goes\n")
+  var has_chain = List.filled(trace.steps.size, false)
   for id, step in trace.steps {
     if step.cause is not none and not scope.has_record(step.area.record) { continue }
 
@@ -71,7 +72,7 @@ fn add_places(edit out: Text, inventory: Inventory, trace: Trace, scope: Scope) 
     fields = field_names(record, step.area.span)
     out.add("  [{id + 1}] {slice_text(record.name, step.area.span)} in {fields}: ")
     out.add("{contents(step, trace.width)}\n")
-    add_chain(edit out, inventory, trace, id)
+    add_chain(edit out, edit has_chain, inventory, trace, id)
   }
 }
 
@@ -87,16 +88,35 @@ fn contents(step: Step, width: Size) -> Text {
 // A longer chain refers to an earlier one, or the report would grow with the square of its length.
 const longest_chain_shown = 6
 
-fn add_chain(edit out: Text, inventory: Inventory, trace: Trace, last: Size) {
+fn has_long_chain(trace: Trace, last: Size) -> Bool {
+  var at = last
+  for _ in 0..=longest_chain_shown {
+    cause = trace.steps[at].cause else return false
+    at = cause.step
+  }
+
+  true
+}
+
+// Rule 2. A long chain goes back to the nearest place that a printed chain reaches, as `has_chain`
+// records, or else to the original. In a full report, that's always the place before it.
+fn add_chain(
+  edit out: Text,
+  edit has_chain: List<Bool>,
+  inventory: Inventory,
+  trace: Trace,
+  last: Size,
+) {
+  is_long = has_long_chain(trace, last)
   var backward = List<(Size, Size, Size)>(), at = last
   while trace.steps[at].cause is some(cause) {
-    if backward.size == longest_chain_shown {
-      backward.truncate(1)
-      out.add("      the chain of [{backward[0].0 + 1}], and then\n")
+    if is_long and has_chain[at] {
+      out.add("      the chain of [{at + 1}], and then\n")
       break
     }
 
     backward.push((cause.step, at, cause.operation))
+    has_chain[at] = true
     at = cause.step
   }
 
