@@ -1,7 +1,109 @@
 // These tests judge what --program prints.
-import ./main { analyze }
-import ./printed { section }
-import ./samples
+import random
+import ./main { Refusal, analyze }
+import ./printed { numbers, section }
+import ./program_model { for_valid_samples }
+import ./program_samples { Block, first_use }
+import ./samples { number_name }
+
+// Returns a section's entries, each with the lines that are indented under it.
+fn entries(lines: [Str]) -> List<List<Text>> {
+  var found = List<List<Text>>()
+  for line in lines {
+    if not line.starts_with("    ") { found.push([]) }
+    found[found.size - 1].push(line)
+  }
+
+  found
+}
+
+const name_ends = ascii_set("(.,: ")
+
+fn first_name(text: Str) -> Str { text[..text.find_in(name_ends) else text.size] }
+
+// Judges an entry by its first line, in the ticket's words.
+fn concerns(program: Block, title: Str, line: Str) -> Bool {
+  places = program.statements.flat_map(statement => statement.places)
+  records = Set.of(places.map(place => {
+    if place.record < first_use {
+      "R{place.record}"
+    } else {
+      "{place.text[..2]}@{place.record - first_use}"
+    }
+  }))
+
+  match first_name(title) {
+    "Where" => line.ends_with("the original") or records.has(first_name(line.words().list()[1]))
+    "New" | "Fields" => records.has(first_name(line))
+    "Files" => line.words().any(word => records.has(first_name(word)))
+    "Moves" | "Slices" => program.statements.any(statement => statement.line == numbers(line)[0])
+    "Buffers" => places.any(place => first_name(place.text) == first_name(line))
+    "Programs" => program.name == first_name(line)
+    else => panic("there's no such section")
+  }
+}
+
+// Picks a program's part out of the full report, as the analysts did.
+fn picked_by_hand(report: Str, program: Block, name: Str) -> Text {
+  parts = report.split_text("\n\n").list()
+  var picked = "{parts[0]}\nOnly what concerns {name} is shown.\n"
+  for part in parts[1..] {
+    lines = part.lines()
+    kept = entries(lines[1..].filter(line => line != "  none"))
+      .filter(entry => concerns(program, lines[0], entry[0].trim()))
+      .map(entry => entry.join("\n"))
+    picked.add("\n{lines[0]}\n{if kept.is_empty() { "  none" } else { kept.join("\n") }}\n")
+  }
+
+  picked
+}
+
+// Keeps just the last link of each long chain. The tests further down judge the rest of it.
+fn with_short_chains(report: Str) -> List<List<Text>> {
+  entries(report.lines()).map(entry => {
+    is_long = entry[0].starts_with("  [")
+      and (entry.size > 7 or entry.any(line => line.contains("the chain of")))
+    if is_long { [entry[0], entry[entry.size - 1]] } else { entry }
+  })
+}
+
+// Rule 12.
+test "each program's part is what you'd pick out of the full report, or the whole refusal" (
+  seed: u32,
+) {
+  for_valid_samples(seed, sample => {
+    text = sample.text() + "file A of R0\nfile B of R1\nfile C of R2\nslice R1(1:1)\n"
+    width = sample.layouts.number().size() + sample.layouts.extra
+    full = sample.output_of(text)
+    for program in sample.blocks {
+      name = program.name else continue
+      if full.contains("can't be widened") {
+        expect analyze(text, number_name, width, name) fails Refusal { report: full }
+      } else {
+        expect with_short_chains(analyze(text, number_name, width, name))
+          == with_short_chains(picked_by_hand(full, program, name))
+      }
+    }
+  })
+}
+
+test "naming a view doesn't name the record that it's laid over elsewhere" {
+  text = "program P\nslice V(9:1)\nend\n"
+    + samples.expand("A N:8 K:1; V N:8 K:1; overlay V on A; file F of A")
+  report = analyze(text, "A.N", 10, "P")
+  expect report.contains("V, length 9 -> 11") and not report.contains("A, length")
+  expect section(report, "Files that need attention") == []
+}
+
+test "a program that only clears a buffer sees its new length, and an empty one sees none" {
+  text = "program P\nmove A to W\nend\nprogram Q\nclear W\nend\nprogram A\nend\nbuffer W 8\n"
+    + samples.expand("A N:8")
+  expect analyze(text, "A.N", 10, "Q").ends_with(
+    "  W: lengthen from 8 to 10 bytes, for W@2\n\nPrograms that need attention\n  Q: rebuild\n"
+  )
+
+  expect analyze(text, "A.N", 10, "A").count("\n  none\n") == 7
+}
 
 test "a long chain is written out through the places that are left out, but only once" {
   var text = ""
@@ -27,4 +129,41 @@ test "a long chain is written out through the places that are left out, but only
     the chain of [8], and then
     [8] -> [10] by line 9: move R7 to R9
     """
+}
+
+// Rule 2. Each record gets the number from one of the three before it, so most chains are long.
+test "every place that's shown has a real chain from the original, in what's shown" (seed: u32) {
+  var rng = random.new(Int(seed))
+  sources = List.filled_by(40, i => max(0, i - rng.below(3)))
+  named = List.filled_by(40, i => i + 1).filter(_ => rng.chance(0.3))
+  var text = ""
+  for i, source in sources { text.add("move R{source} to R{i + 1}\n") }
+  text.add("program P\n{named.map(i => "slice R{i}(1:1)\n").join("")}end\n")
+  for i in 0..=40 { text.add(samples.expand("R{i} X:1")) }
+
+  // The record of each place that the report has led to so far.
+  var reached = Map.of_pairs([(1, 0)]), shown = List<Int>()
+  places = analyze(text, "R0.X", 2, "P").split_text("\n\n").list()[1]
+  for entry in entries(places.lines()[2..]) {
+    var at = 1
+    for line in entry[1..] {
+      match numbers(line) {
+        [earlier] => at = earlier
+        [from, to, number, source, target] => {
+          expect from == at and reached.get(from) == source
+          expect target == number and sources[number - 1] == source
+          expect entry.size <= 7 or not reached.has(to)  // A long chain repeats nothing.
+          reached[to] = target
+          at = to
+        }
+        else => panic("expected a line of a chain")
+      }
+    }
+
+    [place, record, ..] = numbers(entry[0]) else panic("expected a place")
+    expect at == place and reached.get(place) == record
+    shown.push(record)
+  }
+
+  expect shown.sorted() == named
 }
