@@ -95,6 +95,9 @@ repeat 'buffer X% 28\nprogram P%\nmove A to W\nmove W to X%\nend' >> in
 "$PROGRAM" in A.N --to 10 > out
 expect_count 100001 ': lengthen from 28 to 30 bytes, for '
 expect_count 100000 '^  P[0-9]*: rebuild$'
+"$PROGRAM" in A.N --to 10 --program P99999 > out
+expect_count 2 ': lengthen from 28 to 30 bytes, for '
+expect_count 1 ': rebuild$'
 
 # A view that's laid over every other use, and has 100,000 views of its own.
 printf "$with_buffer" > in
@@ -104,3 +107,17 @@ repeat 'move A to W\noverlay V on W\noverlay R% on V\nclear W' >> in
 echo end >> in
 "$PROGRAM" in A.N --to 10 > out
 expect_count 100000 '^  R[0-9]*, length 8 -> 10$'
+
+# A program that names 100,000 records, all at the end of one chain through 100,000 that it doesn't.
+records > in
+awk 'BEGIN { for (i = 1; i < 100000; i++) print "move R" i - 1 " to R" i }' >> in
+repeat 'record S%\nN 8\nK 1\nend\nfile G% of S%\nmove R99999.N to S%.N' >> in
+echo 'program P' >> in
+repeat 'slice S%(9:1)' >> in
+echo end >> in
+"$PROGRAM" in R0.N --to 10 --program P > out
+expect_count 199999 ' by line '
+expect_count 99999 'the chain of \[100000\], and then$'
+expect_count 100000 '^  [RS][0-9]*, length '
+expect_count 100000 ' becomes '
+expect_count 100000 ': convert to the new layout'
