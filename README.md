@@ -180,6 +180,9 @@ And for buffers and programs:
   that begins a use, and isn't listed, copies nothing past that use's new length (rule 11).
 - A program's lines to edit include each of its operations and slices that's listed. A program that
   isn't listed names no record that changes, and no buffer that's lengthened.
+- `--program` selects just that program's operations, slices, buffers and entry, the records that
+  its lines name, and the uses that it begins. Without it, everything is selected. Which lines and
+  buffers are a program's is settled as the inventory is read, so that's only tested.
 
 The proofs begin after the inventory and the arguments are read, and stop before the report is
 written: "listed" above is the decision to list. They don't say that a run ends, or can't panic.
@@ -195,6 +198,8 @@ Only tested, on examples and against byte-by-byte models on random inventories:
   record declared by hand would, and running the programs in order takes the number only to places
   that are printed. The runs lay a view over one buffer at most: see the limits on views above.
 - Which use a buffer is lengthened for.
+- What `--program` prints is what you'd pick out of the full report, with the same widths, positions
+  and lines, or else the whole refusal (rule 12). Its chains lead all the way from the original.
 - All the spare filler is found, a record that no operation names uses all that it needs, and no
   record gets shorter. A plan that used no filler would pass the proofs.
 - No field, operation, slice, file or program is listed without need.

@@ -160,9 +160,7 @@ pub data Mention { line: Int, record: RecordId }
 // Returns one for each place that the program's operations and slices name.
 pub fn Inventory.mentions(self, program: Program) -> List<Mention> {
   claim every record: RecordId {
-    if @names(program, record) {
-      any mention in result { mention.record == record }
-    }
+    @names(program, record) == any mention in result { mention.record == record }
   }
 
   var found = List<Mention>()
