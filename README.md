@@ -152,21 +152,22 @@ programs so that they agree on one, or keep the two apart, and run this again.
 The numbers are those of the rules in NOTES.md. [src/routes.stet](src/routes.stet) and
 [src/rules.stet](src/rules.stet) say what they mean, a byte at a time.
 
-Proved, for every inventory once it has been read, with each use of a buffer as a record:
-1. The trace has each byte of the number wherever some sequence of operations can take it, and
-   nowhere else. The whole copies are just the places that all of its bytes can reach, in order.
-   Each has the number's width, and gets the new bytes at its end.
-2. Each place in the trace is the original, or an operation in the inventory carries those very
+Proved, for every inventory once it has been read:
+1. Each byte of the number is found wherever some chain of operations can take it, and nowhere else.
+   A *whole copy* is a place that all of its bytes can reach, side by side and in order. Every whole
+   copy is found, and gets the new bytes at its end.
+2. Each place that's found is the original, or an operation in the inventory carries those very
    bytes to it from an earlier place. No chain goes backward through a move. Each whole copy has
    such a chain to its last byte.
-3. In the new layouts, a field, a group or a record is wider only if a whole number can end in it.
-   Each new position and width is what you get by counting the bytes that are kept and added.
-4. Take a byte that's given up, or any byte that operations link it to, in either direction. The
-   number can't reach it, no slice has it, and no named field keeps it. A named field gives up only
-   the bytes that a number ending in it grows into, and never gets narrower.
-5. An operation that isn't listed puts each byte where it did before, unless both sides give that
-   byte up, and carries the new bytes too. It never overwrites or blanks just part of a whole copy,
-   and neither of its sides shrinks to nothing.
+3. A field, a group or a record gets wider only if a whole copy ends in it. Each new position and
+   width is what you get by counting the bytes that are kept and added.
+4. A byte is never given up if the number can reach it, or if a slice has it. Nor is it if
+   operations link it, in either direction, to such a byte or to one that a named field keeps. A
+   named field gives up only the bytes that a number ending in it grows into, and never gets
+   narrower. That a move fills those bytes with blanks is only tested.
+5. Once its slices have their new bounds, an operation that isn't listed still copies the same data
+   to the same fields. It carries the new bytes too, and drops only what both sides give up. It
+   never overwrites or blanks just part of a whole copy, and neither side shrinks to nothing.
 6. A slice is left to you just when it cuts through a whole copy. Any other picks out the same data
    as before, with its new bounds if it's given some. A file is listed if its record gains or loses
    a byte. A slice or a file that gets a part of the number is listed.
@@ -177,26 +178,34 @@ Proved, for every inventory once it has been read, with each use of a buffer as 
 
 And for buffers and programs:
 - A buffer's new length fits every use, and is either its old length or one that a use needs. A move
-  that begins a use, and isn't listed, copies nothing past that use's new length (rule 11).
+  that begins a use is listed if its source and the buffer will both be longer than that use. The
+  rest of rule 11, on the extra bytes that a move takes out of a lengthened buffer, isn't proved.
 - A program's lines to edit include each of its operations and slices that's listed. A program that
   isn't listed names no record that changes, and no buffer that's lengthened.
 - `--program` selects just that program's operations, slices, buffers and entry, the records that
-  its lines name, and the uses that it begins. Without it, everything is selected. Which lines and
-  buffers are a program's is settled as the inventory is read, so that's only tested.
+  its lines name, and the uses that it begins. Without it, everything is selected.
 
-The proofs begin after the inventory and the arguments are read, and stop before the report is
-written: "listed" above is the decision to list. They don't say that a run ends, or can't panic.
+Where the proofs stop:
+- They take each use of a buffer as a separate record, with that use's own length. So they don't
+  cover data that a branch, a loop or a view really takes from one use to another, and the number
+  can be missed there. See [the limits on buffers](#buffers-and-programs) and
+  [REVIEWS.md](REVIEWS.md).
+- They begin after the inventory and the arguments are read. So it's only tested which use a line
+  means, and which lines and buffers are a program's.
+- They end before the report is written: "listed" and "selects" above are decisions, and printing
+  them is only tested.
+- They don't say that a run ends, or can't panic.
 
 Only tested, on examples and against byte-by-byte models on random inventories:
 - The printed report. Tests read it back, run its chains, and check its first line, places,
   positions, widths and attention lists, and which pairs a refusal names.
 - An odd line break doesn't hide a statement, and very long fields don't stall a run.
-- The bytes that a named field gives up are ones that a move fills with blanks, and the blanks of
-  every chain are found.
+- The blanks that a move pads the number with are found, on every chain.
 - Reordering the programs, moves and overlays changes no width or position, and no refusal (rule 9).
 - Which use a line means, and when a view may be named (rule 10). Each use gets the answer that a
   record declared by hand would, and running the programs in order takes the number only to places
-  that are printed. The runs lay a view over one buffer at most: see the limits on views above.
+  that are printed. In those runs a view lies over one buffer at most, and it's always the same
+  part of the view, in the same place.
 - Which use a buffer is lengthened for.
 - What `--program` prints is what you'd pick out of the full report, with the same widths, positions
   and lines, or else the whole refusal (rule 12). Its chains lead all the way from the original.
