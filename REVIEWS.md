@@ -89,3 +89,82 @@ The first three exit with 0 and no warning, though a field that gets the number 
   it that's declared outside, take 23 seconds. README.md names that shape. One work record that's
   moved to 100,000 records with 4,000 different lengths of filler, all of which has to stay, takes
   44 seconds. README.md names only a chain of such records.
+
+## 2027-01-08, a second look
+The code is the same as in the review above, so its findings stand. Tried on the built program:
+- Applying the report to 39,000 random inventories, and running their programs before and after on
+  real shared buffers, with the listed moves left out. Every named field got the same data, every
+  whole number its new bytes, and no byte that was given up held data. About 4,900 of them
+  lengthened a buffer, so this tries the part of rule 11 that isn't proved. Each view kept to one
+  place in one buffer.
+- Views that move, a file with two layouts, and wide fields that compete with filler.
+- Names that are keywords, an inventory given twice, three examples cut short at every byte, the
+  report piped back in, a link, a pipe, closed input, and odd or repeated options.
+- A bank of 6,000 records and 10,000 programs (14 MB, 3 seconds), a table of 10,000 numbers that
+  10,000 programs copy (7 seconds), and one message inside another.
+
+### Bugs
+**1. The number is missed, with no warning, if a view is read and then laid somewhere else in the
+same use.** This is like the first bug above, but here the whole view is laid each time. Widen A.N
+to 10 in this:
+
+    record A
+      N 8
+    end
+    record PRODUCT
+      CODE 8
+    end
+    record V
+      ID 8
+    end
+    record OUT
+      ID 8
+    end
+    file OUTF of OUT
+    buffer W 16
+
+    program POST
+      move PRODUCT to W
+      overlay V on W(1:8)
+      move A to W
+      move V to OUT
+      overlay V on W(9:8)
+    end
+
+- Right answer: at line 20, V still lies on W(1:8), so OUT gets the number. Either V.ID and OUT.ID
+  grow and OUTF is listed, as when W is a record, or line 20 is refused, as it is without line 21.
+  Rule 10 asks for that, and none of README.md's limits applies: there's one program, one buffer and
+  no branch, and V is laid over nothing else.
+- What it did: it exits with 0, and finds only A and W@19. OUT.ID stays at 8 bytes, no move or file
+  is listed, and POST is to be edited only at line 21. OUTF would get numbers that are cut short.
+
+**2. One program that strips a header makes a run take minutes, though the number never gets near
+it.** The time is the only complaint. Widen A.N to 10 in what this prints:
+
+    awk -v programs=20000 'BEGIN {
+      print "record A\nN 8\nend\nrecord MSG\nKIND 1\ngroup BODY\nfiller 32000\nend\nend"
+      print "buffer W 32001"
+      print "program UNWRAP\nmove MSG.BODY to W\nmove W to MSG\nend"
+      for (i = 0; i < programs; i++) print "program P" i "\nmove MSG to W\nmove W to MSG\nend"
+    }'
+
+- Right answer: about a second. README.md gives that for 100,000 uses. It does name a record that's
+  shifted onto itself, but gives 2 seconds for 10 million shifts, and this has 32,000.
+- What it did: 98 seconds, on an inventory of 930 kB. Without UNWRAP it prints the same report in
+  0.08 seconds. With 5,000 programs, it took 28 seconds.
+
+### For the owner to decide
+Each of these widens A.N from 8 bytes to 10.
+- **A file is missed if it's declared with its shorter layout.** Take `file F of HEADER`, where
+  HEADER is `KIND 1`, and the file's other layout, DETAIL, is `KIND 1` and `ID 8`, with the number
+  in ID. NOTES.md says to give DETAIL as an overlay, but `overlay DETAIL on HEADER` is a mistake,
+  since DETAIL is longer. Turn it around, and the run exits with 0 and lists no file, though F has
+  to be converted. Should the report warn of that, or README.md say to declare a file with its
+  longest layout?
+- **A field that's wide enough can still grow.** OUT is `filler 2` and `REF 12`, and KEY is
+  `filler 2` and `ID 8`. With `move A.N to OUT.REF` and `move OUT to KEY`, REF grows to 14, and both
+  fillers are given up. The layouts work, and follow from "short records choose first". But NOTES.md
+  also says that "a field that's wide enough stays as it is". Which should give way?
+- **A print line gets longer, though it's mostly blank.** With a buffer W of 132 bytes, `clear W`,
+  `move A.N to W(1:8)` and `move W to OUT` take OUT.LINE from 132 bytes to 134. That follows
+  NOTES.md, where only a move's padding counts as blanks. Should the blanks of a `clear` count too?
