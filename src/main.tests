@@ -75,6 +75,19 @@ test "a program can't read a use that it hasn't begun, or a stale view" with sce
   })
 }
 
+test "a view's bytes can't be named while they lie on a use that has ended" with scenarios {
+  (name, line) = each(("view-partly-laid", 23), ("view-laid-later", 19), ("view-of-view", 23))
+  with_tool(() => {
+    outcome = run_command("- A.N --to 10", input: example_file("{name}.txt"))
+    expect outcome.exit_code == 1 and outcome.stdout == ""
+    expect outcome.stderr.starts_with("widen: line {line}: ")
+  })
+}
+
+test "bytes that have been laid again may be named" with scenarios {
+  with_tool(() => expect_example("view-laid-again"))
+}
+
 // Like `expect_example`, but for one program's part, which is in examples/NAME.PROGRAM.out.
 fn expect_part(name: Str, program: Str) {
   expect run_command("- A.N --to 10 --program {program}", input: example_file("{name}.txt"))
