@@ -33,7 +33,7 @@ test "each use gets the answer that a record declared by hand would" (seed: u32)
   })
 }
 
-test "a view is refused at the first line that names it with none of its uses current" (seed: u32) {
+test "a view is refused at the first line that names it where it's out of date" (seed: u32) {
   for_program_samples(seed, sample => {
     message = sample.report() catch Failure(failure) { "{failure.exit_code}, {failure.message}" }
     stale = program_model.stale_line(sample)

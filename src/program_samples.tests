@@ -9,7 +9,7 @@ pub type Verb = move | overlay | slice | clear
 // A place has its text as it's written, and a use's number if that text names a buffer.
 pub data Statement { line: Int, verb: Verb, places: List<Place> }
 
-// A program, or else one move that's outside them all.
+// A program, or else one operation that's outside them all.
 pub data Block { name: Text?, statements: List<Statement> = [] }
 
 pub data DrawnUse { buffer: Int, line: Int }
@@ -26,6 +26,7 @@ pub data ProgramSample {
   blocks: List<Block> = [],
   uses: List<DrawnUse> = [],
   next_line: Int = 1,
+  has_fixed_views: Bool = true,  // Within a program, each is always laid over the same bytes.
 }
 
 fn Statement.written(self, names: [Text]) -> Text {
@@ -151,7 +152,7 @@ fn ProgramSample.mention_use(edit self, edit rng: random.Rng, buffer: Int) {
 }
 
 // The last record may be a view of W0, and the one before it a view of that. Within a program each
-// is always laid over the same bytes, as a real view is.
+// is always laid over the same bytes.
 fn ProgramSample.add_program(edit self, edit rng: random.Rng) {
   @blocks.push(Block { name: "P{@blocks.size}" })
   @next_line += 1
@@ -177,14 +178,18 @@ fn ProgramSample.add_program(edit self, edit rng: random.Rng) {
   @next_line += 1
 }
 
-pub fn make_program_sample(seed: Int) -> ProgramSample {
-  var rng = random.new(seed)
+fn make_declarations(edit rng: random.Rng) -> ProgramSample {
   var layouts = Sample { extra: 1 + rng.below(3) }
   body = List.filled_by(1 + rng.below(5), _ => 1 + rng.below(4))
   for _ in 0..3 + rng.below(4) { layouts.add_record(edit rng, body) }
 
   buffer_sizes = List.filled_by(2, _ => max(1, body.sum() - 3 + rng.below(6)))
-  var sample = ProgramSample { layouts, buffer_sizes }
+  ProgramSample { layouts, buffer_sizes }
+}
+
+pub fn make_program_sample(seed: Int) -> ProgramSample {
+  var rng = random.new(seed)
+  var sample = make_declarations(edit rng)
   for _ in 0..2 + rng.below(3) {
     if rng.chance(0.75) {
       sample.add_program(edit rng)
@@ -197,8 +202,67 @@ pub fn make_program_sample(seed: Int) -> ProgramSample {
   sample
 }
 
+// R1 or R2, or a field or a group of one.
+fn ProgramSample.pick_view(self, edit rng: random.Rng) -> Place {
+  record = 1 + rng.below(2)
+  places = @layouts.named_places.filter(place => place.record == record)
+  rng.choice(places) else panic("a record names itself")
+}
+
+fn ProgramSample.lay_view(edit self, edit rng: random.Rng, base: Place) {
+  view = @pick_view(edit rng)
+  if view.size() > base.size() {
+    @add(:overlay, [slice_of(view, edit rng, base.size()), base])
+  } else {
+    part = all_or_part(view, edit rng)
+    @add(:overlay, [part, slice_of(base, edit rng, part.size())])
+  }
+}
+
+// It lays any part of a view anywhere, at any time: over either buffer, a record or a view.
+fn ProgramSample.add_program_that_moves_views(edit self, edit rng: random.Rng) {
+  @blocks.push(Block { name: "P{@blocks.size}" })
+  @next_line += 1
+
+  for buffer in 0..2 { @begin_use(edit rng, buffer, []) }
+  for _ in 0..2 + rng.below(3) {
+    buffer = Int(rng.chance(0.25))
+    use = @current_use(buffer)
+    @lay_view(edit rng, use)
+    for _ in 0..rng.below(3) {
+      match rng.below(6) {
+        0 => @lay_view(edit rng, if rng.chance(0.8) { @pick_view(edit rng) } else { use })
+        1 => @lay_view(edit rng, @pick(edit rng))
+        2 => @add(:slice, [slice_of(@pick_view(edit rng), edit rng, 1)])
+        3 => @add(:move, [@layouts.number(), @pick_view(edit rng)])
+        4 => @add(:move, [@pick_view(edit rng), @pick(edit rng)])
+        else => @add(:move, [use, @pick(edit rng)])
+      }
+    }
+
+    if rng.chance(0.5) { @begin_use(edit rng, buffer, [0, 1]) }
+  }
+
+  @next_line += 1
+}
+
+pub fn make_moving_view_sample(seed: Int) -> ProgramSample {
+  var rng = random.new(seed)
+  var sample = ProgramSample { ..make_declarations(edit rng), has_fixed_views: false }
+  for _ in 0..1 + rng.below(2) { sample.add_program_that_moves_views(edit rng) }
+  for _ in 0..rng.below(3) {
+    sample.blocks.push(Block { name: none })
+    sample.lay_view(edit rng, sample.pick_view(edit rng))
+  }
+
+  sample
+}
+
 pub fn for_program_samples<E>(seed: u32, check: fn(ProgramSample) fails E) {
-  for i in 0..30 { check(make_program_sample(Int(seed) * 30 + i)) }
+  for i in 0..30 {
+    check(make_program_sample(Int(seed) * 30 + i))
+    check(make_moving_view_sample(Int(seed) * 30 + i))
+  }
 }
 
 // The same inventory, with its blocks in another order. Each use keeps its number in `report`.
