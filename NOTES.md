@@ -21,9 +21,9 @@
    listed.
 9. Reordering whole programs, or the moves and overlays outside them, never changes a new width or
    position, or whether the inventory is refused.
-10. When programs run their lines in order, every place that the number reaches is found, within the
-    limits on buffers that README.md names. Nothing passes between the uses of a buffer unless
-    operations carry it.
+10. When programs run their lines in order, however they lay their views, every place that the
+    number reaches is found, within the limits on buffers that README.md names, or else the
+    inventory is refused. Nothing passes between the uses of a buffer unless operations carry it.
 11. A buffer's new length fits every use, and no move carries extra data because of that length
     without being listed.
 12. Every width, position and line to edit that `--program` shows is the same as in the full report.
@@ -39,8 +39,14 @@
 - A view that's laid over two uses joins them, as it would two records.
 - A view of a view is laid over the buffer too, if the second overlay is in that program or outside
   all of them.
-- A view may be named while any use that it's laid over is current. It's no mistake to lay it over
-  two buffers, or over a record as well, or to name it in a program that doesn't lay it.
+- It's no mistake to lay a view over two buffers, or over a record as well, or to name it in a
+  program that doesn't lay it.
+- Until a program lays a byte of a view, that byte lies wherever the overlays outside programs put
+  it, all of them at once. With none, it lies on no use, and so on none that has ended.
+- A move names all of both its sides, even if it's cut short. A slice in an overlay only says which
+  bytes are laid, so they may lie on a use that has ended.
+- If a program lays some of a view over itself, even through other views, all that it lays can be
+  named only until the first of the uses under those bytes ends.
 - Programs have their own set of names. A nested program is reported at its own first line, and so
   is one with no `end`.
 - The new bytes go at the number's end, and a place that gets only part of the number is left as it

@@ -67,10 +67,14 @@ that isn't from the last use begun above it. That happens if a branch can skip t
 even in a view that only one of them declares. With a buffer, the places that the number reaches in
 those ways would be missed.
 
+**A view stays where it's put.** Each byte of it lies where the program's last overlay of that byte,
+above the line, put it. Once that use has ended, repeat the overlay before you move or slice the
+byte. The same goes for a view of that view, which follows it when it's laid again.
+
 **Views have three limits.** Each of these is accepted, though the real view may see data that isn't
 followed. In each, declare a record in place of every buffer that the view is laid over.
-- **A view of two buffers.** If V is laid over W and X, and W goes on to a new use, V is taken to
-  mean only X, and doesn't see W's new data.
+- **A view of two buffers.** If V is laid over W and then X, and W goes on to a new use, V is taken
+  to mean only X, and doesn't see W's new data.
 - **A record that the view is also laid over.** If V is laid over W and over the record R, then R
   sees only the uses of W that V is laid over.
 - **The view in a program that doesn't lay it.** There V doesn't see what that program puts in W.
@@ -82,6 +86,8 @@ These are mistakes:
 - A program that's nested, unended or declared twice, or that declares a record, a buffer or a file.
 - In a program that lays a record over a buffer, even through another view, naming that record while
   no use that it's laid over is current. Repeat the overlay in each use that the view is to see.
+- A move or a slice that names a byte of a view while it lies on a use that has ended, even through
+  another view, and even if an overlay further down lays it again.
 
 ## The report
 
@@ -204,8 +210,8 @@ Only tested, on examples and against byte-by-byte models on random inventories:
 - Reordering the programs, moves and overlays changes no width or position, and no refusal (rule 9).
 - Which use a line means, and when a view may be named (rule 10). Each use gets the answer that a
   record declared by hand would, and running the programs in order takes the number only to places
-  that are printed. In those runs a view lies over one buffer at most, and it's always the same
-  part of the view, in the same place.
+  that are printed. Those programs lay any part of a view anywhere, at any line: over either of two
+  buffers, a record, another view or itself.
 - Which use a buffer is lengthened for.
 - What `--program` prints is what you'd pick out of the full report, with the same widths, positions
   and lines, or else the whole refusal (rule 12). Its chains lead all the way from the original.
@@ -233,3 +239,5 @@ or many, about a second. Some shapes cost more:
   add. If you add 10,000 bytes, a chain of 10,000 ever wider fields can take 7 seconds.
 - Each program that lays a view over a buffer goes through all the views of that view that are
   declared outside programs: 100,000 programs with 100 such views take under a second.
+- A chain of views is followed again after a view that's connected to it is left on an old use. If
+  an overlay outside programs shifts a view onto itself, that takes a step for each shift.

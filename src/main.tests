@@ -70,8 +70,11 @@ test "a program can't read a use that it hasn't begun, or a stale view" with sce
   with_tool(() => {
     expect run_command("- A.N --to 10", input: example_file("buffer-not-begun.txt"))
       == failure(1, "line 12: program GET has to clear W, or move something to all of it, first")
-    expect run_command("- A.N --to 10", input: example_file("buffer-stale-view.txt"))
-      == failure(1, "line 18: VIEW is laid over a buffer, but not over the use that's current here")
+    expect run_command("- A.N --to 10", input: example_file("buffer-stale-view.txt")) == failure(
+      1,
+      "line 18: VIEW is laid over a buffer, but not over the use that's current here: "
+        + "repeat the overlay above this line (overlay VIEW on W)",
+    )
   })
 }
 

@@ -1,5 +1,5 @@
 // Finds the operations that touch some bytes, without looking at the record's other operations.
-import ./inventory { Area, Inventory, Operation, RecordId }
+import ./inventory { Area, Operation, RecordId }
 import ./spans { Span }
 
 part proofs/operation_index
@@ -15,7 +15,7 @@ pub type OperationIndex { entries: List<Entry>, firsts: List<Size> }
 
 // Which sides of the operations to index. Data leaves a move's source, and both sides of an
 // overlay.
-pub type Sides = where_data_leaves | both
+pub type Sides = sources | where_data_leaves | both
 
 spec fn has_side(entries: [Entry], side: Area, operation: Int) -> Bool {
   any entry in entries {
@@ -26,7 +26,7 @@ spec fn has_side(entries: [Entry], side: Area, operation: Int) -> Bool {
 spec fn has_sides(entries: [Entry], operations: [Operation], sides: Sides) -> Bool {
   every id, operation in operations {
     has_side(entries, operation.source, id)
-      and if sides is :both or operation.kind is :overlay {
+      and if sides is :both or (sides is :where_data_leaves and operation.kind is :overlay) {
         has_side(entries, operation.target, id)
       }
   }
@@ -40,12 +40,16 @@ pub spec fn OperationIndex.covers(self, operations: [Operation], sides: Sides) -
   has_sides(@entries, operations, sides)
 }
 
-pub fn OperationIndex.new(inventory: Inventory, sides: Sides) -> OperationIndex {
-  claim result.covers(inventory.operations, sides)
+pub fn OperationIndex.new(
+  operations: [Operation],
+  record_count: Size,
+  sides: Sides,
+) -> OperationIndex {
+  claim result.covers(operations, sides)
 
-  var entries = sorted_entries(inventory.operations, sides)
+  var entries = sorted_entries(operations, sides)
   var firsts: List<Size> = [0], past: Size = 0
-  for record in 0..inventory.records.size {
+  for record in 0..record_count {
     invariant firsts.size == record + 1 and firsts[record] == past
 
     first = past
@@ -69,7 +73,7 @@ fn sorted_entries(operations: [Operation], sides: Sides) -> List<Entry> {
   var entries = List<Entry>()
   for id, operation in operations {
     entries.push(entry_for(operation.source, id))
-    if sides is :both or operation.kind is :overlay {
+    if sides is :both or (sides is :where_data_leaves and operation.kind is :overlay) {
       entries.push(entry_for(operation.target, id))
     }
   }

@@ -7,15 +7,15 @@ fn touches(side: Place, place: Place) -> Bool {
 
 test "the index finds what a look at every operation finds" (seed: u32, sides: Sides) {
   for_samples(seed, sample => {
-    index = OperationIndex(parse(sample.text), sides)
+    inventory = parse(sample.text)
+    index = OperationIndex(inventory.operations, inventory.records.size, sides)
     var found = List<Size>()
     for place in sample.named_places + sample.slices {
       var expected = List<Size>()
       for id, operation in sample.operations {
         if touches(operation.source, place) { expected.push(id) }
-        if (sides is :both or operation.is_overlay) and touches(operation.target, place) {
-          expected.push(id)
-        }
+        has_target = sides is :both or (sides is :where_data_leaves and operation.is_overlay)
+        if has_target and touches(operation.target, place) { expected.push(id) }
       }
 
       span = Span { start: place.start, end: place.end }

@@ -68,7 +68,7 @@ fn goes_first(a: Chain, b: Chain) -> Bool { (a.gains, -a.blanks) < (b.gains, -b.
 // Returns each place that the number's last byte reaches, with the most blanks that any chain
 // leaves after it, up to `limit`. The trace's steps won't do, since it keeps only the first chain.
 fn most_blanks(inventory: Inventory, original: Area, limit: Size) -> Map<Area, Size> {
-  index = OperationIndex(inventory, :where_data_leaves)
+  index = OperationIndex(inventory.operations, inventory.records.size, :where_data_leaves)
   var most = Map<Area, Size>(), waiting = Heap<Chain>(), found = List<Size>()
   most[last_byte(original)] = 0
   waiting.push(Chain { last: last_byte(original), blanks: 0, gains: 0 }, goes_first)

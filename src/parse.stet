@@ -4,7 +4,7 @@ import ./inventory {
   ProgramId, Record, Use,
 }
 import ./spans { Span }
-import ./views { find_stale_view }
+import ./views { StaleView, find_stale_view }
 
 pub data Mistake { line: Int, message: Text }
 
@@ -348,6 +348,16 @@ fn Line.declaration(self) -> List<Str> {
   }
 }
 
+fn stale_mistake(inventory: Inventory, stale: StaleView) -> Mistake {
+  name = inventory.records[stale.view].name
+  var message = "{name} is laid over a buffer, but not over the use that's current here"
+  if stale.overlay is some(id) {
+    message.add(": repeat the overlay above this line ({inventory.operations[id].text})")
+  }
+
+  Mistake { line: stale.line, message }
+}
+
 pub fn parse(text: Str) -> Inventory {
   lines = read_lines(text)
   use_lines = find_use_lines(lines)
@@ -386,13 +396,7 @@ pub fn parse(text: Str) -> Inventory {
     }
   }
 
-  if find_stale_view(inventory) is some(stale) {
-    name = inventory.records[stale.record].name
-    fail Mistake {
-      line: stale.line,
-      message: "{name} is laid over a buffer, but not over the use that's current here",
-    }
-  }
+  if find_stale_view(inventory) is some(stale) { fail stale_mistake(inventory, stale) }
 
   inventory
 }

@@ -66,7 +66,7 @@ pub fn plan(inventory: Inventory, trace: Trace, extra: Size) -> List<Resize> {
     }
   }
 
-  index = OperationIndex(inventory, :both)
+  index = OperationIndex(inventory.operations, inventory.records.size, :both)
   lines_up = inventory.operations.map(operation => number_concern(operation, trace) is none)
   spare = find_spare(inventory, index, trace, find_padding(inventory, trace, extra), lines_up)
   cuts = choose_cuts(inventory, index, trace, spare, lines_up, extra)

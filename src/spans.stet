@@ -59,6 +59,18 @@ pub fn SpanSet.has_all(self, span: Span) -> Bool {
   overlapping(@runs, span) is [run] and run.start <= span.start and span.end <= run.end
 }
 
+// Returns the runs of the span's offsets that aren't in the set, in order.
+pub fn SpanSet.gaps_in(self, span: Span) -> List<Span> {
+  var gaps = List<Span>(), start = span.start
+  for run in overlapping(@runs, span) {
+    if start < run.start { gaps.push(Span { start, end: run.start }) }
+    start = run.end
+  }
+
+  if start < span.end { gaps.push(Span { start, end: span.end }) }
+  gaps
+}
+
 pub fn SpanSet.add(edit self, span: Span) {
   claim every offset: Size { @has(offset) == ((old self).has(offset) or span.has(offset)) }
 

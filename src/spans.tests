@@ -7,6 +7,9 @@ test "a SpanSet agrees with a flag for each offset" (changes: List<Change>) {
     span = Span { start: change.start, end: change.start + change.more + 1 }
     expect set.has_any(span) == flags[span.start..span.end].any(flag => flag)
     expect set.has_all(span) == flags[span.start..span.end].all(flag => flag)
+    for offset, flag in flags {
+      expect set.gaps_in(span).count(gap => gap.has(offset)) == Int(span.has(offset) and not flag)
+    }
 
     if change.is_add {
       set.add(span)

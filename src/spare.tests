@@ -7,7 +7,7 @@ fn spare_in(text: Str, name: Str) -> List<SpanSet> {
   inventory = parse(text)
   find_spare(
     inventory,
-    OperationIndex(inventory, :both),
+    OperationIndex(inventory.operations, inventory.records.size, :both),
     trace.trace(inventory, inventory.find(name) else panic("the test declares it")),
     padding: inventory.records.map(_ => SpanSet()),
     lines_up: inventory.operations.map(_ => true),

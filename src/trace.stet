@@ -232,7 +232,7 @@ fn find_steps(inventory: Inventory, original: Area) -> Search {
   claim begin_with(result.steps, original)
   claim are_followed(result.steps, result.steps.size, inventory.operations)
 
-  index = OperationIndex(inventory, :where_data_leaves)
+  index = OperationIndex(inventory.operations, inventory.records.size, :where_data_leaves)
   var search = Search {}, found = List<Size>(), next: Size = 0
   search.add(Step { area: original, number_start: original.span.start, cause: none })
 

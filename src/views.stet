@@ -1,26 +1,42 @@
-// Finds a view that's named while no use that it's laid over is current.
+// Finds a view that's named where it isn't laid over the use that's current.
 //
 // An overlay joins a record to one use of a buffer, but the real view stays where it is, and sees
 // what the other uses hold. So does a view of that view.
 import ./inventory { Buffer, Inventory, Mention, RecordId }
+import ./placements { Layers, find_left_behind }
 import ./spans { Span, SpanSet }
+
+// If the bytes that are named were left on a use that has ended, `overlay` is what put them there.
+pub data StaleView { line: Int, view: RecordId, overlay: Size? }
 
 // The records that are laid over each record.
 type Views = Map<RecordId, Set<RecordId>>
 
 // Returns the first, by its line.
-pub fn find_stale_view(inventory: Inventory) -> Mention? {
+pub fn find_stale_view(inventory: Inventory) -> StaleView? {
   if inventory.buffers.is_empty() { return none }
 
   lifetimes = find_lifetimes(inventory.buffers)
-  shared_views = find_views(inventory, operations_outside_programs(inventory))
+  outside = operations_outside_programs(inventory)
+  shared_views = find_views(inventory, outside)
+  layers = Layers(inventory, lifetimes, outside)
   for program in inventory.programs {
     allowed = allowed_lines(find_views(inventory, program.operations), shared_views, lifetimes)
-    stale = inventory.mentions(program).filter(
-      mention => allowed.get(mention.record) is some(lines) and not lines.has_any(at(mention.line))
-    )
+    if allowed.is_empty() { continue }
 
-    if stale.min_by(mention => mention.line) is some(first) { return first }
+    var stale = List<StaleView>()
+    if find_left_behind(inventory, program, layers, Set.of(allowed.keys())) is some(left) {
+      stale.push(StaleView { line: left.line, view: left.view, overlay: left.overlay })
+    }
+
+    // Every line that names a view also needs a current use that it's laid over, above or below.
+    for Mention { line, record } in inventory.mentions(program) {
+      if allowed.get(record) is some(lines) and not lines.has_any(at(line)) {
+        stale.push(StaleView { line, view: record, overlay: none })
+      }
+    }
+
+    if stale.min_by(each => each.line) is some(first) { return first }
   }
 
   none

@@ -121,3 +121,14 @@ expect_count 99999 'the chain of \[100000\], and then$'
 expect_count 100000 '^  [RS][0-9]*, length '
 expect_count 100000 ' becomes '
 expect_count 100000 ': convert to the new layout'
+
+# A chain of 100,000 views, whose far end is named in each of 100,000 uses. A part of the first view
+# is left on an old use, and another view takes turns with it.
+printf "${with_buffer}record BOTH\nN 8\nK 1\nend\n" > in
+repeat 'record R%\nN 8\nend' >> in
+awk 'BEGIN { for (i = 1; i < 100000; i++) print "overlay R" i " on R" i - 1 }' >> in
+printf 'overlay R0 on BOTH\nprogram P\nclear W\noverlay BOTH on W\n' >> in
+repeat 'clear W\noverlay BOTH.N on W\nslice R99999(1:1)\nclear W\noverlay V on W\nslice V(1:1)' >> in
+echo end >> in
+"$PROGRAM" in A.N --to 10 > out
+expect_count 1 ', length '
