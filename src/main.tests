@@ -110,6 +110,13 @@ test "a program sees all of a record that it names a part of" with scenarios {
   with_tool(() => expect_part("only-named-in-part", "SEND"))
 }
 
+test "a file that's declared with its shorter layout is listed" with scenarios {
+  with_tool(() => {
+    expect_example("file-shorter-layout")
+    expect_part("only-longer-layout", "SEND")
+  })
+}
+
 test "a refusal is printed whole, even for a program that has no part in it" with scenarios {
   input = example_file("only-refused-elsewhere.txt")
   expected = CommandResult { exit_code: 4, stdout: example_file("only-refused-elsewhere.out") }
