@@ -61,6 +61,18 @@ pub fn for_accepted_samples<E>(seed: u32, check: fn(Sample) fails E) {
   })
 }
 
+// Returns the first longer record that gets any of the number, and that an overlay lays all of this
+// one at the start of.
+pub fn longer_layout(sample: Sample, facts: Set<(Int, Int, Int)>, record: Int) -> Int? {
+  size = sample.record_size(record)
+  List.filled_by(sample.records.size, other => other).first_where(other => {
+    starts = List.filled_by(size, k => ((record, k), (other, k)))
+    sample.record_size(other) > size
+      and facts.any(fact => fact.0 == other)
+      and sample.operations.any(each => each.is_overlay and each.byte_pairs() == starts)
+  })
+}
+
 // Returns each (record, offset) that's in a named field or a slice, or is joined to one. A named
 // field's padding isn't in use of itself.
 pub fn in_use(sample: Sample, padding: Set<(Int, Int)>) -> Set<(Int, Int)> {

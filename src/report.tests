@@ -316,6 +316,8 @@ test "the slices and files that are printed have the right new bounds and length
       } else if facts.any(fact => fact.0 == record) {
         expect lines.remove(0)
           == "FILE{record}: R{record} keeps its layout, but holds part of the number"
+      } else if model.longer_layout(sample, facts, record) is some(other) {
+        expect lines.remove(0) == "FILE{record}: check whether R{other} is one of its layouts"
       }
     }
 

@@ -112,8 +112,14 @@ fn Sample.add_operation(edit self, edit rng: random.Rng) {
   @join(edit rng, source, target)
 }
 
-fn Sample.join(edit self, edit rng: random.Rng, source: Place, target: Place) {
-  is_overlay = rng.chance(0.3) and source.size() <= target.size()
+fn Sample.join(
+  edit self,
+  edit rng: random.Rng,
+  source: Place,
+  target: Place,
+  overlay_chance: F64 = 0.3,
+) {
+  is_overlay = rng.chance(overlay_chance) and source.size() <= target.size()
   (verb, preposition) = if is_overlay { ("overlay", "on") } else { ("move", "to") }
   @text.add("{verb} {source.text} {preposition} {target.text}\n")
   @operations.push(SampleOperation { line: @text.count("\n"), is_overlay, source, target })
@@ -194,6 +200,28 @@ pub fn make_padded_sample(seed: Int) -> Sample {
   sample
 }
 
+// Short records that are laid over others, which get the number further on. A file that's declared
+// with a short one may hold the others too.
+pub fn make_header_sample(seed: Int) -> Sample {
+  var rng = random.new(seed)
+  var sample = Sample { extra: 1 + rng.below(3) }
+  for record in 0..5 {
+    sample.add_record(edit rng, if record % 2 == 0 { [3, 4, 3] } else { [1] })
+  }
+
+  for _ in 0..1 + rng.below(3) {
+    sample.join(edit rng, sample.number(), sample.pick(edit rng, ["BODY", "F0"][rng.below(2)]))
+  }
+
+  for _ in 0..2 + rng.below(4) {
+    header = sample.pick(edit rng, ["R1", "R3", "R1.BODY"][rng.below(3)])
+    base = sample.pick(edit rng, ["R0", "R2", "R4", ""][rng.below(4)])
+    sample.join(edit rng, header, base, overlay_chance: 0.8)
+  }
+
+  sample
+}
+
 // Runs a check on many samples. Small ones are cheap, and some cases come up once in hundreds.
 pub fn for_samples<E>(seed: u32, check: fn(Sample) fails E) {
   for i in 0..20 {
@@ -201,6 +229,7 @@ pub fn for_samples<E>(seed: u32, check: fn(Sample) fails E) {
     check(make_tangled_sample(Int(seed) * 20 + i))
     check(make_filler_group_sample(Int(seed) * 20 + i))
     check(make_padded_sample(Int(seed) * 20 + i))
+    check(make_header_sample(Int(seed) * 20 + i))
   }
 }
 
