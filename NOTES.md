@@ -74,6 +74,8 @@
   always the shortest possible. The uses of one buffer choose in the order of their programs' names,
   and then by line, so renaming a program can change which filler is used.
 - A file has one record, and carries nothing between records. Give its other layouts as overlays.
+- An overlay lays a file's whole record even if it names a field, a group or a slice that's all of
+  it. If several longer records qualify, `--program` goes by the one that the line names.
 - A record can have up to 2^56 bytes, before and after the change. The new bytes count toward that,
   even if filler would make up for them. Overlapping copies are refused before any new length is
   checked.

@@ -42,6 +42,10 @@ written `(POSITION:LENGTH)` with positions from 1. Records and statements can co
 Names are made of letters, digits, `-` and `_`, and their case matters. Lines end with LF or CR LF,
 and any other line break inside one is a mistake, even in a comment.
 
+**Declare a file with its longest layout,** and lay the others over that. The inventory can't settle
+which layouts a file has. If it's declared with a shorter one, you're only asked to check it, and
+only if one overlay lays all of that record at the start of the longer one.
+
 ## Buffers and programs
 
 A work area that's declared as a record mixes all the layouts that pass through it. Declare it as a
@@ -105,7 +109,9 @@ These are mistakes:
   move that begins a use is listed if its source and the buffer will both be longer than that use,
   since it would no longer be cut there. The others keep working, once their slices are changed.
 - **Slices** are listed with their new bounds. One that cuts through a number is left to you.
-- **Files** are listed if their layout changes, or if they hold a part of the number.
+- **Files** are listed if their layout changes, or if they hold a part of the number. Failing that,
+  you're asked to check one if an overlay lays its whole record at position 1 of a longer record
+  that gets any of the number. The first such record is named, and uses of buffers don't count.
 - **Buffers** are listed if they have to be lengthened to fit their longest use, with the first use
   that needs that length.
 - **Programs** are listed with the lines to edit, which are those listed above. One with none is to
@@ -127,7 +133,8 @@ that it begins. Every section is there, with `none` if it's empty:
 - **Places:** the original, and those in its records. They keep their numbers from the full report.
   If a long chain would refer to a place that's left out, it's written out, back to a place that an
   earlier chain reaches, or to the original.
-- **Layouts, fields and files:** those of its records.
+- **Layouts, fields and files:** those of its records. A file that you're asked to check is also
+  shown if the longer record that's named is one of them.
 - **Moves, overlays and slices:** those on its own lines.
 - **Buffers:** those that it names, even if another program's use needs the new length.
 - **Programs:** its own entry.
@@ -176,7 +183,9 @@ Proved, for every inventory once it has been read:
    never overwrites or blanks just part of a whole copy, and neither side shrinks to nothing.
 6. A slice is left to you just when it cuts through a whole copy. Any other picks out the same data
    as before, with its new bounds if it's given some. A file is listed if its record gains or loses
-   a byte. A slice or a file that gets a part of the number is listed.
+   a byte. A slice or a file that gets a part of the number is listed. So is a file whose whole
+   record is laid at the start of a longer one that gets some of the number, and if you're asked to
+   check a record, it's the first of those.
 7. In the new layouts, your field has exactly the width that you asked for. You're refused for an
    overlap just when two whole copies share a byte and either ends in a named field.
 8. Each byte that a named field gives up is listed, and so is each whole copy that a named field

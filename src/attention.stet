@@ -1,6 +1,6 @@
 // Decides which fields, operations, slices, files and programs someone has to look at once the
 // layouts change.
-import ./inventory { Area, DataFile, FixedSlice, Inventory, Operation, Program, Record }
+import ./inventory { Area, DataFile, FixedSlice, Inventory, Operation, Program, Record, RecordId }
 import ./resize { Resize }
 import ./routes { Byte, lands_on }
 import ./rules { new_width }
@@ -244,9 +244,67 @@ pub fn slice_concern(slice: FixedSlice, trace: Trace, resizes: [Resize]) -> Slic
   if trace.parts[record].has_any(span) { :holds_part } else { none }
 }
 
-pub type FileConcern = new_layout | holds_part
+pub type FileConcern =
+  | new_layout
+  | holds_part
+  | may_hold(RecordId)  // This record gets some of the number, and may be another of its layouts.
 
-pub fn file_concern(file: DataFile, trace: Trace, resizes: [Resize]) -> FileConcern? {
+// The operation lays all of one record at the start of a longer one, which gets some of the number
+// and isn't a use of a buffer.
+spec fn shows_longer_layout(operation: Operation, inventory: Inventory, trace: Trace) -> Bool {
+  Operation { kind, source, target, .. } = operation
+  short = inventory.records.get(source.record) else return false
+  long = inventory.records.get(target.record) else return false
+  kind is :overlay
+    and source.span.end - source.span.start == short.size
+    and target.span.start == 0
+    and long.size > short.size
+    and ((trace.copies.get(target.record) is some(copies) and copies.size > 0)
+      or (trace.parts.get(target.record) is some(parts) and parts.runs.size > 0))
+    and not any buffer in inventory.buffers {
+      any use in buffer.uses { use.record == target.record }
+    }
+}
+
+// Returns the first longer layout that's declared, for each record that has one.
+pub fn find_longer_layouts(inventory: Inventory, trace: Trace) -> Map<RecordId, RecordId> {
+  claim every operation in inventory.operations {
+    if shows_longer_layout(operation, inventory, trace) {
+      result.get(operation.source.record) is some(first) and first <= operation.target.record
+    }
+  }
+
+  claim every short, long in result {
+    any operation in inventory.operations {
+      shows_longer_layout(operation, inventory, trace)
+        and operation.source.record == short
+        and operation.target.record == long
+    }
+  }
+
+  uses = Set.of(inventory.buffers.flat_map(buffer => buffer.uses).map(use => use.record))
+  var firsts = Map<RecordId, RecordId>()
+  for operation in inventory.operations {
+    if operation.kind is not :overlay or operation.target.span.start > 0 { continue }
+
+    short = operation.source.record
+    long = operation.target.record
+    size = inventory.records[short].size
+    if operation.source.span.size() != size or inventory.records[long].size <= size { continue }
+
+    gets_number = not trace.copies[long].is_empty() or not trace.parts[long].runs.is_empty()
+    if gets_number and not uses.has(long) { firsts[short] = min(long, firsts.get(short) else long) }
+  }
+
+  firsts
+}
+
+pub fn file_concern(
+  file: DataFile,
+  trace: Trace,
+  resizes: [Resize],
+  longer_layouts: Map<RecordId, RecordId>,
+) -> FileConcern? {
   // Rule 6. Unless a file is to be converted, its record neither gains nor loses a byte.
   claim if result != :new_layout {
     every offset: Size {
@@ -254,13 +312,17 @@ pub fn file_concern(file: DataFile, trace: Trace, resizes: [Resize]) -> FileConc
     }
   }
 
-  claim if result is none {
+  claim if result is none or result is some(:may_hold(_)) {
     every offset: Size { not trace.parts[file.record].has(offset) }
   }
 
-  if not resizes[file.record].is_unchanged() { return :new_layout }
+  claim if result is none { not longer_layouts.has(file.record) }
+  claim if result is some(:may_hold(long)) { longer_layouts.get(file.record) == long }
 
-  if trace.parts[file.record].runs.is_empty() { none } else { :holds_part }
+  if not resizes[file.record].is_unchanged() { return :new_layout }
+  if not trace.parts[file.record].runs.is_empty() { return :holds_part }
+
+  :may_hold(try longer_layouts.get(file.record))
 }
 
 pub type ProgramConcern =

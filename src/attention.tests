@@ -60,8 +60,15 @@ test "just what the change would break is listed" (seed: u32) {
     }
 
     for file in inventory.files {
-      concern = file_concern(file, reach, resizes)
-      expect (concern is not none) == facts.any(fact => fact.0 == file.record)
+      concern = file_concern(file, reach, resizes, find_longer_layouts(inventory, reach))
+      if facts.any(fact => fact.0 == file.record) {
+        expect concern is some(:new_layout | :holds_part)
+      } else if model.longer_layout(sample, facts, file.record) is some(other) {
+        expect concern == :may_hold(other)
+      } else {
+        expect concern is none
+      }
+
       expect (concern == :new_layout) == (model.whole_starts(sample, facts, file.record).size > 0)
     }
   })

@@ -28,8 +28,15 @@ fn without_buffer_findings(report: Str) -> Text {
 
 test "each use gets the answer that a record declared by hand would" (seed: u32) {
   for_valid_samples(seed, sample => {
-    expect with_buffer_names(without_buffer_findings(sample.report()), sample)
-      == with_buffer_names(sample.output_of(sample.text_by_hand()), sample)
+    found = with_buffer_names(without_buffer_findings(sample.report()), sample)
+    by_hand = with_buffer_names(sample.output_of(sample.text_by_hand()), sample)
+
+    // Only a record can be one of a file's layouts, so we leave out the files where that differs.
+    files = by_hand
+      .filter(line => line.contains(": check whether") and numbers(line)[1] >= first_use)
+      .map(line => "{line.cut(':').0}: check whether")
+    expect found.filter(line => not files.any(file => line.starts_with(file)))
+      == by_hand.filter(line => not files.any(file => line.starts_with(file)))
   })
 }
 
@@ -182,6 +189,14 @@ test "a program is edited at its listed lines, or else rebuilt if it names a cha
 
     expect lines == []
   })
+}
+
+test "a use of a buffer isn't one of a file's layouts" {
+  text = "buffer W 9\nprogram P\nmove A to W\noverlay H on W\nend\n"
+    + samples.expand("A K:1 N:8; H K:1; file F of H")
+  expect section(analyze(text, "A.N", 10), "Files that need attention") == []
+  expect section(analyze("overlay H on A\n{text}", "A.N", 10), "Files that need attention")
+    == ["F: check whether A is one of its layouts"]
 }
 
 test "a buffer or a program is enough to bring both sections" {

@@ -1,7 +1,8 @@
 // Writes the findings for people. Positions count from 1, as they do in a slice.
 import unicode
 import ./attention {
-  field_concerns, file_concern, operation_concern, program_concern, slice_concern,
+  field_concerns, file_concern, find_longer_layouts, operation_concern, program_concern,
+  slice_concern,
 }
 import ./buffers { lengthened_for, new_lengths }
 import ./inventory { Area, Inventory, Record, RecordId }
@@ -264,16 +265,21 @@ fn slice_lines(inventory: Inventory, trace: Trace, resizes: [Resize], scope: Sco
 }
 
 fn file_lines(inventory: Inventory, trace: Trace, resizes: [Resize], scope: Scope) -> List<Text> {
+  longer_layouts = find_longer_layouts(inventory, trace)
   inventory.files.filter_map(file => {
-    if not scope.has_record(file.record) { return none }
+    concern = try file_concern(file, trace, resizes, longer_layouts)
+    is_shown =
+      scope.has_record(file.record) or (concern is :may_hold(long) and scope.has_record(long))
+    if not is_shown { return none }
 
     record = inventory.records[file.record]
-    advice = match try file_concern(file, trace, resizes) {
+    advice = match concern {
       :new_layout => {
         length = change_text(record.size, resizes[file.record].moved(record.size))
         "convert to the new layout of {record.name}, length {length}"
       }
       :holds_part => "{record.name} keeps its layout, but holds part of the number"
+      :may_hold(other) => "check whether {inventory.records[other].name} is one of its layouts"
     }
 
     "{file.name}: {advice}"

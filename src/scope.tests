@@ -95,6 +95,17 @@ test "naming a view doesn't name the record that it's laid over elsewhere" {
   expect section(report, "Files that need attention") == []
 }
 
+test "a file that may have a longer layout is shown for either record that its line is about" {
+  (named, is_shown) = each(("H", true), ("FIRST", true), ("SECOND", false), ("A", false))
+  text = "program P\nslice {named}(1:1)\nend\n" + samples.expand(
+    "A N:8; H K:1; FIRST K:1 N:4; SECOND K:1 N:8; file F of H; overlay H on SECOND; "
+      + "overlay H on FIRST.K; move A to FIRST.N; move A to SECOND.N"
+  )
+
+  expect section(analyze(text, "A.N", 10, "P"), "Files that need attention").join("\n")
+    == if is_shown { "F: check whether FIRST is one of its layouts" } else { "" }
+}
+
 test "a program that only clears a buffer sees its new length, and an empty one sees none" {
   text = "program P\nmove A to W\nend\nprogram Q\nclear W\nend\nprogram A\nend\nbuffer W 8\n"
     + samples.expand("A N:8")
