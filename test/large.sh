@@ -132,3 +132,38 @@ repeat 'clear W\noverlay BOTH.N on W\nslice R99999(1:1)\nclear W\noverlay V on W
 echo end >> in
 "$PROGRAM" in A.N --to 10 > out
 expect_count 1 ', length '
+
+# One program strips a message's header, and $2 others copy it. The number is never in it.
+strip_header() {
+  awk -v size="$1" -v programs="$2" 'BEGIN {
+    print "record A\nN 8\nend\nrecord MSG\nKIND 1\ngroup BODY\nfiller " size "\nend\nend"
+    print "buffer W " size + 1 "\nprogram UNWRAP\nmove MSG.BODY to W\nmove W to MSG\nend"
+    for (i = 0; i < programs; i++) print "program P" i "\nmove MSG to W\nmove W to MSG\nend"
+  }' > in
+  timeout 15 "$PROGRAM" in A.N --to 10 > out
+  expect_count 1 '^  \[[0-9]*\] '
+  expect_count 1 ', length '
+  expect_count 6 '^  none$'
+}
+
+strip_header 32000 20000
+strip_header 1000000 200
+
+# $2 programs each take a record with $1 fillers through a buffer.
+many_fillers() {
+  awk -v fillers="$1" -v programs="$2" 'BEGIN {
+    for (r = 0; r < 2; r++) {
+      print "record " (r ? "B" : "A") "\nN 8"
+      for (i = 0; i < fillers; i++) print "F" i " 5\nfiller 1"
+      print "end"
+    }
+    print "buffer W " 8 + 6 * fillers
+    for (i = 0; i < programs; i++) print "program P" i "\nmove A to W\nmove W to B\nend"
+  }' > in
+  timeout 15 "$PROGRAM" in A.N --to 10 > out
+  expect_count $(($2 + 2)) ", length $((8 + 6 * $1))\$"
+  expect_count "$2" 'gives up spare W@[0-9]*(14:1), gives up spare W@[0-9]*(20:1)$'
+}
+
+many_fillers 1000 10000
+many_fillers 400 100000
