@@ -7,6 +7,7 @@ import ./inventory { Area, Inventory, Operation, RecordId }
 import ./operation_index { OperationIndex }
 import ./routes { Byte, is_closed, lands_on }
 import ./spans { Span, SpanSet }
+import ./spare { Spare }
 import ./trace { Trace }
 
 part proofs/cuts
@@ -21,8 +22,9 @@ type RunStart = (RecordId, Size)
 // to anything but the same byte of another.
 data JoinedRuns { starts: List<RunStart>, size: Size }
 
-// One record's share. `owed` is how much it would still grow, and `offered` has its spare bytes
-// that haven't been decided yet.
+// One record's share. `owed` is how much it would still grow, and `offered` has its bytes that
+// haven't been decided yet. It's narrowed to the spare ones only for the record's own turn, since
+// they may be in very many runs.
 data Account { owed: Size, offered: SpanSet, cuts: SpanSet }
 
 // Returns the bytes to cut from each record. No record gets shorter.
@@ -30,15 +32,17 @@ pub fn choose_cuts(
   inventory: Inventory,
   index: OperationIndex,
   trace: Trace,
-  spare: [SpanSet],
+  spare: Spare,
   lines_up: [Bool],
   extra: Size,
 ) -> List<SpanSet> {
   proved require index.covers(inventory.operations, :both)
-  proved require every operation in inventory.operations { is_closed(spare, operation) }
+  proved require every operation in inventory.operations { spare.is_closed(operation) }
 
   // Nothing is cut but spare bytes.
-  claim result.size == spare.size and every i in 0..spare.size { result[i].is_within(spare[i]) }
+  claim result.size == inventory.records.size and every byte: Byte {
+    if byte.is_in_sets(result) { spare.has(byte) }
+  }
 
   // An operation that lines up loses the same bytes from both sides.
   claim every id, operation in inventory.operations {
@@ -46,15 +50,18 @@ pub fn choose_cuts(
   }
 
   joins = Joins { inventory, index, lines_up }
-  var accounts = List.filled_by(spare.size, record => Account {
+  var accounts = List.filled_by(inventory.records.size, record => Account {
     owed: extra * trace.copies[record].size,
-    offered: spare[record],
+    offered: SpanSet().complement(),
     cuts: SpanSet(),
   })
 
   for record in choosing_order(inventory) {
     invariant are_within(accounts, spare) and are_in_step(accounts, joins)
 
+    if accounts[record].owed == 0 { continue }
+
+    accounts[record].offered = spare_among(accounts[record].offered, record, spare)
     copies = trace.copies[record]
     for i, whole in copies {
       owed_later = extra * (copies.size - 1 - i)
@@ -67,13 +74,24 @@ pub fn choose_cuts(
         span = Span { start: run.start, end: min(run.end, run.start + stride) }
         joined = joins.runs_joined_to(Area { record, span })
         wanted = accounts[record].owed - owed_later
-        decide(edit accounts, joined, wanted, proof_only(spare), proof_only(joins))
+        decide(edit accounts, joined, wanted, spare, proof_only(joins))
         stride = 2 * joined.size
       }
     }
+
+    accounts[record].offered = SpanSet()
   }
 
   accounts.map(account => account.cuts)
+}
+
+fn spare_among(bytes: SpanSet, record: RecordId, spare: Spare) -> SpanSet {
+  var found = SpanSet()
+  for span in bytes.runs {
+    for run in spare.runs_in(Area { record, span }) { found.add(run) }
+  }
+
+  found
 }
 
 // Short records choose first. They have the least choice, and those that hold them can follow. The
@@ -102,12 +120,13 @@ fn decide(
   edit accounts: [Account],
   joined: JoinedRuns,
   wanted: Size,
-  spare: ProofOnly<[SpanSet]>,
+  spare: Spare,
   joins: ProofOnly<Joins>,
 ) {
   proved require are_within(accounts, spare),
     are_in_step(accounts, joins),
     joined.is_complete(joins)
+  proved require every operation in joins.inventory.operations { spare.is_closed(operation) }
   claim are_within(accounts, spare) and are_in_step(accounts, joins)
 
   var usable = min(joined.size, wanted)
@@ -115,33 +134,33 @@ fn decide(
     usable = min(usable, accounts[starts[0].0].owed / starts.size)
   }
 
-  spec decided: Size = if usable == 0 { joined.size } else { usable }
   for done, (record, start) in joined.starts {
     invariant every byte: Byte {
-      is_decided =
-        is_offered(byte, old accounts) and is_in_runs(byte, joined.starts[..done], decided)
-      is_offered(byte, accounts) == (is_offered(byte, old accounts) and not is_decided)
-        and is_cut(byte, accounts) == (is_cut(byte, old accounts) or (usable > 0 and is_decided))
+      is_cut(byte, accounts)
+        == (is_cut(byte, old accounts)
+          or (spare.has(byte) and is_in_runs(byte, joined.starts[..done], usable)))
     }
 
     if usable == 0 {
       accounts[record].offered.remove(Span { start, end: start + joined.size })
     } else {
-      accounts[record].cut(Span { start, end: start + usable })
+      accounts[record].cut(Area { record, span: Span { start, end: start + usable } }, spare)
     }
   }
 
-  proof ties_stay_in_runs(joined, decided, joins)
+  proof ties_stay_in_runs(joined, usable, joins)
 }
 
-fn Account.cut(edit self, span: Span) {
-  claim @offered.is_within(old @offered)
+fn Account.cut(edit self, area: Area, spare: Spare) {
   claim every offset: Size {
-    if @cuts.has(offset) { (old @cuts).has(offset) or (old @offered).has(offset) }
+    @cuts.has(offset)
+      == ((old @cuts).has(offset)
+        or (area.span.has(offset) and spare.has(Byte { record: area.record, offset })))
   }
 
-  @offered.move_to(edit @cuts, span)
-  @owed -= span.size()
+  for run in spare.runs_in(area) { @cuts.add(run) }
+  @offered.remove(area.span)
+  @owed -= area.span.size()
 }
 
 // Follows the area's first byte, and keeps as many of the next bytes as go the same ways.

@@ -13,7 +13,7 @@ import ./rules {
   writes_whole_numbers,
 }
 import ./spans { Span, SpanSet }
-import ./spare { blanks_line_up, find_spare, is_unused }
+import ./spare { Spare, blanks_line_up, find_spare, is_unused, links_stay_inside }
 import ./trace { Trace, has_copy_at }
 
 part proofs/plan

@@ -1,5 +1,5 @@
 // How one record changes, and where its bytes end up.
-import ./spans { Span, SpanSet, overlapping }
+import ./spans { Span, SpanSet }
 
 // `extra` new bytes go in at each of `gaps`, and belong to whatever ends there. The bytes of `cuts`
 // are taken out. Both have old offsets.
@@ -58,7 +58,7 @@ pub fn Resize.cuts_in(self, span: Span) -> List<Span> {
     (any cut in result { cut.has(offset) }) == (@cuts.has(offset) and span.has(offset))
   }
 
-  overlapping(@cuts.runs, span).filter_map(cut => cut.overlap(span))
+  @cuts.runs_in(span)
 }
 
 // Returns the new offset of something that starts or ends at this old one.

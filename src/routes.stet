@@ -122,33 +122,3 @@ pub proof fn digit_goes_on(
     prove is_route(longer.bytes, operations, first, to)
   }
 }
-
-pub proof fn links_stay_inside(sets: [SpanSet], operations: [Operation]) {
-  require every operation in operations { is_closed(sets, operation) }
-  claim every a: Byte, b: Byte {
-    if are_linked(a, b, operations) { a.is_in_sets(sets) == b.is_in_sets(sets) }
-  } by {
-    prove every link: Route {
-      if is_link(link.bytes, operations, a, b) { a.is_in_sets(sets) == b.is_in_sets(sets) }
-    } by {
-      link_stays_inside(link.bytes, a, b, sets, operations)
-    }
-  }
-}
-
-proof fn link_stays_inside(
-  link: [Byte],
-  from: Byte,
-  to: Byte,
-  sets: [SpanSet],
-  operations: [Operation],
-) {
-  require is_link(link, operations, from, to)
-  require every operation in operations { is_closed(sets, operation) }
-  decreases link.size
-  claim from.is_in_sets(sets) == to.is_in_sets(sets)
-
-  if link.size > 1 {
-    link_stays_inside(link[..link.size - 1], from, link[link.size - 2], sets, operations)
-  }
-}

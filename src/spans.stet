@@ -59,6 +59,15 @@ pub fn SpanSet.has_all(self, span: Span) -> Bool {
   overlapping(@runs, span) is [run] and run.start <= span.start and span.end <= run.end
 }
 
+// Returns the runs of the span's offsets that are in the set, in order.
+pub fn SpanSet.runs_in(self, span: Span) -> List<Span> {
+  claim every offset: Int {
+    (any run in result { run.has(offset) }) == (@has(offset) and span.has(offset))
+  }
+
+  overlapping(@runs, span).filter_map(run => run.overlap(span))
+}
+
 // Returns the runs of the span's offsets that aren't in the set, in order.
 pub fn SpanSet.gaps_in(self, span: Span) -> List<Span> {
   var gaps = List<Span>(), start = span.start

@@ -5,11 +5,33 @@
 // field must have held something.
 import ./inventory { Area, Inventory, Operation, Record, RecordId }
 import ./operation_index { OperationIndex }
-import ./routes { Byte, are_linked, is_closed, joins }
+import ./routes { Byte, Route, are_linked, is_closed, is_link, joins, lands_on }
 import ./spans { Span, SpanSet }
 import ./trace { Trace }
 
 part proofs/spare
+
+// Each record's spare bytes.
+pub type Spare { sets: List<SpanSet> }
+
+pub spec fn Spare.has(self, byte: Byte) -> Bool { byte.is_in_sets(@sets) }
+
+// The operation joins no spare byte to one that isn't.
+pub spec fn Spare.is_closed(self, operation: Operation) -> Bool {
+  every from: Byte, to: Byte {
+    if lands_on(operation.source, operation.target, from, to) { @has(from) == @has(to) }
+  }
+}
+
+// Returns the runs of the area's bytes that are spare, in order.
+pub fn Spare.runs_in(self, area: Area) -> List<Span> {
+  claim every offset: Int {
+    (any run in result { run.has(offset) })
+      == (area.span.has(offset) and @has(Byte { record: area.record, offset }))
+  }
+
+  @sets[area.record].runs_in(area.span)
+}
 
 // `spare` only shrinks. `unspread` has each record's bytes that are known to be in use but haven't
 // been followed yet, and `queue` has the records that have any. Gathering them by record merges
@@ -17,9 +39,9 @@ part proofs/spare
 data Search { spare: List<SpanSet>, unspread: List<SpanSet>, queue: Deque<RecordId> }
 
 // No slice has any of these bytes, the number reaches none, and nothing joins them to others.
-pub spec fn is_unused(sets: [SpanSet], inventory: Inventory, trace: Trace) -> Bool {
-  (every operation in inventory.operations { is_closed(sets, operation) }) and every byte: Byte {
-    if byte.is_in_sets(sets) {
+pub spec fn is_unused(spare: Spare, inventory: Inventory, trace: Trace) -> Bool {
+  (every operation in inventory.operations { spare.is_closed(operation) }) and every byte: Byte {
+    if spare.has(byte) {
       not byte.is_sliced(inventory.slices) and not any step in trace.steps { byte.is_in(step.area) }
     }
   }
@@ -35,9 +57,9 @@ pub spec fn is_lined_up(byte: Byte, operations: [Operation], lines_up: [Bool]) -
 }
 
 // Only operations that line up carry a spare byte that's linked to a named field.
-pub spec fn blanks_line_up(spare: [SpanSet], inventory: Inventory, lines_up: [Bool]) -> Bool {
+pub spec fn blanks_line_up(spare: Spare, inventory: Inventory, lines_up: [Bool]) -> Bool {
   every byte: Byte, named: Byte {
-    if byte.is_in_sets(spare)
+    if spare.has(byte)
         and are_linked(byte, named, inventory.operations)
         and not named.is_filler(inventory.records) {
       is_lined_up(byte, inventory.operations, lines_up)
@@ -45,7 +67,7 @@ pub spec fn blanks_line_up(spare: [SpanSet], inventory: Inventory, lines_up: [Bo
   }
 }
 
-// Returns each record's spare bytes. `index` has to have both sides of the operations. `padding`
+// `index` has to have both sides of the operations. `padding`
 // has the blanks after each record's numbers, which can be spare even in a named field. `lines_up`
 // is false for each operation that splits or feeds a number.
 pub fn find_spare(
@@ -54,11 +76,11 @@ pub fn find_spare(
   trace: Trace,
   padding: [SpanSet],
   lines_up: [Bool],
-) -> List<SpanSet> {
+) -> Spare {
   proved require inventory.has_all_records(), index.covers(inventory.operations, :both)
-  claim result.size == inventory.records.size and is_unused(result, inventory, trace)
+  claim is_unused(result, inventory, trace)
   claim every byte: Byte {
-    if byte.is_in_sets(result) {
+    if result.has(byte) {
       byte.is_filler(inventory.records) or byte.is_in_sets(padding)
     }
   }
@@ -66,7 +88,7 @@ pub fn find_spare(
   claim blanks_line_up(result, inventory, lines_up)
 
   var spare = find_unused(inventory, index, trace, find_filler(inventory.records))
-  proof routes.links_stay_inside(spare, inventory.operations)
+  proof links_stay_inside(spare, inventory.operations)
   if padding.all(blanks => blanks.runs.is_empty()) { return spare }
 
   // If an operation doesn't line up, its sides are cut separately, so one could lose bytes that a
@@ -75,7 +97,7 @@ pub fn find_spare(
   add_each(edit candidates, padding)
   remove_unaligned(edit candidates, inventory.operations, lines_up)
   with_blanks = find_unused(inventory, index, trace, candidates)
-  add_each(edit spare, with_blanks)
+  add_each(edit spare.sets, with_blanks.sets)
   spare
 }
 
@@ -126,10 +148,10 @@ fn find_unused(
   index: OperationIndex,
   trace: Trace,
   take candidates: List<SpanSet>,
-) -> List<SpanSet> {
+) -> Spare {
   proved require inventory.has_all_records(), index.covers(inventory.operations, :both)
   proved require candidates.size == inventory.records.size
-  claim is_within(result, old candidates) and is_unused(result, inventory, trace)
+  claim is_within(result.sets, old candidates) and is_unused(result, inventory, trace)
 
   spec operations = inventory.operations
   var search = Search(candidates, proof_only(operations))
@@ -156,7 +178,7 @@ fn find_unused(
     search.spread_next(inventory.operations, index, edit found)
   }
 
-  search.spare
+  Spare { sets: search.spare }
 }
 
 fn Search.new(take spare: List<SpanSet>, operations: ProofOnly<[Operation]>) -> Search {

@@ -3,20 +3,24 @@ import ./parse { parse }
 import ./samples { expand, for_samples, number_name }
 
 // Finds the spare bytes as if no number had blanks after it.
-fn spare_in(text: Str, name: Str) -> List<SpanSet> {
+fn spare_in(text: Str, name: Str) -> List<List<Span>> {
   inventory = parse(text)
-  find_spare(
+  spare = find_spare(
     inventory,
     OperationIndex(inventory.operations, inventory.records.size, :both),
     trace.trace(inventory, inventory.find(name) else panic("the test declares it")),
     padding: inventory.records.map(_ => SpanSet()),
     lines_up: inventory.operations.map(_ => true),
   )
+
+  List.filled_by(inventory.records.size, record => {
+    spare.runs_in(Area { record, span: Span { start: 0, end: inventory.records[record].size } })
+  })
 }
 
 // The first record's spare runs, each as (start, end).
 fn first_spare(short: Str) -> List<(Int, Int)> {
-  spare_in(expand(short), "A.N")[0].runs.map(run => (Int(run.start), Int(run.end)))
+  spare_in(expand(short), "A.N")[0].map(run => (Int(run.start), Int(run.end)))
 }
 
 test first_spare {
@@ -35,7 +39,7 @@ test "spare bytes are just those that following single bytes leaves" (seed: u32)
     used = model.in_use(sample, padding: Set())
     for record, spare in spare_in(sample.text, number_name) {
       for offset in 0..sample.record_size(record) {
-        expect spare.runs.any(run => run.has(offset)) == not used.has((record, offset))
+        expect spare.any(run => run.has(offset)) == not used.has((record, offset))
       }
     }
   })

@@ -1,16 +1,10 @@
 // Why only spare bytes are cut, and the same ones from both sides of an operation.
 part of cuts
 
-spec fn Account.is_within(self, spare: SpanSet) -> Bool {
-  @offered.is_within(spare) and @cuts.is_within(spare)
-}
-
-spec fn are_within(accounts: [Account], spare: [SpanSet]) -> Bool {
-  accounts.size == spare.size and every i in 0..spare.size { accounts[i].is_within(spare[i]) }
-}
-
-spec fn is_offered(byte: Byte, accounts: [Account]) -> Bool {
-  0 <= byte.record < accounts.size and accounts[byte.record].offered.has(byte.offset)
+spec fn are_within(accounts: [Account], spare: Spare) -> Bool {
+  every byte: Byte {
+    if is_cut(byte, accounts) { spare.has(byte) }
+  }
 }
 
 spec fn is_cut(byte: Byte, accounts: [Account]) -> Bool {
@@ -23,13 +17,10 @@ spec fn Joins.tie(self, from: Byte, to: Byte) -> Bool {
   }
 }
 
-// Bytes that are tied together have been treated alike.
+// Bytes that are tied together are both cut, or neither is.
 spec fn are_in_step(accounts: [Account], joins: Joins) -> Bool {
   every from: Byte, to: Byte {
-    if joins.tie(from, to) {
-      is_offered(from, accounts) == is_offered(to, accounts)
-        and is_cut(from, accounts) == is_cut(to, accounts)
-    }
+    if joins.tie(from, to) { is_cut(from, accounts) == is_cut(to, accounts) }
   }
 }
 

@@ -119,15 +119,10 @@ proof fn widths_agree(source: Area, target: Area, count: Int, resizes: [Resize])
   }
 }
 
-spec fn are_chosen(
-  cuts: [SpanSet],
-  spare: [SpanSet],
-  lines_up: [Bool],
-  inventory: Inventory,
-) -> Bool {
+spec fn are_chosen(cuts: [SpanSet], spare: Spare, lines_up: [Bool], inventory: Inventory) -> Bool {
   blanks_line_up(spare, inventory, lines_up)
     and (every byte: Byte {
-      if byte.is_in_sets(cuts) { byte.is_in_sets(spare) }
+      if byte.is_in_sets(cuts) { spare.has(byte) }
     })
     and every id, operation in inventory.operations {
       if lines_up.get(id) == true { is_closed(cuts, operation) }
@@ -137,7 +132,7 @@ spec fn are_chosen(
 proof fn cuts_lose_no_data(
   resizes: [Resize],
   cuts: [SpanSet],
-  spare: [SpanSet],
+  spare: Spare,
   lines_up: [Bool],
   inventory: Inventory,
   trace: Trace,
@@ -147,7 +142,7 @@ proof fn cuts_lose_no_data(
   require every byte: Byte { is_cut(byte, resizes) == byte.is_in_sets(cuts) }
   claim loses_no_data(resizes, inventory, trace.original)
 
-  routes.links_stay_inside(spare, inventory.operations)
+  links_stay_inside(spare, inventory.operations)
   prove every cut: Byte, named: Byte, link: Route {
     if cut.is_in_sets(cuts)
         and is_link(link.bytes, inventory.operations, cut, named)
@@ -165,7 +160,7 @@ proof fn whole_link_is_cut(
   cut: Byte,
   named: Byte,
   cuts: [SpanSet],
-  spare: [SpanSet],
+  spare: Spare,
   lines_up: [Bool],
   inventory: Inventory,
 ) {

@@ -46,3 +46,33 @@ spec fn Search.has_spread(self, area: Area, operation: Operation) -> Bool {
     if a.is_in(area) and joins(operation, a, b) { not b.is_in_sets(@spare) }
   }
 }
+
+pub proof fn links_stay_inside(spare: Spare, operations: [Operation]) {
+  require every operation in operations { spare.is_closed(operation) }
+  claim every a: Byte, b: Byte {
+    if are_linked(a, b, operations) { spare.has(a) == spare.has(b) }
+  } by {
+    prove every link: Route {
+      if is_link(link.bytes, operations, a, b) { spare.has(a) == spare.has(b) }
+    } by {
+      link_stays_inside(link.bytes, a, b, spare, operations)
+    }
+  }
+}
+
+proof fn link_stays_inside(
+  link: [Byte],
+  from: Byte,
+  to: Byte,
+  spare: Spare,
+  operations: [Operation],
+) {
+  require is_link(link, operations, from, to)
+  require every operation in operations { spare.is_closed(operation) }
+  decreases link.size
+  claim spare.has(from) == spare.has(to)
+
+  if link.size > 1 {
+    link_stays_inside(link[..link.size - 1], from, link[link.size - 2], spare, operations)
+  }
+}
