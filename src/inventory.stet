@@ -94,8 +94,12 @@ pub fn Operation.carried_areas(self) -> (Area, Area) {
   (@source.first_bytes(size), @target.first_bytes(size))
 }
 
-fn Area.first_bytes(self, size: Size) -> Area {
+pub fn Area.first_bytes(self, size: Size) -> Area {
   Area { record: @record, span: Span { start: @span.start, end: @span.start + size } }
+}
+
+pub fn Area.after(self, size: Size) -> Area {
+  Area { record: @record, span: Span { start: @span.start + size, end: @span.end } }
 }
 
 // Bytes that a program picks by their position, in the record, group or field called `base_name`,

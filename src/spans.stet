@@ -7,6 +7,10 @@ pub fn Span.size(self) -> Size { @end - @start }
 
 pub fn Span.has(self, offset: Int) -> Bool { @start <= offset < @end }
 
+pub fn Span.shifted(self, distance: Int) -> Span {
+  Span { start: @start + distance, end: @end + distance }
+}
+
 pub spec fn Span.overlaps(self, other: Span) -> Bool { @start < other.end and other.start < @end }
 
 // Returns the bytes that are in both spans, or none if there are none.
@@ -70,6 +74,10 @@ pub fn SpanSet.runs_in(self, span: Span) -> List<Span> {
 
 // Returns the runs of the span's offsets that aren't in the set, in order.
 pub fn SpanSet.gaps_in(self, span: Span) -> List<Span> {
+  claim every offset in span.start..span.end {
+    @has(offset) or any gap in result { gap.has(offset) }
+  }
+
   var gaps = List<Span>(), start = span.start
   for run in overlapping(@runs, span) {
     if start < run.start { gaps.push(Span { start, end: run.start }) }

@@ -3,6 +3,7 @@
 // Named fields, slices and the bytes that the number reaches are in use. So is every byte that an
 // operation joins to one in use, whichever way the data goes: filler that's moved into a named
 // field must have held something.
+import ./homes { Homes }
 import ./inventory { Area, Inventory, Operation, Record, RecordId }
 import ./operation_index { OperationIndex }
 import ./routes { Byte, Route, are_linked, is_closed, is_link, joins, lands_on }
@@ -11,10 +12,10 @@ import ./trace { Trace }
 
 part proofs/spare
 
-// Each record's spare bytes.
-pub type Spare { sets: List<SpanSet> }
+// A byte is spare if its home is in the sets.
+pub type Spare { homes: Homes, sets: List<SpanSet> }
 
-pub spec fn Spare.has(self, byte: Byte) -> Bool { byte.is_in_sets(@sets) }
+pub spec fn Spare.has(self, byte: Byte) -> Bool { @homes.of(byte).is_in_sets(@sets) }
 
 // The operation joins no spare byte to one that isn't.
 pub spec fn Spare.is_closed(self, operation: Operation) -> Bool {
@@ -23,14 +24,14 @@ pub spec fn Spare.is_closed(self, operation: Operation) -> Bool {
   }
 }
 
-// Returns the runs of the area's bytes that are spare, in order.
+// Returns the area's spare bytes, in order. Some of the runs may touch.
 pub fn Spare.runs_in(self, area: Area) -> List<Span> {
   claim every offset: Int {
     (any run in result { run.has(offset) })
       == (area.span.has(offset) and @has(Byte { record: area.record, offset }))
   }
 
-  @sets[area.record].runs_in(area.span)
+  @homes.bytes_at_home_in(@sets, area)
 }
 
 // `spare` only shrinks. `unspread` has each record's bytes that are known to be in use but haven't
@@ -38,12 +39,14 @@ pub fn Spare.runs_in(self, area: Area) -> List<Span> {
 // neighboring runs, so a buffer that many records fill looks through its operations less often.
 data Search { spare: List<SpanSet>, unspread: List<SpanSet>, queue: Deque<RecordId> }
 
+spec fn is_free(byte: Byte, inventory: Inventory, trace: Trace) -> Bool {
+  not byte.is_sliced(inventory.slices) and not any step in trace.steps { byte.is_in(step.area) }
+}
+
 // No slice has any of these bytes, the number reaches none, and nothing joins them to others.
 pub spec fn is_unused(spare: Spare, inventory: Inventory, trace: Trace) -> Bool {
   (every operation in inventory.operations { spare.is_closed(operation) }) and every byte: Byte {
-    if spare.has(byte) {
-      not byte.is_sliced(inventory.slices) and not any step in trace.steps { byte.is_in(step.area) }
-    }
+    if spare.has(byte) { is_free(byte, inventory, trace) }
   }
 }
 
@@ -77,7 +80,6 @@ pub fn find_spare(
   padding: [SpanSet],
   lines_up: [Bool],
 ) -> Spare {
-  proved require inventory.has_all_records(), index.covers(inventory.operations, :both)
   claim is_unused(result, inventory, trace)
   claim every byte: Byte {
     if result.has(byte) {
@@ -87,7 +89,9 @@ pub fn find_spare(
 
   claim blanks_line_up(result, inventory, lines_up)
 
-  var spare = find_unused(inventory, index, trace, find_filler(inventory.records))
+  homes = Homes(inventory, index)
+  sets = find_unused(inventory, homes, trace, find_filler(inventory.records))
+  var spare = Spare { homes, sets }
   proof links_stay_inside(spare, inventory.operations)
   if padding.all(blanks => blanks.runs.is_empty()) { return spare }
 
@@ -96,8 +100,8 @@ pub fn find_spare(
   var candidates = find_filler(inventory.records)
   add_each(edit candidates, padding)
   remove_unaligned(edit candidates, inventory.operations, lines_up)
-  with_blanks = find_unused(inventory, index, trace, candidates)
-  add_each(edit spare.sets, with_blanks.sets)
+  with_blanks = find_unused(inventory, spare.homes, trace, candidates)
+  add_each(edit spare.sets, with_blanks)
   spare
 }
 
@@ -142,43 +146,61 @@ fn add_each(edit sets: List<SpanSet>, more: [SpanSet]) {
   for id in 0..more.size { sets[id].add_all(more[id]) }
 }
 
-// Returns the candidates that aren't in use, supposing that every other byte is.
+// Returns the homes of the candidates that aren't in use, supposing that every other byte is.
 fn find_unused(
   inventory: Inventory,
-  index: OperationIndex,
+  homes: Homes,
   trace: Trace,
   take candidates: List<SpanSet>,
-) -> Spare {
-  proved require inventory.has_all_records(), index.covers(inventory.operations, :both)
-  proved require candidates.size == inventory.records.size
-  claim is_within(result.sets, old candidates) and is_unused(result, inventory, trace)
-
-  spec operations = inventory.operations
-  var search = Search(candidates, proof_only(operations))
-  for done, step in trace.steps {
-    invariant is_within(search.spare, old candidates) and search.is_on_track(operations)
-    invariant every i in 0..done { search.has_marked(trace.steps[i].area) }
-
-    search.mark_in_use(step.area)
+) -> List<SpanSet> {
+  proved require candidates.size == homes.record_count()
+  claim result.size == homes.record_count()
+  claim every byte: Byte {
+    if homes.of(byte).is_in_sets(result) {
+      byte.is_in_sets(old candidates) and is_free(byte, inventory, trace)
+    }
   }
 
-  spec without_steps = search.spare
-  for done, slice in inventory.slices {
-    invariant is_within(search.spare, without_steps) and search.is_on_track(operations)
-    invariant every i in 0..done { search.has_marked(inventory.slices[i].area) }
-
-    search.mark_in_use(slice.area)
+  claim every operation in inventory.operations {
+    every from: Byte, to: Byte {
+      if lands_on(operation.source, operation.target, from, to) {
+        homes.of(from).is_in_sets(result) == homes.of(to).is_in_sets(result)
+      }
+    }
   }
 
-  spec without_slices = search.spare
-  var found = List<Size>()
+  remove_held(edit candidates, inventory, trace)
+  largest_closed(homes.homes_within(candidates), homes.moves_for(inventory.operations))
+}
+
+fn remove_held(edit sets: List<SpanSet>, inventory: Inventory, trace: Trace) {
+  claim is_within(sets, old sets)
+  claim every byte: Byte {
+    if byte.is_in_sets(sets) { is_free(byte, inventory, trace) }
+  }
+
+  for step in trace.steps { sets[step.area.record].remove(step.area.span) }
+  for slice in inventory.slices { sets[slice.area.record].remove(slice.area.span) }
+}
+
+// Takes out every byte that the operations link to one that isn't in the sets.
+fn largest_closed(take sets: List<SpanSet>, operations: [Operation]) -> List<SpanSet> {
+  proved require every operation in operations {
+    operation.source.record < sets.size and operation.target.record < sets.size
+  }
+
+  claim is_within(result, old sets)
+    and every operation in operations { is_closed(result, operation) }
+
+  index = OperationIndex(operations, sets.size, :both)
+  var search = Search(sets, proof_only(operations)), found = List<Size>()
   while not search.queue.is_empty() {
-    invariant is_within(search.spare, without_slices) and search.is_on_track(operations)
+    invariant is_within(search.spare, old sets) and search.is_on_track(operations)
 
-    search.spread_next(inventory.operations, index, edit found)
+    search.spread_next(operations, index, edit found)
   }
 
-  Spare { sets: search.spare }
+  search.spare
 }
 
 fn Search.new(take spare: List<SpanSet>, operations: ProofOnly<[Operation]>) -> Search {

@@ -36,7 +36,7 @@ inventory() {
 layouts() {
   inventory "$@" > in
   timeout 15 "$PROGRAM" in A.N --to 10 > out || { echo "exit code $? for: $*" >&2; exit 1; }
-  sed -n '/^  A, length/,/^  V, length\|^  [A-Z]*@\|^$/p' out | grep -v @ | sed 's/\[[0-9]*\]//'
+  awk '!/^    / { is_shown = /^  [AB], length/ } is_shown' out | sed 's/\[[0-9]*\]//'
 }
 
 for message in stripped spare used kept kept-before; do

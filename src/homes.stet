@@ -1,0 +1,209 @@
+// Gives bytes that operations join one home, so that they can be looked at once.
+//
+// A message that goes through 100,000 uses of a buffer has the same spare bytes in all of them. So
+// each record shares the homes of the bytes that one operation joins it to, and its other bytes are
+// their own homes. Most operations then join a home to itself, or repeat one another.
+import ./inventory { Area, Inventory, Operation, RecordId }
+import ./operation_index { OperationIndex }
+import ./routes { Byte, lands_on }
+import ./spans { Span, SpanSet }
+
+// Some bytes of a record, and their homes.
+data Piece { span: Span, home: Area } where span.end - span.start == home.span.end - home.span.start
+
+// Each record's pieces. A byte's home is always one that operations link it to. Only the tests
+// check that, since a wrong one would just keep some spare filler from being used.
+pub type Homes { pieces: List<List<Piece>> }
+  claim every own in @pieces {
+    every piece in own { piece.home.record < @pieces.size }
+  }
+
+pub spec fn Homes.record_count(self) -> Int { @pieces.size }
+
+pub spec fn Homes.of(self, byte: Byte) -> Byte {
+  own = @pieces.get(byte.record) else return byte
+  piece = own.first_where(each => each.span.start <= byte.offset < each.span.end) else return byte
+  Byte { record: piece.home.record, offset: piece.home.span.start + byte.offset - piece.span.start }
+}
+
+// A record that would need more keeps its own homes. Otherwise each record in a chain could have
+// more pieces than the last.
+const most_pieces = 8
+
+// The two sides of an operation, of which `near` already has its homes.
+data Link { near: Area, far: Area }
+
+fn is_longer(a: Link, b: Link) -> Bool { a.far.span.size() > b.far.span.size() }
+
+// The longest operations go first, since they save the most. `index` has both their sides.
+pub fn Homes.new(inventory: Inventory, index: OperationIndex) -> Homes {
+  claim result.record_count() == inventory.records.size
+
+  records = inventory.records
+  var homes = Homes { pieces: List.filled(records.size, List<Piece>()) }
+  var is_settled = List.filled(records.size, false), longest = List.filled(records.size, 0)
+  var waiting = Heap<Link>(), found = List<Size>()
+  for first in 0..records.size {
+    var next: RecordId = first
+    while not is_settled[next] {
+      is_settled[next] = true
+      index.find(
+        Area { record: next, span: Span { start: 0, end: records[next].size } },
+        edit found,
+      )
+      for id in found {
+        (source, target) = inventory.operations[id].carried_areas()
+        (near, far) = if source.record == next { (source, target) } else { (target, source) }
+        if not is_settled[far.record] and far.span.size() > longest[far.record] {
+          longest[far.record] = far.span.size()
+          waiting.push(Link { near, far }, is_longer)
+        }
+      }
+
+      while waiting.pop(is_longer) is some(link) {
+        if is_settled[link.far.record] { continue }
+
+        homes.share(link)
+        next = link.far.record
+        break
+      }
+    }
+  }
+
+  homes
+}
+
+fn Homes.share(edit self, link: Link) {
+  claim @pieces.size == old @pieces.size
+
+  shift = link.far.span.start - link.near.span.start
+  pieces = @pieces_of(link.near).map(piece => Piece { ..piece, span: piece.span.shifted(shift) })
+  if pieces.size <= most_pieces { @pieces[link.far.record] = pieces }
+}
+
+// The piece gives the right home for each of its bytes, in this record.
+spec fn Homes.has_piece(self, record: Int, piece: Piece) -> Bool {
+  piece.home.record < @pieces.size and every offset in piece.span.start..piece.span.end {
+    @of(Byte { record, offset }) == Byte {
+      record: piece.home.record,
+      offset: piece.home.span.start + offset - piece.span.start,
+    }
+  }
+}
+
+// Returns as much of the start of the area as has its homes side by side.
+fn Homes.first_piece(self, area: Area) -> Piece {
+  claim result.span.start == area.span.start and result.span.end <= area.span.end
+  claim @has_piece(area.record, result)
+
+  var span = area.span
+  for piece in @pieces[area.record] {
+    if piece.span.has(span.start) {
+      span.end = min(span.end, piece.span.end)
+      home = span.shifted(piece.home.span.start - piece.span.start)
+      return Piece { span, home: Area { record: piece.home.record, span: home } }
+    }
+
+    if span.start < piece.span.start { span.end = min(span.end, piece.span.start) }
+  }
+
+  Piece { span, home: Area { record: area.record, span } }
+}
+
+// Divides the area into pieces, in order.
+fn Homes.pieces_of(self, area: Area) -> List<Piece> {
+  claim every piece in result { @has_piece(area.record, piece) }
+  claim every offset: Int {
+    area.span.has(offset) == any piece in result { piece.span.has(offset) }
+  }
+
+  var pieces = List<Piece>(), start = area.span.start
+  while start < area.span.end {
+    piece = @first_piece(Area { record: area.record, span: Span { start, end: area.span.end } })
+    pieces.push(piece)
+    start = piece.span.end
+  }
+
+  pieces
+}
+
+// Returns moves that join the same homes as the operations do, and no two the same ones.
+pub fn Homes.moves_for(self, operations: [Operation]) -> List<Operation> {
+  claim every move in result {
+    move.source.record < @record_count() and move.target.record < @record_count()
+  }
+
+  claim every operation in operations {
+    every from: Byte, to: Byte {
+      if lands_on(operation.source, operation.target, from, to) {
+        @of(from) == @of(to)
+          or any move in result { lands_on(move.source, move.target, @of(from), @of(to)) }
+      }
+    }
+  }
+
+  var sides = Set<(Area, Area)>()
+  for operation in operations { @add_sides(edit sides, operation) }
+
+  sides.keys()
+    .map(((source, target)) => Operation { line: 0, text: "", kind: :move, source, target })
+}
+
+spec fn Homes.has_sides(self, sides: Set<(Area, Area)>, from: Byte, to: Byte) -> Bool {
+  @of(from) == @of(to) or any pair in sides { lands_on(pair.0, pair.1, @of(from), @of(to)) }
+}
+
+fn Homes.add_sides(self, edit sides: Set<(Area, Area)>, operation: Operation) {
+  claim every pair in old sides { sides.has(pair) }
+  claim every pair in sides {
+    (old sides).has(pair) or (pair.0.record < @pieces.size and pair.1.record < @pieces.size)
+  }
+
+  claim every from: Byte, to: Byte {
+    if lands_on(operation.source, operation.target, from, to) { @has_sides(sides, from, to) }
+  }
+
+  (source, target) = operation.carried_areas()
+  var done: Size = 0
+  while done < source.span.size() {
+    near = @first_piece(source.after(done)).home
+    far = @first_piece(target.after(done)).home
+    size = min(near.span.size(), far.span.size())
+    pair = (near.first_bytes(size), far.first_bytes(size))
+    if pair.0 != pair.1 { sides.add(pair) }
+    done += size
+  }
+}
+
+// Takes each record's bytes, and keeps the homes whose bytes are all among them.
+pub fn Homes.homes_within(self, sets: [SpanSet]) -> List<SpanSet> {
+  require sets.size == @pieces.size
+  claim result.size == sets.size
+  claim every byte: Byte {
+    if @of(byte).is_in_sets(result) { byte.is_in_sets(sets) }
+  }
+
+  var kept = copy sets
+  for record, own in @pieces {
+    for piece in own {
+      for gap in sets[record].gaps_in(piece.span) {
+        kept[piece.home.record].remove(gap.shifted(piece.home.span.start - piece.span.start))
+      }
+    }
+  }
+
+  kept
+}
+
+// Returns the area's bytes whose homes are in the sets, in order.
+pub fn Homes.bytes_at_home_in(self, sets: [SpanSet], area: Area) -> List<Span> {
+  claim every offset: Int {
+    (any run in result { run.has(offset) })
+      == (area.span.has(offset) and @of(Byte { record: area.record, offset }).is_in_sets(sets))
+  }
+
+  @pieces_of(area).flat_map(piece => {
+    sets[piece.home.record].runs_in(piece.home.span)
+      .map(run => run.shifted(piece.span.start - piece.home.span.start))
+  })
+}
