@@ -70,11 +70,19 @@ pub fn choose_cuts(
       // all of a run would find all the operations on it, again and again.
       var stride: Int = extra
       while accounts[record].owed > owed_later {
-        run = best_run(accounts[record].offered.runs, whole.span.end) else break
+        [run] = best_runs(accounts[record].offered.runs, whole.span.end, 1) else break
         span = Span { start: run.start, end: min(run.end, run.start + stride) }
         joined = joins.runs_joined_to(Area { record, span })
-        wanted = accounts[record].owed - owed_later
-        decide(edit accounts, joined, wanted, spare, proof_only(joins))
+        size = min(joined.usable(accounts), accounts[record].owed - owed_later)
+        if size > 0 {
+          cut_all(edit accounts, joined, size, spare, proof_only(joins))
+        } else {
+          withdraw(edit accounts, joined)
+          if joined.size == run.size() {
+            withdraw_next_runs(edit accounts, joins, record, whole.span.end)
+          }
+        }
+
         stride = 2 * joined.size
       }
     }
@@ -108,47 +116,75 @@ fn choosing_order(inventory: Inventory) -> List<RecordId> {
   order
 }
 
-// Prefers the first run after the number, which leaves the number where it is, and then the last
-// one before it.
-fn best_run(runs: [Span], number_end: Size) -> Span? {
-  runs.get(runs.partition_point(run => run.start < number_end)) else runs.last()
+// Prefers the first runs after the number, which leave the number where it is, and then the last
+// ones before it. Returns up to `count` of them, all from one side.
+fn best_runs(runs: [Span], number_end: Size, count: Size) -> [Span] {
+  after = runs[runs.partition_point(run => run.start < number_end)..]
+  if after.is_empty() { runs.last_items(count) } else { after.first_items(count) }
 }
 
-// Cuts as much of the runs as all their records can use, up to `wanted` bytes of each. If one of
-// the records can't use any, it never will, so the runs are withdrawn.
-fn decide(
+// Returns how many bytes of each run all their records can use.
+fn JoinedRuns.usable(self, accounts: [Account]) -> Size {
+  claim result <= @size
+
+  var usable = @size
+  for starts in @starts.chunks_by(start => start.0) {
+    usable = min(usable, accounts[starts[0].0].owed / starts.size)
+  }
+
+  usable
+}
+
+// If one of the records can't use any of the runs, it never will.
+fn withdraw(edit accounts: [Account], joined: JoinedRuns) {
+  claim have_same_cuts(accounts, old accounts)
+
+  for (record, start) in joined.starts {
+    accounts[record].offered.remove(Span { start, end: start + joined.size })
+  }
+}
+
+// Withdraws the runs that the record would try next, twice as many each time, while they all go the
+// same ways and can't be used. One by one, each would be followed through every use of a buffer.
+fn withdraw_next_runs(edit accounts: [Account], joins: Joins, record: RecordId, number_end: Size) {
+  proved require joins.index.covers(joins.inventory.operations, :both)
+  claim have_same_cuts(accounts, old accounts)
+
+  var count: Size = 2
+  while best_runs(accounts[record].offered.runs, number_end, count) is [first, .., last] {
+    span = Span { start: first.start, end: last.end }
+    joined = joins.runs_joined_to(Area { record, span })
+    if joined.size < span.size() or joined.usable(accounts) > 0 { return }
+
+    withdraw(edit accounts, joined)
+    count *= 2
+  }
+}
+
+// Cuts the first `size` bytes of each run.
+fn cut_all(
   edit accounts: [Account],
   joined: JoinedRuns,
-  wanted: Size,
+  size: Size,
   spare: Spare,
   joins: ProofOnly<Joins>,
 ) {
-  proved require are_within(accounts, spare),
-    are_in_step(accounts, joins),
-    joined.is_complete(joins)
+  proved require are_within(accounts, spare), are_in_step(accounts, joins)
+  proved require joined.is_complete(joins), size <= joined.size
   proved require every operation in joins.inventory.operations { spare.is_closed(operation) }
   claim are_within(accounts, spare) and are_in_step(accounts, joins)
-
-  var usable = min(joined.size, wanted)
-  for starts in joined.starts.chunks_by(start => start.0) {
-    usable = min(usable, accounts[starts[0].0].owed / starts.size)
-  }
 
   for done, (record, start) in joined.starts {
     invariant every byte: Byte {
       is_cut(byte, accounts)
         == (is_cut(byte, old accounts)
-          or (spare.has(byte) and is_in_runs(byte, joined.starts[..done], usable)))
+          or (spare.has(byte) and is_in_runs(byte, joined.starts[..done], size)))
     }
 
-    if usable == 0 {
-      accounts[record].offered.remove(Span { start, end: start + joined.size })
-    } else {
-      accounts[record].cut(Area { record, span: Span { start, end: start + usable } }, spare)
-    }
+    accounts[record].cut(Area { record, span: Span { start, end: start + size } }, spare)
   }
 
-  proof ties_stay_in_runs(joined, usable, joins)
+  proof ties_stay_in_runs(joined, size, joins)
 }
 
 fn Account.cut(edit self, area: Area, spare: Spare) {

@@ -11,6 +11,10 @@ spec fn is_cut(byte: Byte, accounts: [Account]) -> Bool {
   0 <= byte.record < accounts.size and accounts[byte.record].cuts.has(byte.offset)
 }
 
+spec fn have_same_cuts(a: [Account], b: [Account]) -> Bool {
+  a.size == b.size and every i in 0..a.size { a[i].cuts == b[i].cuts }
+}
+
 spec fn Joins.tie(self, from: Byte, to: Byte) -> Bool {
   any id, operation in @inventory.operations {
     @lines_up.get(id) == true and lands_on(operation.source, operation.target, from, to)
