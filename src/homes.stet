@@ -97,7 +97,10 @@ fn Homes.first_piece(self, area: Area) -> Piece {
   claim @has_piece(area.record, result)
 
   var span = area.span
-  for piece in @pieces[area.record] {
+  for done, piece in @pieces[area.record] {
+    invariant span.start == area.span.start and span.end <= area.span.end
+    invariant every i in 0..done { not @pieces[area.record][i].span.overlaps(span) }
+
     if piece.span.has(span.start) {
       span.end = min(span.end, piece.span.end)
       home = span.shifted(piece.home.span.start - piece.span.start)
@@ -166,6 +169,12 @@ fn Homes.add_sides(self, edit sides: Set<(Area, Area)>, operation: Operation) {
   (source, target) = operation.carried_areas()
   var done: Size = 0
   while done < source.span.size() {
+    invariant every from: Byte, to: Byte {
+      if lands_on(source, target, from, to) and from.offset < source.span.start + done {
+        @has_sides(sides, from, to)
+      }
+    }
+
     near = @first_piece(source.after(done)).home
     far = @first_piece(target.after(done)).home
     size = min(near.span.size(), far.span.size())
@@ -185,14 +194,35 @@ pub fn Homes.homes_within(self, sets: [SpanSet]) -> List<SpanSet> {
 
   var kept = copy sets
   for record, own in @pieces {
-    for piece in own {
-      for gap in sets[record].gaps_in(piece.span) {
-        kept[piece.home.record].remove(gap.shifted(piece.home.span.start - piece.span.start))
-      }
+    invariant kept.size == sets.size and every r in 0..sets.size { kept[r].is_within(sets[r]) }
+    invariant every r in 0..record {
+      every piece in @pieces[r] { piece.has_homes_within(sets[r], kept[piece.home.record]) }
+    }
+
+    spec before = kept
+    for done, piece in own {
+      invariant kept.size == sets.size and every r in 0..sets.size { kept[r].is_within(before[r]) }
+      invariant every i in 0..done { own[i].has_homes_within(sets[record], kept[own[i].home.record]) }
+
+      piece.remove_homes(sets[record], edit kept[piece.home.record])
     }
   }
 
   kept
+}
+
+// Each of the piece's bytes whose home is among `homes` is among `bytes`.
+spec fn Piece.has_homes_within(self, bytes: SpanSet, homes: SpanSet) -> Bool {
+  every offset in @span.start..@span.end {
+    if homes.has(@home.span.start + offset - @span.start) { bytes.has(offset) }
+  }
+}
+
+// Takes out the homes of the piece's bytes that aren't among `bytes`.
+fn Piece.remove_homes(self, bytes: SpanSet, edit homes: SpanSet) {
+  claim homes.is_within(old homes) and @has_homes_within(bytes, homes)
+
+  for gap in bytes.gaps_in(@span) { homes.remove(gap.shifted(@home.span.start - @span.start)) }
 }
 
 // Returns the area's bytes whose homes are in the sets, in order.
