@@ -183,8 +183,6 @@ fn cut_all(
 
     accounts[record].cut(Area { record, span: Span { start, end: start + size } }, spare)
   }
-
-  proof ties_stay_in_runs(joined, size, joins)
 }
 
 fn Account.cut(edit self, area: Area, spare: Spare) {

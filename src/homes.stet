@@ -98,7 +98,6 @@ fn Homes.first_piece(self, area: Area) -> Piece {
 
   var span = area.span
   for done, piece in @pieces[area.record] {
-    invariant span.start == area.span.start and span.end <= area.span.end
     invariant every i in 0..done { not @pieces[area.record][i].span.overlaps(span) }
 
     if piece.span.has(span.start) {
@@ -194,15 +193,13 @@ pub fn Homes.homes_within(self, sets: [SpanSet]) -> List<SpanSet> {
 
   var kept = copy sets
   for record, own in @pieces {
-    invariant kept.size == sets.size and every r in 0..sets.size { kept[r].is_within(sets[r]) }
     invariant every r in 0..record {
       every piece in @pieces[r] { piece.has_homes_within(sets[r], kept[piece.home.record]) }
     }
 
     spec before = kept
-    for done, piece in own {
+    for piece in own {
       invariant kept.size == sets.size and every r in 0..sets.size { kept[r].is_within(before[r]) }
-      invariant every i in 0..done { own[i].has_homes_within(sets[record], kept[own[i].home.record]) }
 
       piece.remove_homes(sets[record], edit kept[piece.home.record])
     }

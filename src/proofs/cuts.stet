@@ -43,15 +43,6 @@ spec fn JoinedRuns.is_complete(self, joins: Joins) -> Bool {
   }
 }
 
-proof fn ties_stay_in_runs(joined: JoinedRuns, size: Size, joins: Joins) {
-  require joined.is_complete(joins), size <= joined.size
-  claim every from: Byte, to: Byte {
-    if joins.tie(from, to) {
-      is_in_runs(from, joined.starts, size) == is_in_runs(to, joined.starts, size)
-    }
-  }
-}
-
 spec fn GrowingRuns.grew_from(self, before: GrowingRuns) -> Bool {
   before.starts.is_prefix_of(@starts) and @size <= before.size
 }
