@@ -105,6 +105,17 @@ test "filler that has to stay is passed over quickly, however long it is" {
   ) == [[10, 1000000000000, 1], [1000000000000]]
 }
 
+test "many fillers that have to stay hide none that can go, on either side of the number" {
+  count = each(1..9)
+  fields = List.filled_by(count, i => "filler:2 X{i}:1").join(" ")
+  kept = List.filled(count, [2, 1]).flat_map(pair => copy pair[..])
+  tied = "B {fields}; move A.G to B"
+  expect widths_of("A N:8 G[ {fields} ] filler:1 Y:1 filler:3; {tied}")[0]
+    == [10] + kept + [0, 1, 2]
+  expect widths_of("A filler:3 Y:1 filler:1 Z:1 G[ {fields} ] N:8; {tied}")[0]
+    == [2, 1, 0, 1] + kept + [10]
+}
+
 test "filler is still used if the move has to be rewritten anyway" {
   expect widths_of("A N:8 filler:4 X:1; IN N:8 filler:4 X:1; move IN to A")
     == [[10, 2, 1], [8, 4, 1]]

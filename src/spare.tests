@@ -44,3 +44,21 @@ test "spare bytes are just those that following single bytes leaves" (seed: u32)
     }
   })
 }
+
+test "bytes in use are found all along a chain in which each record adds a byte" {
+  count = each(1..14)
+  var chain = "A N:2 G[ filler:20 ]; R0 filler:1"
+  for i in 1..=count {
+    chain.add("; R{i} {if i % 2 == 0 { "K" } else { "filler" }}:1 G[ filler:{i} ]")
+    chain.add("; move R{i - 1} to R{i}.G")
+  }
+
+  // The records are settled in the order that they're declared, so A comes first or last.
+  (first, rest) = chain.cut(';')
+  records = each(chain, "{rest else ""}; {first}")
+  spare = spare_in(expand("{records}; move R{count} to A.G"), "A.N")
+  runs = spare[if records == chain { 0 } else { count + 1 }]
+  for k in 0..20 {
+    expect runs.any(run => run.has(2 + k)) == (k >= count or (count - k) % 2 == 1)
+  }
+}
