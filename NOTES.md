@@ -1,10 +1,10 @@
 # Notes
 
 ## Open questions about the spec
-- **With `--program`, may a long chain be written out?** A chain of over six operations refers to
-  the chain of the place before it, and that place may be left out. Rule 2 still has to hold, so the
-  chain then goes back as far as a place that an earlier chain reaches, or to the original. That can
-  be many lines. Would you rather look it up in the full report?
+- **Does a view of a view go along when that view is laid again?** We take it to. After
+  `overlay V on W(1:8)`, `overlay U on V` and `overlay V on W(9:8)`, U lies on W(9:8), and may be
+  named in that use. If your programs leave U where it was, the number could be missed there, and
+  `overlay U on V` should tie U to the use that V is on at that line.
 
 ## Rules that must always hold
 "Listed" means in the full report, of which `--program` prints a part.
@@ -58,8 +58,8 @@
   converted, as it would be between numeric fields.
 - A field grows once for each position in it at which a whole number can end. Filler does so even
   if two of those numbers overlap and so can't be there at the same time.
-- The number grows into the blanks that a move pads it with, so a field that's wide enough stays as
-  it is.
+- The number grows into the blanks that a move pads it with, so a field that's wide enough need not
+  grow. It still may, if filler is given up instead. The blanks of a `clear` aren't padding.
 - A slice's bytes are in use even if it only picks out filler in a move. To name a part of a record
   without putting it in use, make it a group.
 - A named field is in use from end to end, even if it's only a work area, so the filler that's moved

@@ -63,7 +63,7 @@ buffer, and each use of it is followed separately.
 
 A use lasts until the next one or the program's end, and is treated as a record of one filler field.
 The one that's begun at line 22 is called `W@22`. The order of the lines decides only which use is
-meant: otherwise operations still run in any order.
+meant, and where a view lies: otherwise operations still run in any order.
 
 **Branches and loops aren't followed.** Declare a record instead of a buffer if a line can see data
 that isn't from the last use begun above it. That happens if a branch can skip the move or the
@@ -75,13 +75,17 @@ those ways would be missed.
 above the line, put it. Once that use has ended, repeat the overlay before you move or slice the
 byte. The same goes for a view of that view, which follows it when it's laid again.
 
-**Views have three limits.** Each of these is accepted, though the real view may see data that isn't
+**Views have five limits.** Each of these is accepted, though the real view may see data that isn't
 followed. In each, declare a record in place of every buffer that the view is laid over.
 - **A view of two buffers.** If V is laid over W and then X, and W goes on to a new use, V is taken
   to mean only X, and doesn't see W's new data.
 - **A record that the view is also laid over.** If V is laid over W and over the record R, then R
   sees only the uses of W that V is laid over.
 - **The view in a program that doesn't lay it.** There V doesn't see what that program puts in W.
+  Nor do the bytes of V that a program leaves out, if it lays only a part.
+- **A view that's named outside every program.** There V sees only the uses that it's laid over.
+- **A view of a view that's laid in another program.** If one program lays V over W, and another
+  lays U over V, then in the first U sees only the uses of W that V is laid over.
 
 These are mistakes:
 - Naming a buffer outside a program, before that program begins a use of it, as a file's record, or
@@ -184,8 +188,8 @@ Proved, for every inventory once it has been read:
 6. A slice is left to you just when it cuts through a whole copy. Any other picks out the same data
    as before, with its new bounds if it's given some. A file is listed if its record gains or loses
    a byte. A slice or a file that gets a part of the number is listed. So is a file whose whole
-   record is laid at the start of a longer one that gets some of the number, and if you're asked to
-   check a record, it's the first of those.
+   record is laid at the start of a longer one that gets some of the number, uses of buffers
+   apart. If you're asked to check a record, it's the first of those.
 7. In the new layouts, your field has exactly the width that you asked for. You're refused for an
    overlap just when two whole copies share a byte and either ends in a named field.
 8. Each byte that a named field gives up is listed, and so is each whole copy that a named field
@@ -203,8 +207,7 @@ And for buffers and programs:
 Where the proofs stop:
 - They take each use of a buffer as a separate record, with that use's own length. So they don't
   cover data that a branch, a loop or a view really takes from one use to another, and the number
-  can be missed there. See [the limits on buffers](#buffers-and-programs) and
-  [REVIEWS.md](REVIEWS.md).
+  can be missed there. See [the limits on buffers](#buffers-and-programs).
 - They begin after the inventory and the arguments are read. So it's only tested which use a line
   means, and which lines and buffers are a program's.
 - They end before the report is written: "listed" and "selects" above are decisions, and printing
@@ -229,7 +232,8 @@ Only tested, on examples and against byte-by-byte models on random inventories:
 - No field, operation, slice, file or program is listed without need.
 
 Only tested on examples: the arguments, the messages for a mistake in the inventory, which filler
-is chosen, and that joined records and padded fields use their spare bytes at all.
+is chosen, that joined records and padded fields use their spare bytes at all, and that many
+programs that pass one message on don't stall a run.
 
 Checked on every run: a record's fields follow one another, and operations name records that exist.
 
@@ -237,13 +241,17 @@ Checked on every run: a record's fields follow one another, and operations name 
 
 The work goes by ranges, so a long field costs little more than a short one. On a small machine,
 100,000 records with 500,000 moves take about 3 seconds and 300 MB, and 100,000 uses, of one buffer
-or many, about a second. Some shapes cost more:
+or many, about a second, even if they pass on a record with hundreds of fillers or a header that's
+stripped. Some shapes cost more:
 - A move that shifts a record onto itself takes a step for each shift, even in filler: 10 million
-  take 2 seconds.
+  take 2 seconds. If all that it shifts is spare, and the record gets the number, each use that
+  copies it takes those steps too: 3,200 bytes and 2,000 uses take a second and 400 MB.
 - Time grows with the square of the number of separate fillers in one record: 100,000 of them take
   up to 9 seconds.
-- It grows with the square of a chain's length too, if each record in it uses a little more of the
-  same filler or padding: 8,000 such records take 3 seconds.
+- It grows with the square of a chain's length too, if each record in it takes a different length of
+  the same filler, or uses a little more of the same padding: 8,000 such records take 3 seconds.
+- One record that's moved to very many lengths of filler, all of which has to stay, takes a pass
+  over those moves for each length: 100,000 records with 4,000 lengths take up to 45 seconds.
 - A place is followed again when a chain brings it more blanks, at most once for each byte that you
   add. If you add 10,000 bytes, a chain of 10,000 ever wider fields can take 7 seconds.
 - Each program that lays a view over a buffer goes through all the views of that view that are

@@ -1,4 +1,6 @@
 # Reviews
+The bugs below have been fixed, and the owner has settled the other points. README.md and NOTES.md
+say what holds today.
 
 ## 2027-01-08, after `--program`
 Tried on the built program:

@@ -240,6 +240,8 @@ test "past each limit on views, declaring a record finds the place that a buffer
     "{laid}; move B to X; overlay V on X; move A to W; move V to OUT; end",
     "{laid}; overlay V on R; move A to W; move R to OUT; end",
     "{laid}; end; program Q; move A to W; move V to OUT; end",
+    "{laid}; move A to W; end; move V to OUT",
+    "{laid}; move A to W; move R to OUT; end; program Q; overlay R on V; end",
   )
 
   text = "{programs.replace(";", "\n")}\n" + samples.expand("A N:8; B N:8; V N:8; R N:8; OUT N:8")

@@ -153,6 +153,12 @@ test "a field that pads the number with blanks grows only by what it lacks" {
   ) == [[10], [12, 1], [13], [12, 1]]
 }
 
+test "a field that's wide enough still grows if filler is given up instead" {
+  expect widths_of(
+    "A N:8; OUT filler:2 REF:12; KEY filler:2 ID:8; move A to OUT.REF; move OUT to KEY"
+  ) == [[10], [0, 14], [0, 10]]
+}
+
 test "blanks count whichever chain leaves them" {
   moves = each("move A to B; move A.N to B.X", "move A.N to B.X; move A to B")
   expect widths_of("A N:8 filler:4; B X:12; {moves}") == [[10, 2], [12]]

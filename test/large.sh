@@ -128,7 +128,8 @@ printf "${with_buffer}record BOTH\nN 8\nK 1\nend\n" > in
 repeat 'record R%\nN 8\nend' >> in
 awk 'BEGIN { for (i = 1; i < 100000; i++) print "overlay R" i " on R" i - 1 }' >> in
 printf 'overlay R0 on BOTH\nprogram P\nclear W\noverlay BOTH on W\n' >> in
-repeat 'clear W\noverlay BOTH.N on W\nslice R99999(1:1)\nclear W\noverlay V on W\nslice V(1:1)' >> in
+other='clear W\noverlay V on W\nslice V(1:1)'
+repeat "clear W\noverlay BOTH.N on W\nslice R99999(1:1)\n$other" >> in
 echo end >> in
 "$PROGRAM" in A.N --to 10 > out
 expect_count 1 ', length '
