@@ -1,11 +1,5 @@
 # Notes
 
-## Open questions about the spec
-- **Does a view of a view go along when that view is laid again?** We take it to. After
-  `overlay V on W(1:8)`, `overlay U on V` and `overlay V on W(9:8)`, U lies on W(9:8), and may be
-  named in that use. If your programs leave U where it was, the number could be missed there, and
-  `overlay U on V` should tie U to the use that V is on at that line.
-
 ## Rules that must always hold
 "Listed" means in the full report, of which `--program` prints a part.
 1. Every place that the number can reach is found.
@@ -30,58 +24,49 @@
     It leaves out nothing that concerns that program, and no part of a refusal.
 
 ## Other rules
-- A layout that's laid over two areas joins them, so `overlay V on A` and `overlay V on B` carry the
-  number from A to B. If V is only a description that two programs share, declare a copy for each.
-- The trace never runs against a move. A move that feeds the number from a place that it never
-  reaches is listed for attention, and its source isn't widened.
-- Operations run in any order, any number of times, even in a program. A record that two layouts
-  share passes on what it gets from both, and so does one use of a buffer.
-- A view that's laid over two uses joins them, as it would two records.
-- A view of a view is laid over the buffer too, if the second overlay is in that program or outside
-  all of them.
-- It's no mistake to lay a view over two buffers, or over a record as well, or to name it in a
-  program that doesn't lay it.
+These are the ones that neither SPEC.md nor README.md gives.
+
+### Reading the inventory
+- Programs have their own set of names. A nested program is reported at its own first line, and so
+  is one with no `end`.
+- Every move treats its bytes as text. Nothing is aligned on the right or converted, as it would be
+  between numeric fields.
+- A file has one record, and carries nothing between records.
+
+### Views
+- A view that's laid over two areas, or two uses of a buffer, joins them. So `overlay V on A` and
+  `overlay V on B` carry the number from A to B.
+- In a program, a view of a view is laid over the buffer too, if the second overlay is in that
+  program or outside all of them.
 - Until a program lays a byte of a view, that byte lies wherever the overlays outside programs put
   it, all of them at once. With none, it lies on no use, and so on none that has ended.
 - A move names all of both its sides, even if it's cut short. A slice in an overlay only says which
   bytes are laid, so they may lie on a use that has ended.
 - If a program lays some of a view over itself, even through other views, all that it lays can be
   named only until the first of the uses under those bytes ends.
-- Programs have their own set of names. A nested program is reported at its own first line, and so
-  is one with no `end`.
-- The new bytes go at the number's end, and a place that gets only part of the number is left as it
-  is.
-- The operation that splits the number is listed, but not one that only passes a part on.
+
+### Which bytes are spare
 - Meaningful data is every byte of a named field or of a slice, and every byte that a chain of
-  operations links to one, in either direction.
-- Every move works on bytes from the left, as a text move does. Nothing is aligned on the right or
-  converted, as it would be between numeric fields.
-- A field grows once for each position in it at which a whole number can end. Filler does so even
-  if two of those numbers overlap and so can't be there at the same time.
-- The number grows into the blanks that a move pads it with, so a field that's wide enough need not
-  grow. It still may, if filler is given up instead. The blanks of a `clear` aren't padding.
-- A slice's bytes are in use even if it only picks out filler in a move. To name a part of a record
-  without putting it in use, make it a group.
-- A named field is in use from end to end, even if it's only a work area, so the filler that's moved
-  through it isn't spare. Declare it as filler, or as a buffer. The one exception is the blanks that
-  a move pads the number with, on any chain that brings a whole copy's last byte, whichever chain is
-  printed. Even those are in use if the number can reach them, or if an operation that splits a
-  number, or fills one from bytes that aren't widened, carries them or a byte that's joined to them.
+  operations links to one, in either direction. That holds even if the field is only a work area, or
+  the slice only picks out filler in a move. To keep such bytes spare, declare the work area as
+  filler or as a buffer, and name the part of a record with a group.
+- The one exception is the blanks that a move pads the number with, on any chain that brings a whole
+  copy's last byte, whichever chain is printed. Even those are in use if the number can reach them,
+  or if an operation that splits a number, or fills one from bytes that aren't widened, carries them
+  or a byte that's joined to them. The blanks of a `clear` aren't padding.
+
+### New layouts
+- A field grows once for each whole copy that ends in it. The number grows into its padding, so a
+  field that's wide enough need not grow. It still may, if filler is given up instead.
 - A record takes the first spare bytes after the number, and then the nearest run before it. It
   takes what there is even if that isn't enough, and never gets shorter.
 - Spare bytes are cut from both sides of an operation or from neither, unless that operation is
   listed for attention. Short records choose first, and no choice is undone, so the result isn't
   always the shortest possible. The uses of one buffer choose in the order of their programs' names,
   and then by line, so renaming a program can change which filler is used.
-- A file has one record, and carries nothing between records. Give its other layouts as overlays.
+- A record can have up to 2^56 bytes, before and after the change. The new bytes count toward that,
+  even if filler would make up for them.
+
+### Files to check
 - An overlay lays a file's whole record even if it names a field, a group or a slice that's all of
   it. If several longer records qualify, `--program` goes by the one that the line names.
-- A record can have up to 2^56 bytes, before and after the change. The new bytes count toward that,
-  even if filler would make up for them. Overlapping copies are refused before any new length is
-  checked.
-- A `--to` that isn't above the field's width exits with 2, even if copies overlap.
-- A program's records are those that its own lines name, and the uses that it begins. A record that
-  it reaches only through someone else's overlay isn't one of them, so `--program` leaves out that
-  record's layout and files.
-- A name after `--program` that's no program's exits with 2. That's checked after the inventory, the
-  field and `--to`, and before overlapping copies and new lengths.

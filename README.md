@@ -11,7 +11,9 @@ attention. It changes no files.
 
 That prints [examples/bank.out](examples/bank.out). Give `-` to read standard input. The exit code
 is 0 for a report, 1 for a mistake in the inventory, 2 for a wrong argument or a file that can't be
-read, 3 if output was lost, and 4 if [copies of the number overlap](#overlapping-copies).
+read, 3 if output was lost, and 4 if [copies of the number overlap](#overlapping-copies). The
+inventory is checked first, then the field, a `--to` that isn't above its width, the name after
+`--program`, overlapping copies, and last a record that would be too long, which also exits with 2.
 
 ## The inventory
 
@@ -63,7 +65,7 @@ buffer, and each use of it is followed separately.
 
 A use lasts until the next one or the program's end, and is treated as a record of one filler field.
 The one that's begun at line 22 is called `W@22`. The order of the lines decides only which use is
-meant, and where a view lies: otherwise operations still run in any order.
+meant, and where a view lies: otherwise operations still run in any order, any number of times.
 
 **Branches and loops aren't followed.** Declare a record instead of a buffer if a line can see data
 that isn't from the last use begun above it. That happens if a branch can skip the move or the
@@ -73,7 +75,9 @@ those ways would be missed.
 
 **A view stays where it's put.** Each byte of it lies where the program's last overlay of that byte,
 above the line, put it. Once that use has ended, repeat the overlay before you move or slice the
-byte. The same goes for a view of that view, which follows it when it's laid again.
+byte. The same goes for a view of that view, which goes along when the first is laid again. If the
+inner view really stays behind in your program, lay it on the buffer itself, or the number can be
+missed.
 
 **Views have five limits.** Each of these is accepted, though the real view may see data that isn't
 followed. In each, declare a record in place of every buffer that the view is laid over.
@@ -124,7 +128,7 @@ These are mistakes:
 The last two are there only if the inventory has a buffer or a program, as in
 [examples/buffer-lengthened.out](examples/buffer-lengthened.out).
 
-[NOTES.md](NOTES.md) has the finer rules, and the questions that the spec leaves open.
+[NOTES.md](NOTES.md) has the finer rules.
 
 ## One program's part
 
@@ -145,9 +149,8 @@ that it begins. Every section is there, with `none` if it's empty:
 
 So a line outside every program, or a record that no program names, needs the full report.
 
-A name that's no program's exits with 2. A mistake in the inventory comes before that, and a refusal
-for overlapping copies after it. A refusal is printed whole, since no program can be changed until
-it's settled.
+A name that's no program's exits with 2. A refusal for overlapping copies is printed whole, since no
+program can be changed until it's settled.
 
 ## Overlapping copies
 
