@@ -91,6 +91,33 @@ test "bytes that have been laid again may be named" with scenarios {
   with_tool(() => expect_example("view-laid-again"))
 }
 
+test "a view of a view goes along when that view is laid again" with scenarios {
+  with_tool(() => expect_example("view-goes-along"))
+}
+
+test "a view can't be named before any use that it's laid over has begun" with scenarios {
+  with_tool(() => {
+    expect run_command("- A.N --to 10", input: example_file("view-named-early.txt"))
+      == failure(1, "line 9: V is laid over a buffer, but not over the use that's current here")
+  })
+}
+
+test "filler that has to stay is passed over for filler that can go" with scenarios {
+  with_tool(() => {
+    write_file("shop.txt", example_file("filler-that-stays.txt"))
+    expect run_command("shop.txt A.N --to 10")
+      == CommandResult { stdout: example_file("filler-that-stays.out") }
+  })
+}
+
+test "a group that vanishes is listed, and so is all that takes a part" with scenarios {
+  with_tool(() => expect_example("group-and-part"))
+}
+
+test "the use whose program's name comes first gets the filler" with scenarios {
+  with_tool(() => expect_example("uses-choose-by-name"))
+}
+
 // Like `expect_example`, but for one program's part, which is in examples/NAME.PROGRAM.out.
 fn expect_part(name: Str, program: Str) {
   expect run_command("- A.N --to 10 --program {program}", input: example_file("{name}.txt"))
@@ -108,6 +135,13 @@ test "a program sees a buffer that's lengthened for another's use" with scenario
 
 test "a program sees all of a record that it names a part of" with scenarios {
   with_tool(() => expect_part("only-named-in-part", "SEND"))
+}
+
+test "a long chain refers to the one before it, unless that's left out" with scenarios {
+  with_tool(() => {
+    expect_example("long-chain")
+    expect_part("long-chain", "LAST")
+  })
 }
 
 test "a file that's declared with its shorter layout is listed" with scenarios {
@@ -162,6 +196,14 @@ test "each failure has its message and exit code" with scenarios {
     expect run_command("bank CUSTOMER.NUMBER").exit_code == 2
     expect run_command("--help").stdout.contains("usage")
     expect run_command("--help").stdout.contains("--program NAME")
+  })
+}
+
+test "a width that's too small comes before a refusal" with scenarios {
+  input = samples.expand("A N:8; B X:9; move A to B; move A to B(2:8)")
+  with_tool(() => {
+    expect run_command("- A.N --to 8", input: input)
+      == failure(2, "--to must be above 8, the width of A.N")
   })
 }
 
