@@ -1,8 +1,6 @@
 import ./model
-import ./parse { parse }
-import ./plan { plan }
-import ./samples { Place, Sample, SampleOperation, for_samples, number_name }
-import ./trace { trace }
+import ./samples { Place, Sample, SampleOperation, for_samples }
+import ./stages { Traced, trace_sample, trace_text }
 
 // Does the place have some of a whole number's bytes, but not all of them?
 fn cuts_a_number(sample: Sample, facts: Set<(Int, Int, Int)>, place: Place, size: Int) -> Bool {
@@ -24,9 +22,9 @@ fn still_lines_up(operation: SampleOperation, resizes: [Resize]) -> Bool {
 
 test "just what the change would break is listed" (seed: u32) {
   model.for_accepted_samples(seed, sample => {
-    inventory = parse(sample.text)
-    reach = trace(inventory, inventory.find(number_name) else panic("each sample has it"))
-    resizes = plan(inventory, reach, sample.extra)
+    traced = trace_sample(sample)
+    Traced { inventory, reach } = traced
+    resizes = traced.resizes(sample.extra)
     facts = model.reachable(sample)
 
     for id, operation in sample.operations {
@@ -76,9 +74,7 @@ test "just what the change would break is listed" (seed: u32) {
 
 // Widens A.N, and returns the lines of the operations that are listed.
 fn listed_lines(short: Str) -> List<Int> {
-  text = samples.expand(short)
-  inventory = parse(text)
-  reach = trace(inventory, inventory.find("A.N") else panic("the test declares it"))
+  Traced { inventory, reach } = trace_text(samples.expand(short), "A.N")
   inventory.operations
     .filter(operation => number_concern(operation, reach) is not none)
     .map(operation => operation.line)
@@ -105,8 +101,7 @@ fn fate(operation: SampleOperation, offset: Int) -> Fate {
 
 test "an operation that isn't listed does the same to every byte of a number" (seed: u32) {
   for_samples(seed, sample => {
-    inventory = parse(sample.text)
-    reach = trace(inventory, inventory.find(number_name) else panic("each sample has it"))
+    Traced { inventory, reach } = trace_sample(sample)
     facts = model.reachable(sample)
     for id, operation in sample.operations {
       if number_concern(inventory.operations[id], reach) is not none { continue }

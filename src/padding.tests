@@ -1,11 +1,10 @@
 import ./model
-import ./parse { parse }
-import ./samples { for_samples, number_name }
+import ./samples { for_samples }
+import ./stages { Traced, trace_sample }
 
 test "the padding is just the blanks that some chain leaves after a whole number" (seed: u32) {
   for_samples(seed, sample => {
-    inventory = parse(sample.text)
-    reach = trace.trace(inventory, inventory.find(number_name) else panic("each sample has it"))
+    Traced { inventory, reach } = trace_sample(sample)
     var found = Set<(Int, Int)>()
     for record, padding in find_padding(inventory, reach, sample.extra) {
       for run in padding.runs {

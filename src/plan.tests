@@ -1,16 +1,14 @@
 import ./model
-import ./parse { parse }
 import ./samples { for_samples, number_name }
-import ./trace { trace }
+import ./stages { plan_sample, trace_text }
 
 // Returns the new widths of each record's fields.
 fn new_widths(text: Str, name: Str, extra: Size) -> List<List<Int>> {
-  inventory = parse(text)
-  original = inventory.find_field(name) else panic("the test declares it")
-  resizes = plan(inventory, trace(inventory, original), extra)
+  traced = trace_text(text, name)
+  resizes = traced.resizes(extra)
   List.filled_by(
     resizes.size,
-    id => inventory.records[id].fields.map(field => Int(resizes[id].new_size(field.span))),
+    id => traced.inventory.records[id].fields.map(field => Int(resizes[id].new_size(field.span))),
   )
 }
 
@@ -123,10 +121,8 @@ test "filler is still used if the move has to be rewritten anyway" {
 
 test "no byte in use is cut, and no record gets shorter" (seed: u32) {
   model.for_accepted_samples(seed, sample => {
-    inventory = parse(sample.text)
-    original = inventory.find_field(number_name) else panic("each sample has it")
     used = model.in_use(sample, model.padding(sample))
-    for record, resize in plan(inventory, trace(inventory, original), sample.extra) {
+    for record, resize in plan_sample(sample) {
       size = sample.record_size(record)
       expect resize.moved(size) >= size
       for offset in 0..size {
@@ -207,9 +203,7 @@ test "blanks that land on the number's own bytes aren't spare" {
 // This has no exception for blanks, so it can't share a mistake in the program's.
 test "no byte that the number can reach is cut" (seed: u32) {
   model.for_accepted_samples(seed, sample => {
-    inventory = parse(sample.text)
-    original = inventory.find_field(number_name) else panic("each sample has it")
-    resizes = plan(inventory, trace(inventory, original), sample.extra)
+    resizes = plan_sample(sample)
     for (record, offset, _) in model.reachable(sample) {
       expect not resizes[record].cuts.runs.any(cut => cut.has(offset))
     }
@@ -231,10 +225,8 @@ test "blanks aren't spare if a listed operation carries them, or a copy of them"
 // This has no exception for blanks either: it looks at what the named fields have left.
 test "no byte that a named field keeps, or that a slice has, is joined to a cut one" (seed: u32) {
   model.for_accepted_samples(seed, sample => {
-    inventory = parse(sample.text)
-    original = inventory.find_field(number_name) else panic("each sample has it")
     var cut = Set<(Int, Int)>()
-    for record, resize in plan(inventory, trace(inventory, original), sample.extra) {
+    for record, resize in plan_sample(sample) {
       for span in resize.cuts.runs {
         for offset in span.start..span.end { cut.add((record, offset)) }
       }

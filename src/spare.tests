@@ -1,14 +1,14 @@
 import ./model
-import ./parse { parse }
 import ./samples { expand, for_samples, number_name }
+import ./stages { Traced, trace_text }
 
 // Finds the spare bytes as if no number had blanks after it.
 fn spare_in(text: Str, name: Str) -> List<List<Span>> {
-  inventory = parse(text)
+  Traced { inventory, reach } = trace_text(text, name)
   spare = find_spare(
     inventory,
     OperationIndex(inventory.operations, inventory.records.size, :both),
-    trace.trace(inventory, inventory.find(name) else panic("the test declares it")),
+    reach,
     padding: inventory.records.map(_ => SpanSet()),
     lines_up: inventory.operations.map(_ => true),
   )

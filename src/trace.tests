@@ -1,11 +1,6 @@
 import ./model
-import ./parse { parse }
-import ./samples { for_samples, number_name }
-
-fn trace_text(text: Str, name: Str) -> Trace {
-  inventory = parse(text)
-  trace(inventory, inventory.find(name) else panic("the test declares it"))
-}
+import ./samples { for_samples }
+import ./stages { trace_sample, trace_text }
 
 fn Trace.starts(self) -> List<List<Int>> {
   @copies.map(list => list.map(whole => Int(whole.span.start)))
@@ -27,32 +22,33 @@ const layouts = """
 
   """
 
+fn trace_with(statements: Str) -> Trace { trace_text(layouts + statements, "A.NUMBER").reach }
+
 test "the number travels inside a record, and through filler" {
-  expect trace_text(layouts + "move B(3:8) to C\nmove A to B", "A.NUMBER").starts()
-    == [[2], [2], [0]]
+  expect trace_with("move B(3:8) to C\nmove A to B").starts() == [[2], [2], [0]]
 }
 
 test "a neighbor doesn't carry the number, and a move doesn't carry it backward" {
-  result = trace_text(layouts + "move A.NAME to B\nmove C to A.NUMBER", "A.NUMBER")
+  result = trace_with("move A.NAME to B\nmove C to A.NUMBER")
   expect result.steps.size == 1
 }
 
 test "an overlay carries it both ways" {
   overlay = each("overlay C on A.NUMBER", "overlay A.NUMBER on C")
-  expect trace_text(layouts + overlay, "A.NUMBER").starts() == [[2], [], [0]]
+  expect trace_with(overlay).starts() == [[2], [], [0]]
 }
 
 test "halves that are put back in order make a whole number, and swapped ones don't" {
-  split = layouts + "move A.NUMBER to C\n"
-  in_order = trace_text(split + "move C.FIRST to B(1:4)\nmove C.SECOND to B(5:4)", "A.NUMBER")
+  split = "move A.NUMBER to C\n"
+  in_order = trace_with(split + "move C.FIRST to B(1:4)\nmove C.SECOND to B(5:4)")
   expect in_order.starts() == [[2], [0], [0]] and in_order.parts[1].runs == []
 
-  swapped = trace_text(split + "move C.FIRST to B(5:4)\nmove C.SECOND to B(1:4)", "A.NUMBER")
+  swapped = trace_with(split + "move C.FIRST to B(5:4)\nmove C.SECOND to B(1:4)")
   expect swapped.starts() == [[2], [], [0]] and swapped.parts[1].runs == [Span { start: 0, end: 8 }]
 }
 
 test "a move that shifts a record onto itself comes to an end" {
-  result = trace_text(layouts + "move A.NUMBER to B\nmove B(1:16) to B(5:16)", "A.NUMBER")
+  result = trace_with("move A.NUMBER to B\nmove B(1:16) to B(5:16)")
   expect result.starts() == [[2], [0, 4, 8, 12], []]
   expect result.parts[1].runs == [Span { start: 16, end: 20 }]
 }
@@ -60,7 +56,7 @@ test "a move that shifts a record onto itself comes to an end" {
 test "the trace finds just what following single bytes finds" (seed: u32) {
   set_time_limit(120s)  // With --coverage, it also tries the trace's claims on each call.
   for_samples(seed, sample => {
-    result = trace_text(sample.text, number_name)
+    result = trace_sample(sample).reach
     var facts = Set<(Int, Int, Int)>()
     for step in result.steps {
       for offset in step.area.span.start..step.area.span.end {
