@@ -4,7 +4,7 @@ import ./main { Failure, analyze }
 import ./printed { bare_layouts, facts_of, numbers, read_cuts, read_layouts, read_places, section }
 import ./program_model { for_valid_samples }
 import ./program_samples { DrawnUse, ProgramSample, first_use, for_program_samples }
-import ./samples { Place }
+import ./samples { Place, expand }
 
 // Quoted statements and slices keep a buffer's name as it's written, so lines that quote one are
 // compared by that name.
@@ -29,7 +29,7 @@ fn without_buffer_findings(report: Str) -> Text {
 test "each use gets the answer that a record declared by hand would" (seed: u32) {
   for_valid_samples(seed, sample => {
     found = with_buffer_names(without_buffer_findings(sample.report()), sample)
-    by_hand = with_buffer_names(sample.output_of(sample.text_by_hand()), sample)
+    by_hand = with_buffer_names(sample.report_by_hand(), sample)
 
     // Only a record can be one of a file's layouts, so we leave out the files where that differs.
     files = by_hand
@@ -116,7 +116,7 @@ test "a buffer is lengthened to its longest use, and the first such use is named
 test "just the moves that a longer buffer would no longer cut are listed for it" (seed: u32) {
   for_reports(seed, (sample, report) => {
     title = "Moves and overlays that need attention"
-    by_hand = sample.output_of(sample.text_by_hand())
+    by_hand = sample.report_by_hand()
     has_other_reason = Set.of(section(by_hand, title).map(line => numbers(line)[0]))
     layouts = read_layouts(report)
     var lines = section(report, title).filter(line => line.contains("would no longer"))
@@ -136,11 +136,10 @@ test "just the moves that a longer buffer would no longer cut are listed for it"
   })
 }
 
-// Widens A.N to 10 bytes. The program's lines are separated by semicolons, and begin on line 2.
+// Widens A.N to 10 bytes. The program's lines begin on line 2.
 fn listed_moves(program: Str) -> List<Text> {
-  text = "program P\n{program.replace(";", "\n")}\nend\nbuffer W 12\nbuffer X 12\n"
-  records = samples.expand("A N:8 K:4; TWO N:8 M:8; NOTE T:20; SHORT T:12")
-  report = analyze(text + records, "A.N", 10)
+  declarations = "buffer W 12; buffer X 12; A N:8 K:4; TWO N:8 M:8; NOTE T:20; SHORT T:12"
+  report = analyze(expand("program P; {program}; end; {declarations}"), "A.N", 10)
   section(report, "Moves and overlays that need attention").map(line => copy line)
 }
 
@@ -150,8 +149,9 @@ test "a use that needs all of the new length still cuts a longer source" {
 
 test "a use that grows less than its buffer is cut at its own new length" {
   // The first use gets the one-byte number twice, and the second gets it once.
-  text = "buffer W 3\nprogram P\nmove A.N to W\nmove A to W(2:2)\nmove A to W\nend\n"
-  expect analyze(text + samples.expand("A N:1 K:5"), "A.N", 3)
+  text =
+    expand("buffer W 3; program P; move A.N to W; move A to W(2:2); move A to W; end; A N:1 K:5")
+  expect analyze(text, "A.N", 3)
     .contains("line 5: move A to W: would no longer be cut at 5 bytes\n")
 }
 
@@ -192,8 +192,8 @@ test "a program is edited at its listed lines, or else rebuilt if it names a cha
 }
 
 test "a use of a buffer isn't one of a file's layouts" {
-  text = "buffer W 9\nprogram P\nmove A to W\noverlay H on W\nend\n"
-    + samples.expand("A K:1 N:8; H K:1; file F of H")
+  text =
+    expand("buffer W 9; program P; move A to W; overlay H on W; end; A K:1 N:8; H K:1; file F of H")
   expect section(analyze(text, "A.N", 10), "Files that need attention") == []
   expect section(analyze("overlay H on A\n{text}", "A.N", 10), "Files that need attention")
     == ["F: check whether A is one of its layouts"]
@@ -206,7 +206,7 @@ test "a buffer or a program is enough to bring both sections" {
 }
 
 test "a program that only clears a lengthened buffer is rebuilt" {
-  text = "program P\nmove A to W\nend\nprogram Q\nclear W\nend\nbuffer W 8\nrecord A\nN 8\nend"
+  text = expand("program P; move A to W; end; program Q; clear W; end; buffer W 8; A N:8")
   expect section(analyze(text, "A.N", 10), "Programs that need attention")
     == ["P: rebuild", "Q: rebuild"]
 }
@@ -227,10 +227,10 @@ test "reordering programs and the moves outside them changes no layout or refusa
 
 test "two uses that want one record's filler choose by their programs' names" {
   // A can give up either filler but not both, so one of the uses has to grow.
-  declarations = "buffer W 10\n" + samples.expand("A filler:2 G[ N:8 filler:2 ]")
-  first = "program FIRST\nmove A to W\nend\n"
-  second = "program SECOND\nmove A.G to W\nend\n"
-  report = analyze(each(first + second, second + first) + declarations, "A.N", 10)
+  first = "program FIRST; move A to W; end"
+  second = "program SECOND; move A.G to W; end"
+  programs = each("{first}; {second}", "{second}; {first}")
+  report = analyze(expand("{programs}; buffer W 10; A filler:2 G[ N:8 filler:2 ]"), "A.N", 10)
   expect report.contains("gives up spare A(1:2)") and not report.contains("A(11:2)")
 }
 
@@ -244,7 +244,7 @@ test "past each limit on views, declaring a record finds the place that a buffer
     "{laid}; move A to W; move R to OUT; end; program Q; overlay R on V; end",
   )
 
-  text = "{programs.replace(";", "\n")}\n" + samples.expand("A N:8; B N:8; V N:8; R N:8; OUT N:8")
-  expect not analyze(text + "buffer W 8\nbuffer X 8", "A.N", 10).contains("OUT(1:8)")
-  expect analyze(text + samples.expand("W filler:8; X filler:8"), "A.N", 10).contains("OUT(1:8)")
+  text = expand("{programs}; A N:8; B N:8; V N:8; R N:8; OUT N:8")
+  expect not analyze(text + expand("buffer W 8; buffer X 8"), "A.N", 10).contains("OUT(1:8)")
+  expect analyze(text + expand("W filler:8; X filler:8"), "A.N", 10).contains("OUT(1:8)")
 }

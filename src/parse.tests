@@ -1,11 +1,12 @@
 import random
-import ./samples { for_samples }
+import ./samples { expand, for_samples }
+import ./stages { find_mistake }
 
 fn area(record: Size, start: Size, end: Size) -> Area { Area { record, span: Span { start, end } } }
 
 fn mistake_in(text: Str) -> Text {
-  _ = parse(text) catch e { return "{e.line}: {e.message}" }
-  "no mistake"
+  mistake = find_mistake(text) else return "no mistake"
+  "{mistake.line}: {mistake.message}"
 }
 
 const layouts = """
@@ -206,10 +207,7 @@ test "each use is a record of filler, at its buffer's place" {
     == [("W", 1), ("W", 2), ("W", 3)]
 }
 
-// The lines are separated by semicolons.
-fn mistake_with_buffers(lines: Str) -> Text {
-  mistake_in("{lines.replace(";", "\n")}\n{with_buffers}")
-}
+fn mistake_with_buffers(short: Str) -> Text { mistake_in(expand(short) + with_buffers) }
 
 test "a mistake in a buffer's declaration is reported with its line" {
   expect mistake_in("buffer W 1\nbuffer W 1") == "2: W is declared twice"

@@ -1,8 +1,8 @@
 // Makes small random inventories with buffers and programs. As in samples.tests, each comes both as
 // text and as plain numbers.
 import random
-import ./main { Refusal, analyze }
-import ./samples { Place, Sample, number_name }
+import ./samples { Place, Sample }
+import ./stages { output_of }
 
 pub type Verb = move | overlay | slice | clear
 
@@ -76,15 +76,14 @@ pub fn ProgramSample.text_by_hand(self) -> Text {
   text
 }
 
-pub fn ProgramSample.output_of(self, text: Str) -> Text {
-  width = @layouts.number().size() + @layouts.extra
-  analyze(text, number_name, width) catch Refusal(refusal) { refusal.report }
+pub fn ProgramSample.report_by_hand(self) -> Text {
+  output_of(@text_by_hand(), @layouts.new_width())
 }
 
 // The report, with each use called as it is in `text_by_hand`, so that printed.tests can read it.
 // The last lines go first, since W0@2 is also how W0@25 begins.
 pub fn ProgramSample.report(self) -> Text {
-  var report = @output_of(@text()), line = @next_line - 1
+  var report = output_of(@text(), @layouts.new_width()), line = @next_line - 1
   for block in reverse @blocks {
     if block.name is not none { line -= 1 }
     for statement in reverse block.statements {

@@ -1,20 +1,14 @@
 // These tests judge the printed report by the sample and the models, and see nothing else that the
 // program worked out.
 import random
-import ./main { Refusal, analyze }
 import ./model
 import ./printed {
   bare_layouts, facts_of, numbers, read_bytes, read_cuts, read_layouts, read_places, section,
 }
 import ./samples { Place, Sample, for_samples, number_name }
+import ./stages { output_of }
 
-fn output_of(text: Str, width: Size) -> Text {
-  analyze(text, number_name, width) catch Refusal(refusal) { refusal.report }
-}
-
-fn report_on(sample: Sample) -> Text {
-  output_of(sample.text, sample.number().size() + sample.extra)
-}
+fn report_on(sample: Sample) -> Text { output_of(sample.text, sample.new_width()) }
 
 test "the places that are printed are just those that the number reaches" (seed: u32) {
   for_samples(seed, sample => {
@@ -329,7 +323,7 @@ test "reordering the moves and overlays changes no layout and no refusal" (seed:
   var rng = random.new(Int(seed))
   for_samples(seed, sample => {
     output = report_on(sample)
-    shuffled = output_of(sample.shuffled_text(edit rng), sample.number().size() + sample.extra)
+    shuffled = output_of(sample.shuffled_text(edit rng), sample.new_width())
     expect shuffled.lines()[0] == output.lines()[0]
     if output.contains("can't be widened") {
       expect section(shuffled, "Copies that overlap") == section(output, "Copies that overlap")

@@ -27,6 +27,8 @@ pub fn Sample.number(self) -> Place {
   @named_places.first_where(place => place.text == number_name) else panic("R0 has an F0")
 }
 
+pub fn Sample.new_width(self) -> Size { @number().size() + @extra }
+
 pub fn Sample.record_size(self, record: Int) -> Int {
   (@records[record].last() else panic("a record has fields")).end
 }
@@ -258,12 +260,13 @@ fn stretch(word: Str, factor: Int) -> Text {
 }
 
 // Expands a short form, in which "A N:8 filler:2; move A to B" is a record and a statement. In a
-// record, "G[" opens a group and "]" ends it. Statements come first, so the first is on line 1.
+// record, "G[" opens a group and "]" ends it. Buffers and programs are written as usual, as in
+// "buffer W 8; program P; clear W; end". Records come last, so the first of the rest is on line 1.
 pub fn expand(short: Str) -> Text {
   var statements = "", records = ""
   for item in short.split(';') {
     words = item.words().list()
-    if words[0] is "move" | "overlay" | "slice" | "file" {
+    if words[0] is "move" | "overlay" | "slice" | "file" | "buffer" | "program" | "clear" | "end" {
       statements.add("{item}\n")
       continue
     }

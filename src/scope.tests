@@ -4,7 +4,8 @@ import ./main { Refusal, analyze }
 import ./printed { numbers, section }
 import ./program_model { for_valid_samples }
 import ./program_samples { Block, first_use }
-import ./samples { number_name }
+import ./samples { expand, number_name }
+import ./stages { output_of }
 
 // Returns a section's entries, each with the lines that are indented under it.
 fn entries(lines: [Str]) -> List<List<Text>> {
@@ -21,7 +22,7 @@ const name_ends = ascii_set("(.,: ")
 
 fn first_name(text: Str) -> Str { text[..text.find_in(name_ends) else text.size] }
 
-// Judges an entry by its first line, in the ticket's words.
+// Does the entry that begins with this line, under this title, concern the program?
 fn concerns(program: Block, title: Str, line: Str) -> Bool {
   places = program.statements.flat_map(statement => statement.places)
   records = Set.of(places.map(place => {
@@ -43,7 +44,7 @@ fn concerns(program: Block, title: Str, line: Str) -> Bool {
   }
 }
 
-// Picks a program's part out of the full report, as the analysts did.
+// Picks a program's part out of the full report, going by its text alone.
 fn picked_by_hand(report: Str, program: Block, name: Str) -> Text {
   parts = report.split_text("\n\n").list()
   var picked = "{parts[0]}\nOnly what concerns {name} is shown.\n"
@@ -73,8 +74,8 @@ test "each program's part is what you'd pick out of the full report, or the whol
 ) {
   for_valid_samples(seed, sample => {
     text = sample.text() + "file A of R0\nfile B of R1\nfile C of R2\nslice R1(1:1)\n"
-    width = sample.layouts.number().size() + sample.layouts.extra
-    full = sample.output_of(text)
+    width = sample.layouts.new_width()
+    full = output_of(text, width)
     for program in sample.blocks {
       name = program.name else continue
       if full.contains("can't be widened") {
@@ -88,8 +89,7 @@ test "each program's part is what you'd pick out of the full report, or the whol
 }
 
 test "naming a view doesn't name the record that it's laid over elsewhere" {
-  text = "program P\nslice V(9:1)\nend\n"
-    + samples.expand("A N:8 K:1; V N:8 K:1; overlay V on A; file F of A")
+  text = expand("program P; slice V(9:1); end; A N:8 K:1; V N:8 K:1; overlay V on A; file F of A")
   report = analyze(text, "A.N", 10, "P")
   expect report.contains("V, length 9 -> 11") and not report.contains("A, length")
   expect section(report, "Files that need attention") == []
@@ -97,9 +97,9 @@ test "naming a view doesn't name the record that it's laid over elsewhere" {
 
 test "a file that may have a longer layout is shown for either record that its line is about" {
   (named, is_shown) = each(("H", true), ("FIRST", true), ("SECOND", false), ("A", false))
-  text = "program P\nslice {named}(1:1)\nend\n" + samples.expand(
-    "A N:8; H K:1; FIRST K:1 N:4; SECOND K:1 N:8; file F of H; overlay H on SECOND; "
-      + "overlay H on FIRST.K; move A to FIRST.N; move A to SECOND.N"
+  text = expand(
+    "program P; slice {named}(1:1); end; A N:8; H K:1; FIRST K:1 N:4; SECOND K:1 N:8; file F of H; "
+      + "overlay H on SECOND; overlay H on FIRST.K; move A to FIRST.N; move A to SECOND.N"
   )
 
   expect section(analyze(text, "A.N", 10, "P"), "Files that need attention").join("\n")
@@ -107,8 +107,9 @@ test "a file that may have a longer layout is shown for either record that its l
 }
 
 test "a program that only clears a buffer sees its new length, and an empty one sees none" {
-  text = "program P\nmove A to W\nend\nprogram Q\nclear W\nend\nprogram A\nend\nbuffer W 8\n"
-    + samples.expand("A N:8")
+  text = expand(
+    "program P; move A to W; end; program Q; clear W; end; program A; end; buffer W 8; A N:8"
+  )
   expect analyze(text, "A.N", 10, "Q").ends_with(
     "  W: lengthen from 8 to 10 bytes, for W@2\n\nPrograms that need attention\n  Q: rebuild\n"
   )
@@ -121,7 +122,7 @@ test "a long chain is written out through the places that are left out, but only
   for i in 0..7 { text.add("move R{i} to R{i + 1}\n") }
   text.add("move R6 to R8\nmove R7 to R9\n")
   text.add("program P\nslice R7(1:1)\nslice R8(1:1)\nslice R9(1:1)\nend\n")
-  for i in 0..10 { text.add(samples.expand("R{i} X:1")) }
+  for i in 0..10 { text.add(expand("R{i} X:1")) }
 
   expect section(analyze(text, "R0.X", 2, "P"), "Where the number goes").join("\n") == """
     [1] R0(1:1) in X: the original
@@ -150,7 +151,7 @@ test "every place that's shown has a real chain from the original, in what's sho
   var text = ""
   for i, source in sources { text.add("move R{source} to R{i + 1}\n") }
   text.add("program P\n{named.map(i => "slice R{i}(1:1)\n").join("")}end\n")
-  for i in 0..=40 { text.add(samples.expand("R{i} X:1")) }
+  for i in 0..=40 { text.add(expand("R{i} X:1")) }
 
   // The record of each place that the report has led to so far.
   var reached = Map.of_pairs([(1, 0)]), shown = List<Int>()
