@@ -1,5 +1,7 @@
+import ./main { analyze }
 import ./model
-import ./samples { Place, Sample, SampleOperation, for_samples }
+import ./printed { section }
+import ./samples { Place, Sample, SampleOperation, expand, for_samples }
 import ./stages { Traced, trace_sample, trace_text }
 
 // Does the place have some of a whole number's bytes, but not all of them?
@@ -74,7 +76,7 @@ test "just what the change would break is listed" (seed: u32) {
 
 // Widens A.N, and returns the lines of the operations that are listed.
 fn listed_lines(short: Str) -> List<Int> {
-  Traced { inventory, reach } = trace_text(samples.expand(short), "A.N")
+  Traced { inventory, reach } = trace_text(expand(short), "A.N")
   inventory.operations
     .filter(operation => number_concern(operation, reach) is not none)
     .map(operation => operation.line)
@@ -113,4 +115,12 @@ test "an operation that isn't listed does the same to every byte of a number" (s
       }
     }
   })
+}
+
+test "a use of a buffer isn't one of a file's layouts" {
+  text =
+    expand("buffer W 9; program P; move A to W; overlay H on W; end; A K:1 N:8; H K:1; file F of H")
+  expect section(analyze(text, "A.N", 10), "Files that need attention") == []
+  expect section(analyze("overlay H on A\n{text}", "A.N", 10), "Files that need attention")
+    == ["F: check whether A is one of its layouts"]
 }

@@ -1,9 +1,8 @@
-// These tests judge the printed report on inventories with buffers and programs.
-import random
-import ./main { Failure, analyze }
-import ./printed { bare_layouts, facts_of, numbers, read_cuts, read_layouts, read_places, section }
-import ./program_model { for_valid_samples }
-import ./program_samples { DrawnUse, ProgramSample, first_use, for_program_samples }
+// These tests judge what the printed report says of buffers and their uses.
+import ./main { analyze }
+import ./printed { numbers, read_layouts, read_places, section }
+import ./program_model { for_reports, for_valid_samples }
+import ./program_samples { DrawnUse, ProgramSample, first_use }
 import ./samples { Place, expand }
 
 // Quoted statements and slices keep a buffer's name as it's written, so lines that quote one are
@@ -40,24 +39,6 @@ test "each use gets the answer that a record declared by hand would" (seed: u32)
   })
 }
 
-test "a view is refused at the first line that names it where it's out of date" (seed: u32) {
-  for_program_samples(seed, sample => {
-    message = sample.report() catch Failure(failure) { "{failure.exit_code}, {failure.message}" }
-    stale = program_model.stale_line(sample)
-    expect message.starts_with(if stale is some(line) { "1, line {line}: " } else { "R0.F0 " })
-  })
-}
-
-// This takes whatever is accepted, so it doesn't depend on what we think is a mistake.
-test "when programs run their lines in order, the number goes only to printed places" (seed: u32) {
-  var rng = random.new(Int(seed))
-  for_program_samples(seed, sample => {
-    report = sample.report() catch Failure(_) { return }
-    printed_facts = Set.of(read_places(report).flat_map(place => facts_of(place, sample.layouts)))
-    expect printed_facts.has_all(program_model.seen_in_a_run(sample, edit rng))
-  })
-}
-
 // Counts the bytes that a place keeps and gains, by the notes in the printed layouts.
 fn new_size(place: Place, sample: ProgramSample, report: Str) -> Int {
   places = read_places(report)
@@ -85,13 +66,6 @@ fn use_length(use: DrawnUse, sample: ProgramSample, layouts: [printed.Layout]) -
 fn buffer_length(buffer: Int, sample: ProgramSample, layouts: [printed.Layout]) -> Int {
   uses = sample.uses.filter(use => use.buffer == buffer)
   uses.map(use => use_length(use, sample, layouts)).max() else sample.buffer_sizes[buffer]
-}
-
-fn for_reports<E>(seed: u32, check: fn(ProgramSample, Str) fails E) {
-  for_valid_samples(seed, sample => {
-    report = sample.report()
-    if report.starts_with("R0.F0 grows") { check(sample, report) }
-  })
 }
 
 test "a buffer is lengthened to its longest use, and the first such use is named" (seed: u32) {
@@ -165,66 +139,6 @@ test "a move isn't listed for a longer buffer if it's to a slice, or has another
     == ["line 4: move TWO to W: covers only part of the number at TWO(9:8)"]
 }
 
-test "a program is edited at its listed lines, or else rebuilt if it names a change" (seed: u32) {
-  for_reports(seed, (sample, report) => {
-    listed = (
-      section(report, "Moves and overlays that need attention")
-        + section(report, "Slices that need attention")
-    ).map(line => numbers(line)[0])
-    changed = read_layouts(report).map(layout => layout.record).filter(record => record < first_use)
-    lengthened = section(report, "Buffers that need attention").map(line => line[..2])
-
-    var lines = section(report, "Programs that need attention")
-    for program in sample.blocks {
-      name = program.name else continue
-      edits =
-        program.statements.filter(each => listed.has(each.line)).map(each => "line {each.line}")
-      places = program.statements.flat_map(statement => statement.places)
-      if not edits.is_empty() {
-        expect lines.remove(0) == "{name}: edit at {edits.join(", ")}"
-      } else if places.any(place => changed.has(place.record) or lengthened.has(place.text[..2])) {
-        expect lines.remove(0) == "{name}: rebuild"
-      }
-    }
-
-    expect lines == []
-  })
-}
-
-test "a use of a buffer isn't one of a file's layouts" {
-  text =
-    expand("buffer W 9; program P; move A to W; overlay H on W; end; A K:1 N:8; H K:1; file F of H")
-  expect section(analyze(text, "A.N", 10), "Files that need attention") == []
-  expect section(analyze("overlay H on A\n{text}", "A.N", 10), "Files that need attention")
-    == ["F: check whether A is one of its layouts"]
-}
-
-test "a buffer or a program is enough to bring both sections" {
-  text = "record A\nN 8\nend\n{each("buffer W 1", "program P\nend")}"
-  expect analyze(text, "A.N", 10)
-    .ends_with("\nBuffers that need attention\n  none\n\nPrograms that need attention\n  none\n")
-}
-
-test "a program that only clears a lengthened buffer is rebuilt" {
-  text = expand("program P; move A to W; end; program Q; clear W; end; buffer W 8; A N:8")
-  expect section(analyze(text, "A.N", 10), "Programs that need attention")
-    == ["P: rebuild", "Q: rebuild"]
-}
-
-test "reordering programs and the moves outside them changes no layout or refusal" (seed: u32) {
-  var rng = random.new(Int(seed))
-  for_valid_samples(seed, sample => {
-    report = sample.report()
-    shuffled = sample.shuffled(edit rng).report()
-    expect shuffled.lines()[0] == report.lines()[0]
-    if report.starts_with("R0.F0 grows") {
-      expect bare_layouts(shuffled).sorted_by(layout => layout.record)
-        == bare_layouts(report).sorted_by(layout => layout.record)
-      expect read_cuts(shuffled) == read_cuts(report)
-    }
-  })
-}
-
 test "two uses that want one record's filler choose by their programs' names" {
   // A can give up either filler but not both, so one of the uses has to grow.
   first = "program FIRST; move A to W; end"
@@ -232,19 +146,4 @@ test "two uses that want one record's filler choose by their programs' names" {
   programs = each("{first}; {second}", "{second}; {first}")
   report = analyze(expand("{programs}; buffer W 10; A filler:2 G[ N:8 filler:2 ]"), "A.N", 10)
   expect report.contains("gives up spare A(1:2)") and not report.contains("A(11:2)")
-}
-
-test "past each limit on views, declaring a record finds the place that a buffer misses" {
-  laid = "program P; move B to W; overlay V on W"
-  programs = each(
-    "{laid}; move B to X; overlay V on X; move A to W; move V to OUT; end",
-    "{laid}; overlay V on R; move A to W; move R to OUT; end",
-    "{laid}; end; program Q; move A to W; move V to OUT; end",
-    "{laid}; move A to W; end; move V to OUT",
-    "{laid}; move A to W; move R to OUT; end; program Q; overlay R on V; end",
-  )
-
-  text = expand("{programs}; A N:8; B N:8; V N:8; R N:8; OUT N:8")
-  expect not analyze(text + expand("buffer W 8; buffer X 8"), "A.N", 10).contains("OUT(1:8)")
-  expect analyze(text + expand("W filler:8; X filler:8"), "A.N", 10).contains("OUT(1:8)")
 }

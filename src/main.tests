@@ -1,7 +1,6 @@
 // These tests run the real main on a simulated machine.
 import tasks
 import server/scenarios { CommandResult, run_command, start_command, write_file }
-import ./printed
 import ./samples
 
 const bank: [u8] = embed "../examples/bank.txt"
@@ -215,60 +214,6 @@ test "an overlap is refused before any new length is checked" {
 
   expect analyze(text, "A.N", each(10, Size.largest())) fails Refusal { .. }
   expect analyze(text, "A.N", 8) fails Failure { exit_code: 2, .. }
-}
-
-test "a long chain refers to the chain before it" {
-  var text = ""
-  for i in 0..=7 { text.add("record R{i}\nX 1\nend\n") }
-  for i in 0..7 { text.add("move R{i} to R{i + 1}\n") }
-
-  output = analyze(text, "R0.X", 2)
-  expect output.contains("[7] R6(1:1) in X: the whole number\n      [1] -> [2] by line 25")
-  expect output.contains(
-    "[8] R7(1:1) in X: the whole number\n      the chain of [7], and then\n"
-      + "      [7] -> [8] by line 31: move R6 to R7\n"
-  )
-}
-
-test "a layout shows its groups, and a number that lies across fields" {
-  text = samples.expand("A N:8; B K:1 G[ H[ X:3 ] Y:5 ] T[ Z:1 ]; move A to B.G")
-  expect analyze(text, "A.N", 10).contains("""
-      B, length 10 -> 12
-        field    position  width
-        K        1         1
-        group G  2         8 -> 10
-        group H  2         3
-        X        2         3
-        Y        5         5 -> 7   holds the end of [2]
-        group T  10 -> 12  1
-        Z        10 -> 12  1
-    """)
-}
-
-test "a move that feeds the number, and a slice of a part of it, are listed" {
-  text = samples.expand("A N:8; IN X:8; B X:4; move IN to A; move A to B; slice B.X(4:1)")
-  expect analyze(text, "A.N", 10).ends_with("""
-    Moves and overlays that need attention
-      line 1: move IN to A: fills the number at A(1:8) from bytes that aren't widened
-      line 2: move A to B: covers only part of the number at A(1:8)
-
-    Slices that need attention
-      line 3: B.X(4:1) stays where it is, but holds part of the number
-
-    Files that need attention
-      none
-
-    """)
-}
-
-test "an operation is listed if a group that it names shrinks to nothing" {
-  // The move on line 2 is there to blank X.
-  text =
-    samples.expand("A N:8 G[ filler:2 ]; B M:8 H[ filler:2 X:5 ]; move A.N to B.M; move A.G to B.H")
-
-  expect printed.section(analyze(text, "A.N", 10), "Moves and overlays that need attention")
-    == ["line 2: move A.G to B.H: names a group that shrinks to nothing, at A(9:2)"]
-  expect printed.section(analyze(text, "A.N", 9), "Moves and overlays that need attention") == []
 }
 
 test "damaged input doesn't hang or crash the program" (position: u16, new_byte: u8?) {

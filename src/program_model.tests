@@ -125,6 +125,14 @@ pub fn for_valid_samples<E>(seed: u32, check: fn(ProgramSample) fails E) {
   })
 }
 
+// Runs a check on the samples that get layouts, and passes it the report too.
+pub fn for_reports<E>(seed: u32, check: fn(ProgramSample, Str) fails E) {
+  for_valid_samples(seed, sample => {
+    report = sample.report()
+    if report.starts_with("R0.F0 grows") { check(sample, report) }
+  })
+}
+
 // A record's or a buffer's name, and an offset in it.
 type Address = (Text, Int)
 

@@ -1,11 +1,12 @@
-// These tests judge the printed report by the sample and the models, and see nothing else that the
-// program worked out.
+// These tests judge the printed report, and see nothing else that the program worked out. Most go
+// by a random sample and the models, and the last few by the report's exact words.
 import random
+import ./main { analyze }
 import ./model
 import ./printed {
   bare_layouts, facts_of, numbers, read_bytes, read_cuts, read_layouts, read_places, section,
 }
-import ./samples { Place, Sample, for_samples, number_name }
+import ./samples { Place, Sample, expand, for_samples, number_name }
 import ./stages { output_of }
 
 fn report_on(sample: Sample) -> Text { output_of(sample.text, sample.new_width()) }
@@ -347,4 +348,63 @@ test "fields a trillion times as long give the same places, and are as quick" (s
         end: place.bytes.end * factor,
       })
   })
+}
+
+test "a long chain refers to the chain before it" {
+  var text = ""
+  for i in 0..=7 { text.add("record R{i}\nX 1\nend\n") }
+  for i in 0..7 { text.add("move R{i} to R{i + 1}\n") }
+
+  output = analyze(text, "R0.X", 2)
+  expect output.contains("[7] R6(1:1) in X: the whole number\n      [1] -> [2] by line 25")
+  expect output.contains(
+    "[8] R7(1:1) in X: the whole number\n      the chain of [7], and then\n"
+      + "      [7] -> [8] by line 31: move R6 to R7\n"
+  )
+}
+
+test "a layout shows its groups, and a number that lies across fields" {
+  text = expand("A N:8; B K:1 G[ H[ X:3 ] Y:5 ] T[ Z:1 ]; move A to B.G")
+  expect analyze(text, "A.N", 10).contains("""
+      B, length 10 -> 12
+        field    position  width
+        K        1         1
+        group G  2         8 -> 10
+        group H  2         3
+        X        2         3
+        Y        5         5 -> 7   holds the end of [2]
+        group T  10 -> 12  1
+        Z        10 -> 12  1
+    """)
+}
+
+test "a move that feeds the number, and a slice of a part of it, are listed" {
+  text = expand("A N:8; IN X:8; B X:4; move IN to A; move A to B; slice B.X(4:1)")
+  expect analyze(text, "A.N", 10).ends_with("""
+    Moves and overlays that need attention
+      line 1: move IN to A: fills the number at A(1:8) from bytes that aren't widened
+      line 2: move A to B: covers only part of the number at A(1:8)
+
+    Slices that need attention
+      line 3: B.X(4:1) stays where it is, but holds part of the number
+
+    Files that need attention
+      none
+
+    """)
+}
+
+test "an operation is listed if a group that it names shrinks to nothing" {
+  // The move on line 2 is there to blank X.
+  text = expand("A N:8 G[ filler:2 ]; B M:8 H[ filler:2 X:5 ]; move A.N to B.M; move A.G to B.H")
+
+  expect section(analyze(text, "A.N", 10), "Moves and overlays that need attention")
+    == ["line 2: move A.G to B.H: names a group that shrinks to nothing, at A(9:2)"]
+  expect section(analyze(text, "A.N", 9), "Moves and overlays that need attention") == []
+}
+
+test "a buffer or a program is enough to bring both sections" {
+  text = "record A\nN 8\nend\n{each("buffer W 1", "program P\nend")}"
+  expect analyze(text, "A.N", 10)
+    .ends_with("\nBuffers that need attention\n  none\n\nPrograms that need attention\n  none\n")
 }

@@ -1,4 +1,7 @@
+import ./main { Failure, analyze }
 import ./parse { Mistake }
+import ./program_model { stale_line }
+import ./program_samples { for_program_samples }
 import ./samples { expand }
 import ./stages { find_mistake }
 
@@ -105,4 +108,27 @@ test "a view that's laid over itself stays on its use" {
   start = "program P; clear W; overlay V on W; {circle}; slice V(1:1); clear W"
   expect refused_at("{start}; slice V(1:1); overlay V on W; end") == start.count(";") + 2
   expect refused_at("{start}; overlay V on W; slice V(1:1); end") is none
+}
+
+test "a view is refused at the first line that names it where it's out of date" (seed: u32) {
+  for_program_samples(seed, sample => {
+    message = sample.report() catch Failure(failure) { "{failure.exit_code}, {failure.message}" }
+    first = stale_line(sample)
+    expect message.starts_with(if first is some(line) { "1, line {line}: " } else { "R0.F0 " })
+  })
+}
+
+test "past each limit on views, declaring a record finds the place that a buffer misses" {
+  laid = "program P; move B to W; overlay V on W"
+  programs = each(
+    "{laid}; move B to X; overlay V on X; move A to W; move V to OUT; end",
+    "{laid}; overlay V on R; move A to W; move R to OUT; end",
+    "{laid}; end; program Q; move A to W; move V to OUT; end",
+    "{laid}; move A to W; end; move V to OUT",
+    "{laid}; move A to W; move R to OUT; end; program Q; overlay R on V; end",
+  )
+
+  text = expand("{programs}; A N:8; B N:8; V N:8; R N:8; OUT N:8")
+  expect not analyze(text + expand("buffer W 8; buffer X 8"), "A.N", 10).contains("OUT(1:8)")
+  expect analyze(text + expand("W filler:8; X filler:8"), "A.N", 10).contains("OUT(1:8)")
 }
