@@ -261,9 +261,7 @@ spec fn shows_longer_layout(operation: Operation, inventory: Inventory, trace: T
     and long.size > short.size
     and ((trace.copies.get(target.record) is some(copies) and copies.size > 0)
       or (trace.parts.get(target.record) is some(parts) and parts.runs.size > 0))
-    and not any buffer in inventory.buffers {
-      any use in buffer.uses { use.record == target.record }
-    }
+    and long.lifetime is none
 }
 
 // Returns the first longer layout that's declared, for each record that has one.
@@ -282,7 +280,6 @@ pub fn find_longer_layouts(inventory: Inventory, trace: Trace) -> Map<RecordId, 
     }
   }
 
-  uses = Set.of(inventory.buffers.flat_map(buffer => buffer.uses).map(use => use.record))
   var firsts = Map<RecordId, RecordId>()
   for operation in inventory.operations {
     if operation.kind is not :overlay or operation.target.span.start > 0 { continue }
@@ -293,7 +290,9 @@ pub fn find_longer_layouts(inventory: Inventory, trace: Trace) -> Map<RecordId, 
     if operation.source.span.size() != size or inventory.records[long].size <= size { continue }
 
     gets_number = not trace.copies[long].is_empty() or not trace.parts[long].runs.is_empty()
-    if gets_number and not uses.has(long) { firsts[short] = min(long, firsts.get(short) else long) }
+    if gets_number and not inventory.records[long].is_use() {
+      firsts[short] = min(long, firsts.get(short) else long)
+    }
   }
 
   firsts

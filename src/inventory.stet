@@ -20,9 +20,17 @@ pub fn Field.is_filler(self) -> Bool { @name is none }
 pub data Group { name: Str, span: Span }
 
 // The fields are in order, and cover the record's bytes with no holes. The groups are in the order
-// in which they open. Each use of a buffer is a record too, with a name such as W@22.
-pub data Record { name: Text, size: Size, fields: List<Field>, groups: List<Group> }
-  where every i in 1..fields.size { fields[i - 1].span.end == fields[i].span.start }
+// in which they open. Each use of a buffer is a record too, with a name such as W@22. Only a use
+// has a lifetime.
+pub data Record {
+  name: Text,
+  size: Size,
+  fields: List<Field>,
+  groups: List<Group>,
+  lifetime: Span? = none,  // The lines at which it's current, if they're in its own program.
+} where every i in 1..fields.size { fields[i - 1].span.end == fields[i].span.start }
+
+pub fn Record.is_use(self) -> Bool { @lifetime is not none }
 
 pub proof fn fields_are_in_order(record: Record) {
   claim every i, field in record.fields {
@@ -139,6 +147,7 @@ pub data Inventory {
   programs: List<Program> = [],
   areas_by_name: Map<(Str, Str?), Area> = Map(),
   buffers_by_name: Map<Str, BufferId> = Map(),
+  uses_by_line: Map<Int, (BufferId, RecordId)> = Map(),  // By the line that begins each.
 }
 
 // The operations name only records that exist.

@@ -126,8 +126,9 @@ fn read_record(edit inventory: Inventory, name: Str, lines: [Line]) -> Size {
   fail lines[0].mistake("record {name} has no 'end'")
 }
 
-// Returns the numbers of the lines that begin a use of each buffer. A buffer's uses stand at its
-// place among the records, so they have to be known before the next record is read.
+// Returns the numbers of the lines that begin a use of each buffer. Nothing else decides that. A
+// buffer's uses stand at its place among the records, so they have to be known before the next
+// record is read.
 fn find_use_lines(lines: [Line]) -> Map<Str, List<Int>> {
   from lines
 
@@ -158,11 +159,20 @@ fn read_buffer(edit inventory: Inventory, line: Line, name: Str, length: Str, us
 
   check_new_name(inventory, line, name)
   size = line.read_count(length, "length")
-  inventory.buffers_by_name[name] = inventory.buffers.size
+  id = inventory.buffers.size
+  inventory.buffers_by_name[name] = id
   inventory.buffers.push(Buffer { name, size, first_record: inventory.records.size })
-  for number in use_lines {
-    filler = Field { name: none, span: Span { start: 0, end: size } }
-    inventory.records.push(Record { name: "{name}@{number}", size, fields: [filler], groups: [] })
+  for i, number in use_lines {
+    // A use is still current on the line that ends it, since a move reads its source first.
+    end = if use_lines.get(i + 1) is some(next) { next + 1 } else { Size.largest() }
+    inventory.uses_by_line[number] = (id, inventory.records.size)
+    inventory.records.push(Record {
+      name: "{name}@{number}",
+      size,
+      fields: [Field { name: none, span: Span { start: 0, end: size } }],
+      groups: [],
+      lifetime: Span { start: number + 1, end },
+    })
   }
 }
 
@@ -170,12 +180,14 @@ fn Line.outside_program(self, buffer: Buffer) -> Mistake {
   @mistake("buffer {buffer.name} can only be named inside a program")
 }
 
-fn begin_use(edit inventory: Inventory, program: ProgramId?, line: Line, id: BufferId) {
+// If the line begins a use, makes that the current one and returns its buffer.
+fn begin_use(edit inventory: Inventory, program: ProgramId?, line: Line) -> BufferId? {
+  (id, record) = try inventory.uses_by_line.get(line.number)
   edit buffer = inventory.buffers[id]
   owner = program else fail line.outside_program(buffer)
-  record = buffer.first_record + buffer.uses.size
   buffer.uses.push(Use { record, line: line.number, program: owner })
   inventory.programs[owner].buffers.push(id)
+  id
 }
 
 // Finds a record, a group, a field, or the current use of a buffer.
@@ -239,8 +251,7 @@ fn read_operation(
 
   // The source comes first, since it may be the use that this move ends.
   source = read_place(edit inventory, program, line, first)
-  begins_use_of = if kind is :move { inventory.buffers_by_name.get(second) } else { none }
-  if begins_use_of is some(buffer) { begin_use(edit inventory, program, line, buffer) }
+  begins_use_of = begin_use(edit inventory, program, line)
   target = read_place(edit inventory, program, line, second)
 
   // The view would spill onto bytes that the line doesn't name, and we'd miss what they share.
@@ -272,10 +283,8 @@ fn read_statement(
     ["overlay", view, "on", base] =>
       read_operation(edit inventory, program, line, :overlay, view, base)
     ["slice", place] if place.has('(') => _ = read_place(edit inventory, program, line, place)
-    ["clear", name] => {
-      buffer = inventory.buffers_by_name.get(name)
-        else fail line.mistake("only a whole buffer can be cleared, not '{name}'")
-      begin_use(edit inventory, program, line, buffer)
+    ["clear", name] => if begin_use(edit inventory, program, line) is none {
+      fail line.mistake("only a whole buffer can be cleared, not '{name}'")
     }
     ["file", name, "of", record] => {
       if inventory.buffers_by_name.has(record) {

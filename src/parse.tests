@@ -1,4 +1,5 @@
 import random
+import ./program_model { for_valid_samples }
 import ./samples { expand, for_samples }
 import ./stages { find_mistake }
 
@@ -205,6 +206,29 @@ test "each use is a record of filler, at its buffer's place" {
 
   expect inventory.slices.map(slice => (slice.base_name, slice.area.record))
     == [("W", 1), ("W", 2), ("W", 3)]
+}
+
+test "a use is current from the line after its first, through the one that begins the next" {
+  inventory = parse(expand("program P; clear W; clear X; move W to W; end") + with_buffers)
+  expect inventory.records.map(record => record.lifetime) == [
+    none,
+    Span { start: 3, end: 5 },
+    Span { start: 5, end: Size.largest() },
+    Span { start: 4, end: Size.largest() },
+    none,
+  ]
+}
+
+test "just the records that are a buffer's uses have lifetimes" (seed: u32) {
+  for_valid_samples(seed, sample => {
+    text = sample.text()
+    inventory = parse(text)
+    uses = inventory.buffers.flat_map(buffer => buffer.uses)
+    expect uses.map(use => use.line).sorted() == sample.uses.map(use => use.line)
+    for id, record in inventory.records {
+      expect record.is_use() == uses.any(use => use.record == id)
+    }
+  })
 }
 
 fn mistake_with_buffers(short: Str) -> Text { mistake_in(expand(short) + with_buffers) }

@@ -5,7 +5,7 @@
 // outside programs do. If that's on another view, it goes along when that view is laid again.
 import graph
 import sorted { SortedMap }
-import ./inventory { Area, Inventory, Operation, Program, RecordId }
+import ./inventory { Area, Inventory, Operation, Program, Record, RecordId }
 import ./operation_index { OperationIndex }
 import ./spans { Span, SpanSet }
 
@@ -13,7 +13,7 @@ import ./spans { Span, SpanSet }
 // by their view and then their base.
 pub type Layers {
   operations: [Operation],
-  lifetimes: read Map<RecordId, Span>,  // The lines at which each use is current.
+  records: [Record],
   outside: List<Size>,
   by_bytes: OperationIndex,  // It gives positions in `outside`.
   by_view: Map<RecordId, Map<RecordId, List<Size>>>,
@@ -22,8 +22,8 @@ pub type Layers {
 }
 
 // `shared` has the positions of the operations that are outside programs.
-pub fn Layers.new(inventory: Inventory, lifetimes: Map<RecordId, Span>, shared: [Size]) -> Layers {
-  from inventory, lifetimes
+pub fn Layers.new(inventory: Inventory, shared: [Size]) -> Layers {
+  from inventory
 
   outside = shared.filter(id => inventory.operations[id].kind is :overlay)
   by_bytes =
@@ -35,13 +35,16 @@ pub fn Layers.new(inventory: Inventory, lifetimes: Map<RecordId, Span>, shared: 
   }
 
   edges = inventory.operations
-    .filter(operation => operation.kind is :overlay and not lifetimes.has(operation.target.record))
+    .filter(
+      operation => operation.kind is :overlay
+        and not inventory.records[operation.target.record].is_use()
+    )
     .map(overlay => (Int(overlay.source.record), Int(overlay.target.record)))
   overlays = graph.Graph.from_edges(inventory.records.size, edges)
     else panic("operations name records that exist")
   Layers {
     operations: inventory.operations,
-    lifetimes,
+    records: inventory.records,
     outside,
     by_bytes,
     by_view,
@@ -177,7 +180,7 @@ fn Placements.follow(self, first: Area, edit seen: Seen) -> List<Footing> {
     for span in known.gaps_in(next.span) {
       for (area, id) in @overlays_of(Area { record: next.record, span }) {
         Operation { source, target, .. } = @layers.operations[id]
-        if @layers.lifetimes.get(target.record) is some(lines) {
+        if @layers.records[target.record].lifetime is some(lines) {
           footings.push(Footing { area, overlay: id, expiry: lines.end })
         } else if area.carried(source, target) is some(base) {
           waiting.push(base)

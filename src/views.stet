@@ -2,7 +2,7 @@
 //
 // An overlay joins a record to one use of a buffer, but the real view stays where it is, and sees
 // what the other uses hold. So does a view of that view.
-import ./inventory { Buffer, Inventory, Mention, RecordId }
+import ./inventory { Inventory, Mention, Record, RecordId }
 import ./placements { Layers, find_left_behind }
 import ./spans { Span, SpanSet }
 
@@ -16,12 +16,12 @@ type Views = Map<RecordId, Set<RecordId>>
 pub fn find_stale_view(inventory: Inventory) -> StaleView? {
   if inventory.buffers.is_empty() { return none }
 
-  lifetimes = find_lifetimes(inventory.buffers)
   outside = operations_outside_programs(inventory)
   shared_views = find_views(inventory, outside)
-  layers = Layers(inventory, lifetimes, outside)
+  layers = Layers(inventory, outside)
   for program in inventory.programs {
-    allowed = allowed_lines(find_views(inventory, program.operations), shared_views, lifetimes)
+    allowed =
+      allowed_lines(find_views(inventory, program.operations), shared_views, inventory.records)
     if allowed.is_empty() { continue }
 
     var stale = List<StaleView>()
@@ -43,20 +43,6 @@ pub fn find_stale_view(inventory: Inventory) -> StaleView? {
 }
 
 fn at(line: Int) -> Span { Span { start: line, end: line + 1 } }
-
-// Returns the lines of its program at which each use is current. They include the line that ends
-// it, since a move reads its source first.
-fn find_lifetimes(buffers: [Buffer]) -> Map<RecordId, Span> {
-  var lifetimes = Map<RecordId, Span>()
-  for buffer in buffers {
-    for i, use in buffer.uses {
-      end = if buffer.uses.get(i + 1) is some(next) { next.line + 1 } else { Size.largest() }
-      lifetimes[use.record] = Span { start: use.line + 1, end }
-    }
-  }
-
-  lifetimes
-}
 
 fn operations_outside_programs(inventory: Inventory) -> List<Size> {
   inside = Set.of(inventory.programs.flat_map(program => program.operations))
@@ -80,11 +66,11 @@ fn find_views(inventory: Inventory, operations: [Size]) -> Views {
 type Allowed = Map<RecordId, Frozen<SpanSet>>
 
 // The lines spread from the uses to their views, and on to the views of those.
-fn allowed_lines(own_views: Views, shared_views: Views, lifetimes: Map<RecordId, Span>) -> Allowed {
+fn allowed_lines(own_views: Views, shared_views: Views, records: [Record]) -> Allowed {
   var allowed: Allowed = Map(), changed = Set<RecordId>()
   for base, views in own_views {
     var lines = SpanSet()
-    lines.add(lifetimes.get(base) else continue)
+    lines.add(records[base].lifetime else continue)
     pass_on(Frozen.of(lines), views, edit allowed, edit changed)
   }
 
