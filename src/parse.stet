@@ -269,12 +269,7 @@ fn read_operation(
   })
 }
 
-fn read_statement(
-  edit inventory: Inventory,
-  edit file_names: Set<Text>,
-  program: ProgramId?,
-  line: Line,
-) {
+fn read_statement(edit inventory: Inventory, program: ProgramId?, line: Line) {
   from line
 
   match line.text.words().list() {
@@ -286,20 +281,6 @@ fn read_statement(
     ["clear", name] => if begin_use(edit inventory, program, line) is none {
       fail line.mistake("only a whole buffer can be cleared, not '{name}'")
     }
-    ["file", name, "of", record] => {
-      if inventory.buffers_by_name.has(record) {
-        fail line.mistake("buffer {record} can't be a file's record")
-      }
-
-      area = inventory.areas_by_name.get((record, none))
-        else fail line.mistake("no record is named '{record}'")
-      if name.chars.any(c => c.is_unsafe_to_print()) {
-        fail line.mistake("a file's name can't have control characters")
-      }
-
-      if not file_names.add(name) { fail line.mistake("file {name} is declared twice") }
-      inventory.files.push(DataFile { name, record: area.record })
-    }
     ["record", ..] => fail line.mistake("expected 'record NAME'")
     ["buffer", ..] => fail line.mistake("expected 'buffer NAME LENGTH'")
     ["program", ..] => fail line.mistake("expected 'program NAME'")
@@ -307,11 +288,29 @@ fn read_statement(
     ["overlay", ..] => fail line.mistake("expected 'overlay PLACE on PLACE'")
     ["slice", ..] => fail line.mistake("expected 'slice PLACE(POSITION:LENGTH)'")
     ["clear", ..] => fail line.mistake("expected 'clear BUFFER'")
-    ["file", ..] => fail line.mistake("expected 'file NAME of RECORD'")
     else => fail line.mistake(
       "expected 'record', 'move', 'overlay', 'slice', 'file', 'buffer', 'program' or 'clear'"
     )
   }
+}
+
+fn read_file(edit inventory: Inventory, edit file_names: Set<Text>, line: Line) {
+  from line
+
+  ["file", name, "of", record] =
+    line.text.words().list() else fail line.mistake("expected 'file NAME of RECORD'")
+  if inventory.buffers_by_name.has(record) {
+    fail line.mistake("buffer {record} can't be a file's record")
+  }
+
+  area = inventory.areas_by_name.get((record, none))
+    else fail line.mistake("no record is named '{record}'")
+  if name.chars.any(c => c.is_unsafe_to_print()) {
+    fail line.mistake("a file's name can't have control characters")
+  }
+
+  if not file_names.add(name) { fail line.mistake("file {name} is declared twice") }
+  inventory.files.push(DataFile { name, record: area.record })
 }
 
 // Returns the lines between the first, which begins a program, and that program's end.
@@ -332,25 +331,25 @@ fn program_body(name: Str, lines: [Line]) -> [Line] {
 
 fn positions(first: Size, past: Size) -> List<Size> { List.filled_by(past - first, i => first + i) }
 
-fn read_program(edit inventory: Inventory, edit file_names: Set<Text>, name: Str, body: [Line]) {
+fn read_program(edit inventory: Inventory, name: Str, body: [Line]) {
   from name, body
 
   first_operation = inventory.operations.size
   first_slice = inventory.slices.size
   id = inventory.programs.size
   inventory.programs.push(Program { name })
-  for line in body { read_statement(edit inventory, edit file_names, id, line) }
+  for line in body { read_statement(edit inventory, id, line) }
 
   inventory.programs[id].operations = positions(first_operation, inventory.operations.size)
   inventory.programs[id].slices = positions(first_slice, inventory.slices.size)
 }
 
 // What's left to read once the layouts are known.
-type Item = statement(Line) | program(name: Str, body: [Line])
+type Item = statement(Line) | file(Line) | program(name: Str, body: [Line])
 
 // Most lines declare nothing, and this saves splitting those twice.
 fn Line.declaration(self) -> List<Str> {
-  if @text.words().first() is some("record" | "buffer" | "program") {
+  if @text.words().first() is some("record" | "buffer" | "program" | "file") {
     @text.words().list()
   } else {
     []
@@ -390,6 +389,10 @@ pub fn parse(text: Str) -> Inventory {
         items.push(:program(name, body))
         at += body.size + 2
       }
+      ["file", ..] => {
+        items.push(:file(line))
+        at += 1
+      }
       else => {
         items.push(:statement(line))
         at += 1
@@ -400,8 +403,9 @@ pub fn parse(text: Str) -> Inventory {
   var file_names = Set<Text>()
   for item in items {
     match item {
-      :statement(line) => read_statement(edit inventory, edit file_names, none, line)
-      :program(name, body) => read_program(edit inventory, edit file_names, name, body)
+      :statement(line) => read_statement(edit inventory, none, line)
+      :file(line) => read_file(edit inventory, edit file_names, line)
+      :program(name, body) => read_program(edit inventory, name, body)
     }
   }
 

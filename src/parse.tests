@@ -128,6 +128,7 @@ test "a mistake in a statement is reported with its line" {
     == "1: CUSTOMER.NUMBER(2:8) goes past the end of CUSTOMER.NUMBER, whose width is 8"
   expect mistake_in_statement("overlay WORK on CUSTOMER")
     == "1: WORK is longer than CUSTOMER, so it can't be an overlay on it"
+  expect mistake_in_statement(each("file", "file F WORK")) == "1: expected 'file NAME of RECORD'"
   expect mistake_in_statement("file F of WORK.NUMBER") == "1: no record is named 'WORK.NUMBER'"
   expect mistake_in_statement("file F of WORK\nfile F of CUSTOMER") == "2: file F is declared twice"
   expect mistake_in_statement("file \u{1b}[2J of WORK")
