@@ -3,55 +3,10 @@
 //
 // A byte lies where the program's last overlay of it put it, and until then where the overlays
 // outside programs do. If that's on another view, it goes along when that view is laid again.
-import graph
 import sorted { SortedMap }
-import ./inventory { Area, Inventory, Operation, Program, Record, RecordId }
-import ./operation_index { OperationIndex }
+import ./inventory { Area, Inventory, Operation, Program, RecordId }
 import ./spans { Span, SpanSet }
-
-// What's the same for every program. The overlays outside programs can be found by their bytes, or
-// by their view and then their base.
-pub type Layers {
-  operations: [Operation],
-  records: [Record],
-  outside: List<Size>,
-  by_bytes: OperationIndex,  // It gives positions in `outside`.
-  by_view: Map<RecordId, Map<RecordId, List<Size>>>,
-  families: List<u32>,  // Records that overlays connect have the same number, apart from uses.
-  rings: List<u32>,     // And so do records that are each laid over the other, even indirectly.
-}
-
-// `shared` has the positions of the operations that are outside programs.
-pub fn Layers.new(inventory: Inventory, shared: [Size]) -> Layers {
-  from inventory
-
-  outside = shared.filter(id => inventory.operations[id].kind is :overlay)
-  by_bytes =
-    OperationIndex(outside.map(id => inventory.operations[id]), inventory.records.size, :sources)
-  var by_view = Map<RecordId, Map<RecordId, List<Size>>>()
-  for id in outside {
-    Operation { source, target, .. } = inventory.operations[id]
-    by_view.get_or_insert(source.record, Map()).get_or_insert(target.record, []).push(id)
-  }
-
-  edges = inventory.operations
-    .filter(
-      operation => operation.kind is :overlay
-        and not inventory.records[operation.target.record].is_use()
-    )
-    .map(overlay => (Int(overlay.source.record), Int(overlay.target.record)))
-  overlays = graph.Graph.from_edges(inventory.records.size, edges)
-    else panic("operations name records that exist")
-  Layers {
-    operations: inventory.operations,
-    records: inventory.records,
-    outside,
-    by_bytes,
-    by_view,
-    families: overlays.connected_components().labels,
-    rings: overlays.strongly_connected_components().labels,
-  }
-}
+import ./view_graph { BufferViews, ViewGraph }
 
 // A move or a slice names some of `view`, which lies on a use that has ended because of `overlay`.
 pub data LeftBehind { line: Int, view: RecordId, overlay: Size }
@@ -63,10 +18,10 @@ type Action = lays(Size) | names(Area)
 pub fn find_left_behind(
   inventory: Inventory,
   program: Program,
-  layers: Layers,
-  views: Set<RecordId>,
+  graph: ViewGraph,
+  views: BufferViews,
 ) -> LeftBehind? {
-  var placements = Placements { layers, views }, checked = Map<u32, Checked>()
+  var placements = Placements { inventory, graph, views }, checked = Map<u32, Checked>()
   for (line, action) in actions(inventory, program) {
     match action {
       :lays(id) => {
@@ -74,12 +29,14 @@ pub fn find_left_behind(
         if not views.has(view.record) { continue }
 
         placements.lay(id)
-        if edit checked.get(layers.families[view.record]) is some(known) { known.doubt(view, line) }
+        if edit checked.get(graph.cluster_of(view.record)) is some(known) {
+          known.doubt(view, line)
+        }
       }
       :names(area) => {
         if not views.has(area.record) { continue }
 
-        edit known = checked.get_or_insert(layers.families[area.record], Checked {})
+        edit known = checked.get_or_insert(graph.cluster_of(area.record), Checked {})
         known.review(placements, line)
         ended = known.check(placements, area, line) else continue
         return LeftBehind { line, view: area.record, overlay: ended.overlay }
@@ -120,8 +77,9 @@ data Footing { area: Area, overlay: Size, expiry: Int }
 
 // What a program has laid so far. The pieces don't overlap, and each is kept by its record and end.
 data Placements {
-  layers: read Layers,
-  views: read Set<RecordId>,
+  inventory: read Inventory,
+  graph: read ViewGraph,
+  views: read BufferViews,
   pieces: SortedMap<(RecordId, Size), Piece> = SortedMap(),
 }
 
@@ -142,7 +100,7 @@ fn Placements.put(edit self, record: RecordId, start: Size, end: Size, overlay: 
 }
 
 fn Placements.lay(edit self, id: Size) {
-  Area { record, span } = @layers.operations[id].source
+  Area { record, span } = @inventory.operations[id].source
   overlay = @deciding_overlay(id)
   for piece in @pieces_in(Area { record, span }) {
     _ = @pieces.remove((record, piece.span.end))
@@ -157,8 +115,8 @@ fn Placements.lay(edit self, id: Size) {
 // then follow itself around, and hide the uses that it's still on, so we tie it to the first to
 // end.
 fn Placements.deciding_overlay(self, id: Size) -> Size? {
-  (view, base) = @layers.operations[id].carried_areas()
-  if @layers.rings[view.record] != @layers.rings[base.record] { return id }
+  (view, base) = @inventory.operations[id].carried_areas()
+  if not @graph.are_in_one_cycle(view.record, base.record) { return id }
 
   var seen: Seen = Map()
   footings = @follow(base, edit seen)
@@ -179,8 +137,8 @@ fn Placements.follow(self, first: Area, edit seen: Seen) -> List<Footing> {
     edit known = seen.get_or_insert(next.record, SpanSet())
     for span in known.gaps_in(next.span) {
       for (area, id) in @overlays_of(Area { record: next.record, span }) {
-        Operation { source, target, .. } = @layers.operations[id]
-        if @layers.records[target.record].lifetime is some(lines) {
+        Operation { source, target, .. } = @inventory.operations[id]
+        if @inventory.records[target.record].lifetime is some(lines) {
           footings.push(Footing { area, overlay: id, expiry: lines.end })
         } else if area.carried(source, target) is some(base) {
           waiting.push(base)
@@ -204,26 +162,15 @@ fn Placements.overlays_of(self, area: Area) -> List<(Area, Size)> {
   }
 
   for span in laid.gaps_in(area.span) {
-    for id in @outside_overlays(Area { ..area, span }) { found.push((Area { ..area, span }, id)) }
+    for id in @graph.shared_overlays_of(Area { ..area, span }, @views) {
+      found.push((Area { ..area, span }, id))
+    }
   }
 
   found
 }
 
-// Returns at least those that lay some of the area over one of the program's views. A record may be
-// laid over very many others, and then it's quicker to go by the views.
-fn Placements.outside_overlays(self, area: Area) -> List<Size> {
-  by_base = @layers.by_view.get(area.record) else return []
-  if @views.size < by_base.size {
-    return @views.keys().flat_map(base => by_base.get(base) else [])
-  }
-
-  var found = List<Size>()
-  @layers.by_bytes.find(area, edit found)
-  found.map(at => @layers.outside[at])
-}
-
-// The bytes of one family that were found to lie on no use that has ended, so that a long chain of
+// The bytes of one cluster that were found to lie on no use that has ended, so that a long chain of
 // views isn't followed again at each line. A doubt has the line from which some may have moved, or
 // lost their use.
 data Checked { seen: Seen = Map(), doubts: Heap<(Int, Area)> = Heap() }
