@@ -370,7 +370,7 @@ pub fn program_concern(
   lines.dedup()
   if not lines.is_empty() { return :edit_at(lines) }
 
-  names_a_change = inventory.mentions(program).any(each => not resizes[each.record].is_unchanged())
+  names_a_change = inventory.named_records(program).any(id => not resizes[id].is_unchanged())
     or program.buffers.any(id => buffer_lengths[id] > inventory.buffers[id].size)
   if names_a_change { :rebuild } else { none }
 }

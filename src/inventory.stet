@@ -168,24 +168,17 @@ pub spec fn Inventory.names(self, program: Program, record: Int) -> Bool {
     }
 }
 
-pub data Mention { line: Int, record: RecordId }
+// Returns the record of each place that the program's operations and slices name.
+pub fn Inventory.named_records(self, program: Program) -> List<RecordId> {
+  claim every record: RecordId { @names(program, record) == result.has(record) }
 
-// Returns one for each place that the program's operations and slices name.
-pub fn Inventory.mentions(self, program: Program) -> List<Mention> {
-  claim every record: RecordId {
-    @names(program, record) == any mention in result { mention.record == record }
-  }
-
-  var found = List<Mention>()
+  var found = List<RecordId>()
   for id in program.operations {
-    operation = @operations[id]
-    found.push(Mention { line: operation.line, record: operation.source.record })
-    found.push(Mention { line: operation.line, record: operation.target.record })
+    found.push(@operations[id].source.record)
+    found.push(@operations[id].target.record)
   }
 
-  for id in program.slices {
-    found.push(Mention { line: @slices[id].line, record: @slices[id].area.record })
-  }
+  for id in program.slices { found.push(@slices[id].area.record) }
 
   found
 }

@@ -1,91 +1,65 @@
-// Follows where each byte of a view lies as a program runs, to find one that's named after the use
-// under it has ended.
+// Follows where each byte of a view lies as a program runs, to find those that are left behind.
+// views.stet explains the terms.
 //
-// A byte lies where the program's last overlay of it put it, and until then where the overlays
-// outside programs do. If that's on another view, it goes along when that view is laid again.
+// A byte lies where the program's last overlay of it put it, and until then where the shared
+// overlays do. If that's on another view, it goes along when that view is laid again. `Placements`
+// keeps those overlays, and follows some bytes down through them to the uses that they lie on.
+//
+// Following a long chain of views at each line would be slow, so `SafeBytes` remembers the bytes
+// that passed, and from which line they have to be checked again. `Tracker` keeps the two in step.
 import sorted { SortedMap }
-import ./inventory { Area, Inventory, Operation, Program, RecordId }
+import ./inventory { Area, Inventory, Operation, RecordId }
 import ./spans { Span, SpanSet }
 import ./view_graph { BufferViews, ViewGraph }
 
-// A move or a slice names some of `view`, which lies on a use that has ended because of `overlay`.
-pub data LeftBehind { line: Int, view: RecordId, overlay: Size }
+// It has to be given one program's lines, in order. Each cluster has its own safe bytes, so that
+// forgetting those of one costs the others nothing.
+pub type Tracker { placements: Placements, safe_by_cluster: Map<u32, SafeBytes> = Map() }
 
-type Action = lays(Size) | names(Area)
+pub fn Tracker.new(inventory: Inventory, graph: ViewGraph, views: BufferViews) -> Tracker {
+  from inventory, graph, views
 
-// Returns the first, by its line. `views` has the records that the program lays over a buffer, even
-// through others.
-pub fn find_left_behind(
-  inventory: Inventory,
-  program: Program,
-  graph: ViewGraph,
-  views: BufferViews,
-) -> LeftBehind? {
-  var placements = Placements { inventory, graph, views }, checked = Map<u32, Checked>()
-  for (line, action) in actions(inventory, program) {
-    match action {
-      :lays(id) => {
-        view = inventory.operations[id].source
-        if not views.has(view.record) { continue }
-
-        placements.lay(id)
-        if edit checked.get(graph.cluster_of(view.record)) is some(known) {
-          known.doubt(view, line)
-        }
-      }
-      :names(area) => {
-        if not views.has(area.record) { continue }
-
-        edit known = checked.get_or_insert(graph.cluster_of(area.record), Checked {})
-        known.review(placements, line)
-        ended = known.check(placements, area, line) else continue
-        return LeftBehind { line, view: area.record, overlay: ended.overlay }
-      }
-    }
-  }
-
-  none
+  Tracker { placements: Placements { inventory, graph, views } }
 }
 
-// Returns each with its line, in order. A slice in an overlay only says which bytes are laid.
-fn actions(inventory: Inventory, program: Program) -> List<(Int, Action)> {
-  var found = List<(Int, Action)>(), operation_lines = Set<Int>()
-  for id in program.operations {
-    Operation { line, kind, source, target, .. } = inventory.operations[id]
-    operation_lines.add(line)
-    match kind {
-      :overlay => found.push((line, :lays(id)))
-      :move => found.extend([(line, :names(source)), (line, :names(target))])
-    }
-  }
+pub fn Tracker.lay(edit self, overlay: Size) {
+  Operation { source, line, .. } = @placements.inventory.operations[overlay]
+  if not @placements.views.has(source.record) { return }
 
-  for id in program.slices {
-    slice = inventory.slices[id]
-    if not operation_lines.has(slice.line) { found.push((slice.line, :names(slice.area))) }
-  }
+  @placements.lay(overlay)
+  cluster = @placements.graph.cluster_of(source.record)
+  if edit @safe_by_cluster.get(cluster) is some(safe) { safe.recheck_from(line, source) }
+}
 
-  found.sort_by_int(action => action.0)
-  found
+// Returns an overlay that put some of the area on a use that has ended by this line, if any did.
+pub fn Tracker.left_behind_by(edit self, area: Area, line: Int) -> Size? {
+  if not @placements.views.has(area.record) { return none }
+
+  cluster = @placements.graph.cluster_of(area.record)
+  edit safe = @safe_by_cluster.get_or_insert(cluster, SafeBytes {})
+  safe.run_rechecks(@placements, line)
+  safe.check(@placements, area, line)?.overlay
 }
 
 // Some bytes of a view, and the overlay that says where they lie. With none, they follow no view
 // and lie on no use.
-data Piece { span: Span, overlay: Size? }
+data Placement { span: Span, overlay: Size? }
 
 // The overlay puts these bytes right on a use, which has ended by the line `expiry`.
-data Footing { area: Area, overlay: Size, expiry: Int }
+data BytesOnUse { area: Area, overlay: Size, expiry: Int }
 
-// What a program has laid so far. The pieces don't overlap, and each is kept by its record and end.
+// What a program has laid so far. The placements don't overlap, and each is kept by its record and
+// end.
 data Placements {
   inventory: read Inventory,
   graph: read ViewGraph,
   views: read BufferViews,
-  pieces: SortedMap<(RecordId, Size), Piece> = SortedMap(),
+  by_end: SortedMap<(RecordId, Size), Placement> = SortedMap(),
 }
 
-fn Placements.pieces_in(self, area: Area) -> List<Piece> {
-  var found = List<Piece>()
-  for entry in @pieces.iter().greater_than((area.record, area.span.start)) {
+fn Placements.within(self, area: Area) -> List<Placement> {
+  var found = List<Placement>()
+  for entry in @by_end.iter().greater_than((area.record, area.span.start)) {
     if entry.key.0 != area.record or entry.value.span.start >= area.span.end { break }
     found.push(entry.value)
   }
@@ -95,17 +69,17 @@ fn Placements.pieces_in(self, area: Area) -> List<Piece> {
 
 fn Placements.put(edit self, record: RecordId, start: Size, end: Size, overlay: Size?) {
   if start < end {
-    _ = @pieces.put((record, end), Piece { span: Span { start, end }, overlay })
+    _ = @by_end.put((record, end), Placement { span: Span { start, end }, overlay })
   }
 }
 
 fn Placements.lay(edit self, id: Size) {
   Area { record, span } = @inventory.operations[id].source
   overlay = @deciding_overlay(id)
-  for piece in @pieces_in(Area { record, span }) {
-    _ = @pieces.remove((record, piece.span.end))
-    @put(record, piece.span.start, span.start, piece.overlay)
-    @put(record, span.end, piece.span.end, piece.overlay)
+  for placement in @within(Area { record, span }) {
+    _ = @by_end.remove((record, placement.span.end))
+    @put(record, placement.span.start, span.start, placement.overlay)
+    @put(record, span.end, placement.span.end, placement.overlay)
   }
 
   @put(record, span.start, span.end, overlay)
@@ -119,18 +93,18 @@ fn Placements.deciding_overlay(self, id: Size) -> Size? {
   if not @graph.are_in_one_cycle(view.record, base.record) { return id }
 
   var seen: Seen = Map()
-  footings = @follow(base, edit seen)
+  on_uses = @follow(base, edit seen)
   if not (seen.get(view.record) is some(bytes) and bytes.has_any(view.span)) { return id }
 
-  footings.min_by(footing => footing.expiry)?.overlay
+  on_uses.min_by(each => each.expiry)?.overlay
 }
 
 // The bytes of each record that have been followed.
 type Seen = Map<RecordId, SpanSet>
 
 // Follows the bytes down through the views under them, apart from those that have been seen.
-fn Placements.follow(self, first: Area, edit seen: Seen) -> List<Footing> {
-  var footings = List<Footing>(), waiting: List<Area> = [first]
+fn Placements.follow(self, first: Area, edit seen: Seen) -> List<BytesOnUse> {
+  var on_uses = List<BytesOnUse>(), waiting: List<Area> = [first]
   while waiting.pop() is some(next) {
     if not @views.has(next.record) { continue }
 
@@ -139,7 +113,7 @@ fn Placements.follow(self, first: Area, edit seen: Seen) -> List<Footing> {
       for (area, id) in @overlays_of(Area { record: next.record, span }) {
         Operation { source, target, .. } = @inventory.operations[id]
         if @inventory.records[target.record].lifetime is some(lines) {
-          footings.push(Footing { area, overlay: id, expiry: lines.end })
+          on_uses.push(BytesOnUse { area, overlay: id, expiry: lines.end })
         } else if area.carried(source, target) is some(base) {
           waiting.push(base)
         }
@@ -149,16 +123,16 @@ fn Placements.follow(self, first: Area, edit seen: Seen) -> List<Footing> {
     known.add(next.span)
   }
 
-  footings
+  on_uses
 }
 
 // Returns parts of the area, each with an overlay that may say where it lies.
 fn Placements.overlays_of(self, area: Area) -> List<(Area, Size)> {
   var found = List<(Area, Size)>(), laid = SpanSet()
-  for piece in @pieces_in(area) {
-    span = piece.span.overlap(area.span) else panic("it's in the area")
+  for placement in @within(area) {
+    span = placement.span.overlap(area.span) else panic("it's in the area")
     laid.add(span)
-    if piece.overlay is some(id) { found.push((Area { ..area, span }, id)) }
+    if placement.overlay is some(id) { found.push((Area { ..area, span }, id)) }
   }
 
   for span in laid.gaps_in(area.span) {
@@ -170,39 +144,40 @@ fn Placements.overlays_of(self, area: Area) -> List<(Area, Size)> {
   found
 }
 
-// The bytes of one cluster that were found to lie on no use that has ended, so that a long chain of
-// views isn't followed again at each line. A doubt has the line from which some may have moved, or
-// lost their use.
-data Checked { seen: Seen = Map(), doubts: Heap<(Int, Area)> = Heap() }
+// From this line on, these bytes may have been laid elsewhere, or their use may have ended.
+data Recheck { line: Int, area: Area }
 
-fn is_earlier(a: (Int, Area), b: (Int, Area)) -> Bool { a.0 < b.0 }
+fn is_earlier(a: Recheck, b: Recheck) -> Bool { a.line < b.line }
 
-fn Checked.doubt(edit self, area: Area, line: Int) {
+// The bytes that were found to lie on no use that has ended.
+data SafeBytes { seen: Seen = Map(), rechecks: Heap<Recheck> = Heap() }
+
+fn SafeBytes.recheck_from(edit self, line: Int, area: Area) {
   if @seen.get(area.record) is some(bytes) and bytes.has_any(area.span) {
-    @doubts.push((line, area), is_earlier)
+    @rechecks.push(Recheck { line, area }, is_earlier)
   }
 }
 
-// Returns a footing under the area whose use has ended, if there is one.
-fn Checked.check(edit self, placements: Placements, area: Area, line: Int) -> Footing? {
-  footings = placements.follow(area, edit @seen)
-  for footing in footings { @doubt(footing.area, footing.expiry) }
+// Returns some bytes under the area whose use has ended, if there are any.
+fn SafeBytes.check(edit self, placements: Placements, area: Area, line: Int) -> BytesOnUse? {
+  on_uses = placements.follow(area, edit @seen)
+  for bytes in on_uses { @recheck_from(bytes.expiry, bytes.area) }
 
-  footings.first_where(footing => footing.expiry <= line)
+  on_uses.first_where(bytes => bytes.expiry <= line)
 }
 
-// Checks the bytes that are now in doubt. If any fail, so may those above them, so we start again.
-fn Checked.review(edit self, placements: Placements, line: Int) {
+// Runs those that are due. If any bytes fail, so may those above them, so we forget them all.
+fn SafeBytes.run_rechecks(edit self, placements: Placements, line: Int) {
   var due = List<Area>()
-  while @doubts.peek() is some((from, area)) and from <= line {
-    due.push(area)
-    @seen.get_or_insert(area.record, SpanSet()).remove(area.span)
-    @doubts.pop(is_earlier)
+  while @rechecks.peek() is some(next) and next.line <= line {
+    due.push(next.area)
+    @seen.get_or_insert(next.area.record, SpanSet()).remove(next.area.span)
+    @rechecks.pop(is_earlier)
   }
 
   for area in due {
     if @check(placements, area, line) is not none {
-      self = Checked {}
+      self = SafeBytes {}
       return
     }
   }

@@ -64,7 +64,7 @@ pub fn Scope.of_program(inventory: Inventory, id: ProgramId) -> Scope {
   }
 
   program = inventory.programs[id]
-  named = inventory.mentions(program).map(mention => mention.record)
+  named = inventory.named_records(program)
   Scope {
     program: id,
     records: Set.of(named + uses_begun(inventory, id)),

@@ -1,5 +1,5 @@
-// Says which records are laid over which, whatever the order of the lines. The overlays outside
-// every program are *shared*, since they count in each one.
+// Says which records are laid over which, whatever the order of the lines. views.stet explains the
+// terms.
 import graph
 import ./inventory { Area, Inventory, Program, RecordId }
 import ./operation_index { OperationIndex }

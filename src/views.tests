@@ -68,6 +68,13 @@ test "the message names the view, and the overlay to repeat if that would help" 
     == "V {stale}"
 }
 
+test "a line that's stale in both ways is refused for the view that's left behind" {
+  line = each("move U to V", "move V to U")
+  program = "program P; clear W; overlay V on W; clear W; {line}; clear X; overlay U on X; end"
+  expect mistake_with_views(program)?.message
+    == "V {stale}: repeat the overlay above this line (overlay V on W)"
+}
+
 test "just the bytes that have been laid again may be named, even by a move that's cut short" {
   start = "program P; clear W; overlay V on W; clear W; overlay V(3:4) on W(1:4)"
   expect refused_at("{start}; slice V(3:4); move V(3:2) to A; move A to V(5:2); end") is none
