@@ -3,17 +3,26 @@
 // A record can't choose alone. If a move lines up today, a byte that's cut from one side has to be
 // cut from the other, or everything after it would land in the wrong place. So spare bytes are cut
 // from all the records that such operations join them to, or from none.
+//
+// The records take turns, and no choice is undone. `Turn.make_room` has the rule for which bytes
+// go.
 import ./inventory { Area, Inventory, Operation, RecordId }
 import ./operation_index { OperationIndex }
 import ./routes { Byte, is_closed, lands_on }
 import ./spans { Span, SpanSet }
 import ./spare { Spare }
-import ./trace { Trace }
+import ./trace { Trace, WholeCopy }
 
 part proofs/cuts
 
-// The operations that will still line up, which are all but those that split or feed a number.
-data Joins { inventory: read Inventory, index: read OperationIndex, lines_up: [Bool] }
+// The operations that will still line up, which are all but those that split or feed a number. They
+// join spare bytes only to spare ones.
+data Joins {
+  inventory: read Inventory,
+  index: read OperationIndex,
+  spare: read Spare,
+  lines_up: [Bool],
+}
 
 // A run's record, and the offset of its first byte.
 type RunStart = (RecordId, Size)
@@ -22,10 +31,12 @@ type RunStart = (RecordId, Size)
 // to anything but the same byte of another.
 data JoinedRuns { starts: List<RunStart>, size: Size }
 
-// One record's share. `owed` is how much it would still grow, and `offered` has its bytes that
-// haven't been decided yet. It's narrowed to the spare ones only for the record's own turn, since
-// they may be in very many runs.
-data Account { owed: Size, offered: SpanSet, cuts: SpanSet }
+// One record's share.
+data Account {
+  owed: Size,  // How much it would still grow.
+  cuts: SpanSet = SpanSet(),
+  decided: SpanSet = SpanSet(),  // The bytes that others have cut or kept, while it owed something.
+}
 
 // Returns the bytes to cut from each record. No record gets shorter.
 pub fn choose_cuts(
@@ -49,57 +60,20 @@ pub fn choose_cuts(
     if lines_up.get(id) == true { is_closed(result, operation) }
   }
 
-  joins = Joins { inventory, index, lines_up }
+  joins = Joins { inventory, index, spare, lines_up }
   var accounts = List.filled_by(inventory.records.size, record => Account {
     owed: extra * trace.copies[record].size,
-    offered: SpanSet().complement(),
-    cuts: SpanSet(),
   })
 
   for record in choosing_order(inventory) {
-    invariant are_within(accounts, spare) and are_in_step(accounts, joins)
+    invariant are_sound(accounts, joins)
 
-    if accounts[record].owed == 0 { continue }
-
-    accounts[record].offered = spare_among(accounts[record].offered, record, spare)
-    copies = trace.copies[record]
-    for i, whole in copies {
-      owed_later = extra * (copies.size - 1 - i)
-
-      // We look twice as far each time, so a long run that has to stay takes few turns. Looking at
-      // all of a run would find all the operations on it, again and again.
-      var stride: Int = extra
-      while accounts[record].owed > owed_later {
-        [run] = best_runs(accounts[record].offered.runs, whole.span.end, 1) else break
-        span = Span { start: run.start, end: min(run.end, run.start + stride) }
-        joined = joins.runs_joined_to(Area { record, span })
-        size = min(joined.usable(accounts), accounts[record].owed - owed_later)
-        if size > 0 {
-          cut_all(edit accounts, joined, size, spare, proof_only(joins))
-        } else {
-          withdraw(edit accounts, joined)
-          if joined.size == run.size() {
-            withdraw_next_runs(edit accounts, joins, record, whole.span.end)
-          }
-        }
-
-        stride = 2 * joined.size
-      }
+    if accounts[record].owed > 0 {
+      take_turn(edit accounts, joins, record, trace.copies[record], extra)
     }
-
-    accounts[record].offered = SpanSet()
   }
 
   accounts.map(account => account.cuts)
-}
-
-fn spare_among(bytes: SpanSet, record: RecordId, spare: Spare) -> SpanSet {
-  var found = SpanSet()
-  for span in bytes.runs {
-    for run in spare.runs_in(Area { record, span }) { found.add(run) }
-  }
-
-  found
 }
 
 // Short records choose first. They have the least choice, and those that hold them can follow. The
@@ -116,11 +90,77 @@ fn choosing_order(inventory: Inventory) -> List<RecordId> {
   order
 }
 
+// The record makes room for each of its numbers, from the first to the last.
+fn take_turn(
+  edit accounts: [Account],
+  joins: Joins,
+  record: RecordId,
+  copies: [WholeCopy],
+  extra: Size,
+) {
+  proved require joins.is_sound(), are_sound(accounts, joins)
+  claim are_sound(accounts, joins)
+
+  var turn = Turn { record, candidates: undecided_spare(record, accounts[record].decided, joins) }
+  for i, whole in copies {
+    invariant turn.has_only_spare(joins) and are_sound(accounts, joins)
+
+    owed_later = extra * (copies.size - 1 - i)
+    turn.make_room(edit accounts, joins, whole.span.end, extra, owed_later)
+  }
+}
+
+// A record's candidates are its spare bytes that haven't been cut or kept yet. They're listed only
+// for its own turn, since they may be in very many runs.
+data Turn { record: RecordId, candidates: SpanSet }
+
+fn undecided_spare(record: RecordId, decided: SpanSet, joins: Joins) -> SpanSet {
+  claim every offset: Size {
+    if result.has(offset) { joins.spare.has(Byte { record, offset }) }
+  }
+
+  var found = SpanSet()
+  for span in decided.gaps_in(Span { start: 0, end: joins.inventory.records[record].size }) {
+    for run in joins.spare.runs_in(Area { record, span }) { found.add(run) }
+  }
+
+  found
+}
+
 // Prefers the first runs after the number, which leave the number where it is, and then the last
 // ones before it. Returns up to `count` of them, all from one side.
-fn best_runs(runs: [Span], number_end: Size, count: Size) -> [Span] {
+fn Turn.best_runs(self, number_end: Size, count: Size) -> [Span] {
+  runs = @candidates.runs[..]
   after = runs[runs.partition_point(run => run.start < number_end)..]
   if after.is_empty() { runs.last_items(count) } else { after.first_items(count) }
+}
+
+// Goes through the best candidates until the record owes only what its later numbers add. Bytes are
+// cut if every record that they're joined to still owes as many, and otherwise they're kept.
+fn Turn.make_room(
+  edit self,
+  edit accounts: [Account],
+  joins: Joins,
+  number_end: Size,
+  extra: Size,
+  owed_later: Int,
+) {
+  proved require joins.is_sound(), @has_only_spare(joins), are_sound(accounts, joins)
+  claim @has_only_spare(joins) and are_sound(accounts, joins)
+
+  var lookahead = Lookahead { number_end, stride: extra }
+  while accounts[@record].owed > owed_later {
+    invariant @has_only_spare(joins) and are_sound(accounts, joins)
+
+    Offer { joined, is_whole_run } = lookahead.next_offer(self, joins) else break
+    size = min(joined.usable(accounts), accounts[@record].owed - owed_later)
+    if size > 0 {
+      @cut(edit accounts, joined, size, proof_only(joins))
+    } else {
+      @keep(edit accounts, joined)
+      if is_whole_run { lookahead.keep_next_runs(edit self, edit accounts, joins) }
+    }
+  }
 }
 
 // Returns how many bytes of each run all their records can use.
@@ -135,72 +175,104 @@ fn JoinedRuns.usable(self, accounts: [Account]) -> Size {
   usable
 }
 
-// If one of the records can't use any of the runs, it never will.
-fn withdraw(edit accounts: [Account], joined: JoinedRuns) {
-  claim have_same_cuts(accounts, old accounts)
+// Cuts the first `size` bytes of each run.
+fn Turn.cut(
+  edit self,
+  edit accounts: [Account],
+  joined: JoinedRuns,
+  size: Size,
+  joins: ProofOnly<Joins>,
+) {
+  proved require are_sound(accounts, joins), size <= joined.size
+  proved require joined.is_complete(joins), are_spare(joined.starts, joined.size, joins)
+  claim are_sound(accounts, joins) and @shrank_from(old self)
 
-  for (record, start) in joined.starts {
-    accounts[record].offered.remove(Span { start, end: start + joined.size })
+  for done, (record, start) in joined.starts {
+    invariant @shrank_from(old self)
+    invariant every byte: Byte {
+      is_cut(byte, accounts)
+        == (is_cut(byte, old accounts) or is_in_runs(byte, joined.starts[..done], size))
+    }
+
+    span = Span { start, end: start + size }
+    accounts[record].cut(span)
+    @mark_decided(edit accounts[record], Area { record, span })
   }
 }
 
-// Withdraws the runs that the record would try next, twice as many each time, while they all go the
+fn Account.cut(edit self, span: Span) {
+  claim every offset: Size {
+    @cuts.has(offset) == ((old @cuts).has(offset) or span.has(offset))
+  }
+
+  @cuts.add(span)
+  @owed -= span.size()
+}
+
+// If one of the records can't use any of the runs, it never will, so nobody need try them again.
+fn Turn.keep(edit self, edit accounts: [Account], joined: JoinedRuns) {
+  claim have_same_cuts(accounts, old accounts) and @shrank_from(old self)
+
+  for (record, start) in joined.starts {
+    span = Span { start, end: start + joined.size }
+    @mark_decided(edit accounts[record], Area { record, span })
+  }
+}
+
+// `account` is that of the area's record. If that owes nothing, it won't look for candidates.
+fn Turn.mark_decided(edit self, edit account: Account, area: Area) {
+  claim account.cuts == old account.cuts and @shrank_from(old self)
+
+  if area.record == @record {
+    @candidates.remove(area.span)
+  } else if account.owed > 0 {
+    account.decided.add(area.span)
+  }
+}
+
+// Saves time, by choosing how many of the candidates for one number to follow at once.
+data Lookahead { number_end: Size, stride: Int }
+
+// The start of the best run of candidates, or all of that run, and the runs that it's joined to.
+data Offer { joined: JoinedRuns, is_whole_run: Bool }
+
+// We look twice as far each time, so a long run that has to stay takes few offers. Looking at all
+// of a run would find all the operations on it, again and again.
+fn Lookahead.next_offer(edit self, turn: Turn, joins: Joins) -> Offer? {
+  proved require joins.is_sound(), turn.has_only_spare(joins)
+  claim if result is some(offer) {
+    offer.joined.is_complete(joins) and are_spare(offer.joined.starts, offer.joined.size, joins)
+  }
+
+  [run] = turn.best_runs(@number_end, 1) else return none
+  span = Span { start: run.start, end: min(run.end, run.start + @stride) }
+  joined = joins.runs_joined_to(Area { record: turn.record, span })
+  @stride = 2 * joined.size
+  Offer { is_whole_run: joined.size == run.size(), joined }
+}
+
+// Keeps the runs that the record would try next, twice as many each time, while they all go the
 // same ways and can't be used. One by one, each would be followed through every use of a buffer.
-fn withdraw_next_runs(edit accounts: [Account], joins: Joins, record: RecordId, number_end: Size) {
-  proved require joins.index.covers(joins.inventory.operations, :both)
-  claim have_same_cuts(accounts, old accounts)
+fn Lookahead.keep_next_runs(self, edit turn: Turn, edit accounts: [Account], joins: Joins) {
+  proved require joins.is_sound()
+  claim have_same_cuts(accounts, old accounts) and turn.shrank_from(old turn)
 
   var count: Size = 2
-  while best_runs(accounts[record].offered.runs, number_end, count) is [first, .., last] {
+  while turn.best_runs(@number_end, count) is [first, .., last] {
     span = Span { start: first.start, end: last.end }
-    joined = joins.runs_joined_to(Area { record, span })
+    joined = joins.runs_joined_to(Area { record: turn.record, span })
     if joined.size < span.size() or joined.usable(accounts) > 0 { return }
 
-    withdraw(edit accounts, joined)
+    turn.keep(edit accounts, joined)
     count *= 2
   }
 }
 
-// Cuts the first `size` bytes of each run.
-fn cut_all(
-  edit accounts: [Account],
-  joined: JoinedRuns,
-  size: Size,
-  spare: Spare,
-  joins: ProofOnly<Joins>,
-) {
-  proved require are_within(accounts, spare), are_in_step(accounts, joins)
-  proved require joined.is_complete(joins), size <= joined.size
-  proved require every operation in joins.inventory.operations { spare.is_closed(operation) }
-  claim are_within(accounts, spare) and are_in_step(accounts, joins)
-
-  for done, (record, start) in joined.starts {
-    invariant every byte: Byte {
-      is_cut(byte, accounts)
-        == (is_cut(byte, old accounts)
-          or (spare.has(byte) and is_in_runs(byte, joined.starts[..done], size)))
-    }
-
-    accounts[record].cut(Area { record, span: Span { start, end: start + size } }, spare)
-  }
-}
-
-fn Account.cut(edit self, area: Area, spare: Spare) {
-  claim every offset: Size {
-    @cuts.has(offset)
-      == ((old @cuts).has(offset)
-        or (area.span.has(offset) and spare.has(Byte { record: area.record, offset })))
-  }
-
-  for run in spare.runs_in(area) { @cuts.add(run) }
-  @offered.remove(area.span)
-  @owed -= area.span.size()
-}
-
 // Follows the area's first byte, and keeps as many of the next bytes as go the same ways.
 fn Joins.runs_joined_to(self, first: Area) -> JoinedRuns {
-  proved require @index.covers(@inventory.operations, :both)
+  proved require @is_sound()
   claim result.is_complete(self)
+  claim if is_spare(first, self) { are_spare(result.starts, result.size, self) }
 
   var runs = GrowingRuns { size: first.span.size() }, found = List<Size>(), next: Size = 0
   runs.add((first.record, first.span.start))
@@ -208,6 +280,7 @@ fn Joins.runs_joined_to(self, first: Area) -> JoinedRuns {
     // A run that has been followed stays so, though the runs get shorter.
     invariant next <= runs.starts.size
       and every i in 0..next { runs.has_followed_all(runs.starts[i], self) }
+    invariant if is_spare(first, self) { are_spare(runs.starts, runs.size, self) }
 
     runs.follow_all(runs.starts[next], self, edit found)
     next += 1
@@ -225,24 +298,28 @@ type GrowingRuns { starts: List<RunStart> = [], seen: Set<RunStart> = Set(), siz
   claim every start in @seen { @starts.has(start) }
 
 fn GrowingRuns.follow_all(edit self, run: RunStart, joins: Joins, edit found: List<Size>) {
-  proved require joins.index.covers(joins.inventory.operations, :both)
+  proved require joins.is_sound(), @starts.has(run)
   claim @grew_from(old self) and @has_followed_all(run, joins)
+  claim if are_spare(old @starts, old @size, joins) { are_spare(@starts, @size, joins) }
 
   (record, start) = run
   joins.index.find(Area { record, span: Span { start, end: start + @size } }, edit found)
   for done, id in found {
     invariant every i in 0..done { @has_followed_operation(run, found[i], joins) }
+    invariant if are_spare(old @starts, old @size, joins) { are_spare(@starts, @size, joins) }
 
     if not joins.lines_up[id] { continue }
 
     (source, target) = joins.inventory.operations[id].carried_areas()
-    @follow(run, source, target)
-    @follow(run, target, source)
+    @follow(run, source, target, proof_only(joins))
+    @follow(run, target, source, proof_only(joins))
   }
 }
 
-fn GrowingRuns.follow(edit self, run: RunStart, near: Area, far: Area) {
+fn GrowingRuns.follow(edit self, run: RunStart, near: Area, far: Area, joins: ProofOnly<Joins>) {
+  proved require @starts.has(run), keeps_spare(near, far, joins)
   claim @grew_from(old self) and @has_followed(run, near, far)
+  claim if are_spare(old @starts, old @size, joins) { are_spare(@starts, @size, joins) }
 
   (record, start) = run
   if near.record != record or near.span.end <= start { return }
@@ -251,12 +328,14 @@ fn GrowingRuns.follow(edit self, run: RunStart, near: Area, far: Area) {
     @size = min(@size, near.span.start - start)
   } else {
     @size = min(@size, near.span.end - start)
+    proof spare_lands_on_spare(near, far, joins)
     @add((far.record, far.span.start + (start - near.span.start)))
   }
 }
 
 fn GrowingRuns.add(edit self, run: RunStart) {
   claim @grew_from(old self) and @starts.has(run)
+  claim every other in @starts { (old @starts).has(other) or other == run }
 
   if @seen.add(run) { @starts.push(run) }
 }

@@ -1,6 +1,25 @@
 // Why only spare bytes are cut, and the same ones from both sides of an operation.
 part of cuts
 
+spec fn Joins.is_sound(self) -> Bool {
+  @index.covers(@inventory.operations, :both)
+    and every operation in @inventory.operations { @spare.is_closed(operation) }
+}
+
+spec fn are_sound(accounts: [Account], joins: Joins) -> Bool {
+  are_within(accounts, joins.spare) and are_in_step(accounts, joins)
+}
+
+spec fn Turn.has_only_spare(self, joins: Joins) -> Bool {
+  every offset: Size {
+    if @candidates.has(offset) { joins.spare.has(Byte { record: @record, offset }) }
+  }
+}
+
+spec fn Turn.shrank_from(self, before: Turn) -> Bool {
+  @record == before.record and @candidates.is_within(before.candidates)
+}
+
 spec fn are_within(accounts: [Account], spare: Spare) -> Bool {
   every byte: Byte {
     if is_cut(byte, accounts) { spare.has(byte) }
@@ -32,6 +51,36 @@ spec fn is_in_runs(byte: Byte, starts: [RunStart], size: Int) -> Bool {
   any start in starts {
     byte.record == start.0 and start.1 <= byte.offset < start.1 + size
   }
+}
+
+spec fn is_spare(area: Area, joins: Joins) -> Bool {
+  every byte: Byte {
+    if byte.is_in(area) { joins.spare.has(byte) }
+  }
+}
+
+spec fn are_spare(starts: [RunStart], size: Int, joins: Joins) -> Bool {
+  every byte: Byte {
+    if is_in_runs(byte, starts, size) { joins.spare.has(byte) }
+  }
+}
+
+// The areas have one size, and laying `near` over `far` puts spare bytes only on spare ones.
+spec fn keeps_spare(near: Area, far: Area, joins: Joins) -> Bool {
+  near.span.end - near.span.start == far.span.end - far.span.start and every from: Byte, to: Byte {
+    if lands_on(near, far, from, to) and joins.spare.has(from) { joins.spare.has(to) }
+  }
+}
+
+proof fn spare_lands_on_spare(near: Area, far: Area, joins: Joins) {
+  require keeps_spare(near, far, joins)
+  claim every to: Byte {
+    if to.is_in(far) and joins.spare.has(byte_over(to, near, far)) { joins.spare.has(to) }
+  }
+}
+
+spec fn byte_over(to: Byte, near: Area, far: Area) -> Byte {
+  Byte { record: near.record, offset: near.span.start + (to.offset - far.span.start) }
 }
 
 // However many bytes are taken from the front of each run, none is tied to one that's left.
