@@ -30,47 +30,76 @@ pub spec fn Homes.of(self, byte: Byte) -> Byte {
 // more pieces than the last.
 const most_pieces = 8
 
-// The two sides of an operation, of which `near` already has its homes.
+// The two sides of an operation, of which `near` gets its homes first, and `far` shares them.
 data Link { near: Area, far: Area }
 
-fn is_longer(a: Link, b: Link) -> Bool { a.far.span.size() > b.far.span.size() }
-
-// The longest operations go first, since they save the most. `index` has both their sides.
+// `index` has both sides of the operations.
 pub fn Homes.new(inventory: Inventory, index: OperationIndex) -> Homes {
   claim result.record_count() == inventory.records.size
 
-  records = inventory.records
-  var homes = Homes { pieces: List.filled(records.size, List<Piece>()) }
-  var is_settled = List.filled(records.size, false), longest = List.filled(records.size, 0)
-  var waiting = Heap<Link>(), found = List<Size>()
-  for first in 0..records.size {
-    var next: RecordId = first
-    while not is_settled[next] {
-      is_settled[next] = true
-      index.find(
-        Area { record: next, span: Span { start: 0, end: records[next].size } },
-        edit found,
-      )
-      for id in found {
-        (source, target) = inventory.operations[id].carried_areas()
-        (near, far) = if source.record == next { (source, target) } else { (target, source) }
-        if not is_settled[far.record] and far.span.size() > longest[far.record] {
-          longest[far.record] = far.span.size()
-          waiting.push(Link { near, far }, is_longer)
-        }
-      }
+  var homes = Homes { pieces: List.filled(inventory.records.size, List<Piece>()) }
+  for link in choose_links(inventory, index) { homes.share(link) }
 
-      while waiting.pop(is_longer) is some(link) {
-        if is_settled[link.far.record] { continue }
+  homes
+}
 
-        homes.share(link)
-        next = link.far.record
-        break
-      }
+// Walks out from each record that hasn't been reached yet, and returns the link that reaches each
+// of the others, in order. The longest links go first, since they save the most.
+fn choose_links(inventory: Inventory, index: OperationIndex) -> List<Link> {
+  var walk = Walk(inventory, index), links = List<Link>()
+  for first in 0..inventory.records.size {
+    if walk.is_reached[first] { continue }
+
+    walk.reach(first)
+    while walk.take_longest() is some(link) {
+      links.push(link)
+      walk.reach(link.far.record)
     }
   }
 
-  homes
+  links
+}
+
+type Walk {
+  inventory: read Inventory,
+  index: read OperationIndex,
+  is_reached: List<Bool>,
+  waiting: Heap<Link> = Heap(),  // The links out of the records that have been reached.
+  longest: List<Int>,            // The size of the longest that has led to each record.
+  found: List<Size> = [],        // Room for the index's answers.
+}
+
+fn Walk.new(inventory: Inventory, index: OperationIndex) -> Walk {
+  from inventory, index
+
+  count = inventory.records.size
+  Walk { inventory, index, is_reached: List.filled(count, false), longest: List.filled(count, 0) }
+}
+
+fn is_longer(a: Link, b: Link) -> Bool { a.far.span.size() > b.far.span.size() }
+
+// Each of the record's links waits its turn, unless one that's as long leads to the same record.
+fn Walk.reach(edit self, record: RecordId) {
+  @is_reached[record] = true
+  span = Span { start: 0, end: @inventory.records[record].size }
+  @index.find(Area { record, span }, edit @found)
+  for id in @found {
+    (source, target) = @inventory.operations[id].carried_areas()
+    (near, far) = if source.record == record { (source, target) } else { (target, source) }
+    if not @is_reached[far.record] and far.span.size() > @longest[far.record] {
+      @longest[far.record] = far.span.size()
+      @waiting.push(Link { near, far }, is_longer)
+    }
+  }
+}
+
+// Returns the longest link to a record that hasn't been reached.
+fn Walk.take_longest(edit self) -> Link? {
+  while @waiting.pop(is_longer) is some(link) {
+    if not @is_reached[link.far.record] { return link }
+  }
+
+  none
 }
 
 fn Homes.share(edit self, link: Link) {
