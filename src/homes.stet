@@ -3,7 +3,7 @@
 // A message that goes through 100,000 uses of a buffer has the same spare bytes in all of them. So
 // each record shares the homes of the bytes that one operation joins it to, and its other bytes are
 // their own homes. Most operations then join a home to itself, or repeat one another.
-import ./inventory { Area, Inventory, Operation, RecordId }
+import ./inventory { Area, AreaPair, Inventory, Operation, RecordId }
 import ./operation_index { OperationIndex }
 import ./routes { Byte, lands_on }
 import ./spans { Span, SpanSet }
@@ -158,40 +158,41 @@ fn Homes.pieces_of(self, area: Area) -> List<Piece> {
   pieces
 }
 
-// Returns moves that join the same homes as the operations do, and no two the same ones.
-pub fn Homes.moves_for(self, operations: [Operation]) -> List<Operation> {
-  claim every move in result {
-    move.source.record < @record_count() and move.target.record < @record_count()
+// Returns pairs of areas that join the same homes as the operations do, and no two the same ones.
+pub fn Homes.pairs_for(self, operations: [Operation]) -> List<AreaPair> {
+  claim every pair in result {
+    pair.source.record < @record_count() and pair.target.record < @record_count()
   }
 
   claim every operation in operations {
     every from: Byte, to: Byte {
       if lands_on(operation.source, operation.target, from, to) {
         @of(from) == @of(to)
-          or any move in result { lands_on(move.source, move.target, @of(from), @of(to)) }
+          or any pair in result { lands_on(pair.source, pair.target, @of(from), @of(to)) }
       }
     }
   }
 
-  var sides = Set<(Area, Area)>()
-  for operation in operations { @add_sides(edit sides, operation) }
+  var pairs = Set<AreaPair>()
+  for operation in operations { @add_pairs(edit pairs, operation) }
 
-  sides.keys()
-    .map(((source, target)) => Operation { line: 0, text: "", kind: :move, source, target })
+  pairs.keys()
 }
 
-spec fn Homes.has_sides(self, sides: Set<(Area, Area)>, from: Byte, to: Byte) -> Bool {
-  @of(from) == @of(to) or any pair in sides { lands_on(pair.0, pair.1, @of(from), @of(to)) }
+spec fn Homes.has_pair(self, pairs: Set<AreaPair>, from: Byte, to: Byte) -> Bool {
+  @of(from) == @of(to)
+    or any pair in pairs { lands_on(pair.source, pair.target, @of(from), @of(to)) }
 }
 
-fn Homes.add_sides(self, edit sides: Set<(Area, Area)>, operation: Operation) {
-  claim every pair in old sides { sides.has(pair) }
-  claim every pair in sides {
-    (old sides).has(pair) or (pair.0.record < @pieces.size and pair.1.record < @pieces.size)
+fn Homes.add_pairs(self, edit pairs: Set<AreaPair>, operation: Operation) {
+  claim every pair in old pairs { pairs.has(pair) }
+  claim every pair in pairs {
+    (old pairs).has(pair)
+      or (pair.source.record < @pieces.size and pair.target.record < @pieces.size)
   }
 
   claim every from: Byte, to: Byte {
-    if lands_on(operation.source, operation.target, from, to) { @has_sides(sides, from, to) }
+    if lands_on(operation.source, operation.target, from, to) { @has_pair(pairs, from, to) }
   }
 
   (source, target) = operation.carried_areas()
@@ -199,15 +200,15 @@ fn Homes.add_sides(self, edit sides: Set<(Area, Area)>, operation: Operation) {
   while done < source.span.size() {
     invariant every from: Byte, to: Byte {
       if lands_on(source, target, from, to) and from.offset < source.span.start + done {
-        @has_sides(sides, from, to)
+        @has_pair(pairs, from, to)
       }
     }
 
     near = @first_piece(source.after(done)).home
     far = @first_piece(target.after(done)).home
     size = min(near.span.size(), far.span.size())
-    pair = (near.first_bytes(size), far.first_bytes(size))
-    if pair.0 != pair.1 { sides.add(pair) }
+    pair = AreaPair { source: near.first_bytes(size), target: far.first_bytes(size) }
+    if pair.source != pair.target { pairs.add(pair) }
     done += size
   }
 }

@@ -78,6 +78,9 @@ pub fn Area.carried(self, source: Area, target: Area) -> Area? {
   if start < end { Area { record: target.record, span: Span { start, end } } } else { none }
 }
 
+// Two areas whose bytes are joined, first byte to first byte, as an operation's sides are.
+pub data AreaPair { source: Area, target: Area }
+
 // A move copies its source to its target, cutting it short or padding it with blanks at the end.
 // An overlay makes its source another view of the first bytes of its target.
 pub type Kind = move | overlay

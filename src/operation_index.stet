@@ -1,5 +1,5 @@
 // Finds the operations that touch some bytes, without looking at the record's other operations.
-import ./inventory { Area, Operation, RecordId }
+import ./inventory { Area, AreaPair, Operation, RecordId }
 import ./spans { Span }
 
 part proofs/operation_index
@@ -40,6 +40,10 @@ pub spec fn OperationIndex.covers(self, operations: [Operation], sides: Sides) -
   has_sides(@entries, operations, sides)
 }
 
+pub spec fn OperationIndex.covers_pairs(self, pairs: [AreaPair]) -> Bool {
+  every id, pair in pairs { @has(pair.source, id) and @has(pair.target, id) }
+}
+
 pub fn OperationIndex.new(
   operations: [Operation],
   record_count: Size,
@@ -47,7 +51,26 @@ pub fn OperationIndex.new(
 ) -> OperationIndex {
   claim result.covers(operations, sides)
 
-  var entries = sorted_entries(operations, sides)
+  index_entries(operation_entries(operations, sides), record_count)
+}
+
+// Indexes both areas of each pair, as if they were an operation's sides.
+pub fn OperationIndex.of_pairs(pairs: [AreaPair], record_count: Size) -> OperationIndex {
+  claim result.covers_pairs(pairs)
+
+  var entries = List<Entry>()
+  for id, pair in pairs {
+    entries.push(entry_for(pair.source, id))
+    entries.push(entry_for(pair.target, id))
+  }
+
+  index_entries(entries, record_count)
+}
+
+fn index_entries(take unsorted: List<Entry>, record_count: Size) -> OperationIndex {
+  claim keeps_sides(result.entries, old unsorted)
+
+  var entries = sort_entries(unsorted)
   var firsts: List<Size> = [0], past: Size = 0
   for record in 0..record_count {
     invariant firsts.size == record + 1 and firsts[record] == past
@@ -67,8 +90,8 @@ pub fn OperationIndex.new(
   OperationIndex { entries, firsts }
 }
 
-fn sorted_entries(operations: [Operation], sides: Sides) -> List<Entry> {
-  claim has_sides(result, operations, sides) and is_sorted(result)
+fn operation_entries(operations: [Operation], sides: Sides) -> List<Entry> {
+  claim has_sides(result, operations, sides)
 
   var entries = List<Entry>()
   for id, operation in operations {
@@ -77,6 +100,12 @@ fn sorted_entries(operations: [Operation], sides: Sides) -> List<Entry> {
       entries.push(entry_for(operation.target, id))
     }
   }
+
+  entries
+}
+
+fn sort_entries(take entries: List<Entry>) -> List<Entry> {
+  claim keeps_sides(result, old entries) and is_sorted(result)
 
   entries.sort_by_int(entry => entry.span.start)
   entries.sort_by_int(entry => entry.record)

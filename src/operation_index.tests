@@ -1,3 +1,4 @@
+import ./inventory { Inventory }
 import ./parse { parse }
 import ./samples { Place, for_samples }
 
@@ -21,6 +22,22 @@ test "the index finds what a look at every operation finds" (seed: u32, sides: S
       span = Span { start: place.start, end: place.end }
       index.find(Area { record: place.record, span }, edit found)
       expect found.sorted() == expected
+    }
+  })
+}
+
+test "an index of the operations' sides, as pairs, finds the same" (seed: u32) {
+  for_samples(seed, sample => {
+    Inventory { operations, records, .. } = parse(sample.text)
+    pairs = operations.map(each => AreaPair { source: each.source, target: each.target })
+    by_pair = OperationIndex.of_pairs(pairs, records.size)
+    by_operation = OperationIndex(operations, records.size, :both)
+    var found = List<Size>(), expected = List<Size>()
+    for place in sample.named_places + sample.slices {
+      area = Area { record: place.record, span: Span { start: place.start, end: place.end } }
+      by_pair.find(area, edit found)
+      by_operation.find(area, edit expected)
+      expect found == expected
     }
   })
 }

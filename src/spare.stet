@@ -4,9 +4,9 @@
 // operation joins to one in use, whichever way the data goes: filler that's moved into a named
 // field must have held something.
 import ./homes { Homes }
-import ./inventory { Area, Inventory, Operation, Record, RecordId }
+import ./inventory { Area, AreaPair, Inventory, Operation, Record, RecordId }
 import ./operation_index { OperationIndex }
-import ./routes { Byte, Route, are_linked, is_closed, is_link, joins, lands_on }
+import ./routes { Byte, Route, are_linked, is_link, joins, lands_on }
 import ./spans { Span, SpanSet }
 import ./trace { Trace }
 
@@ -170,7 +170,7 @@ fn find_unused(
   }
 
   remove_held(edit candidates, inventory, trace)
-  largest_closed(homes.homes_within(candidates), homes.moves_for(inventory.operations))
+  largest_closed(homes.homes_within(candidates), homes.pairs_for(inventory.operations))
 }
 
 fn remove_held(edit sets: List<SpanSet>, inventory: Inventory, trace: Trace) {
@@ -183,32 +183,31 @@ fn remove_held(edit sets: List<SpanSet>, inventory: Inventory, trace: Trace) {
   for slice in inventory.slices { sets[slice.area.record].remove(slice.area.span) }
 }
 
-// Takes out every byte that the operations link to one that isn't in the sets.
-fn largest_closed(take sets: List<SpanSet>, operations: [Operation]) -> List<SpanSet> {
-  proved require every operation in operations {
-    operation.source.record < sets.size and operation.target.record < sets.size
+// Takes out every byte that the pairs link to one that isn't in the sets.
+fn largest_closed(take sets: List<SpanSet>, pairs: [AreaPair]) -> List<SpanSet> {
+  proved require every pair in pairs {
+    pair.source.record < sets.size and pair.target.record < sets.size
   }
 
-  claim is_within(result, old sets)
-    and every operation in operations { is_closed(result, operation) }
+  claim is_within(result, old sets) and every pair in pairs { is_closed_pair(result, pair) }
 
-  index = OperationIndex(operations, sets.size, :both)
-  var search = Search(sets, proof_only(operations)), found = List<Size>()
+  index = OperationIndex.of_pairs(pairs, sets.size)
+  var search = Search(sets, proof_only(pairs)), found = List<Size>()
   while not search.queue.is_empty() {
-    invariant is_within(search.spare, old sets) and search.is_on_track(operations)
+    invariant is_within(search.spare, old sets) and search.is_on_track(pairs)
 
-    search.spread_next(operations, index, edit found)
+    search.spread_next(pairs, index, edit found)
   }
 
   search.spare
 }
 
-fn Search.new(take spare: List<SpanSet>, operations: ProofOnly<[Operation]>) -> Search {
-  proved require every operation in operations {
-    operation.source.record < spare.size and operation.target.record < spare.size
+fn Search.new(take spare: List<SpanSet>, pairs: ProofOnly<[AreaPair]>) -> Search {
+  proved require every pair in pairs {
+    pair.source.record < spare.size and pair.target.record < spare.size
   }
 
-  claim result.spare == old spare and result.is_on_track(operations)
+  claim result.spare == old spare and result.is_on_track(pairs)
 
   unspread = spare.map(bytes => bytes.complement())
   var queue = Deque<RecordId>()
@@ -222,14 +221,9 @@ fn Search.new(take spare: List<SpanSet>, operations: ProofOnly<[Operation]>) -> 
 }
 
 // Follows the bytes of the first record in the queue.
-fn Search.spread_next(
-  edit self,
-  operations: [Operation],
-  index: OperationIndex,
-  edit found: List<Size>,
-) {
-  proved require @is_on_track(operations), index.covers(operations, :both)
-  claim @is_on_track(operations) and is_within(@spare, old @spare)
+fn Search.spread_next(edit self, pairs: [AreaPair], index: OperationIndex, edit found: List<Size>) {
+  proved require @is_on_track(pairs), index.covers_pairs(pairs)
+  claim @is_on_track(pairs) and is_within(@spare, old @spare)
 
   record = @queue.pop_front() else panic("the caller has looked at the queue")
   runs = replace(edit @unspread[record], SpanSet()).runs
@@ -237,32 +231,30 @@ fn Search.spread_next(
   for done, span in runs {
     invariant @only_marked(before)
     invariant every i in 0..done {
-      every operation in operations { @has_spread(Area { record, span: runs[i] }, operation) }
+      every pair in pairs { @has_spread(Area { record, span: runs[i] }, pair) }
     }
 
-    @spread(Area { record, span }, operations, index, edit found)
+    @spread(Area { record, span }, pairs, index, edit found)
   }
 }
 
 fn Search.spread(
   edit self,
   area: Area,
-  operations: [Operation],
+  pairs: [AreaPair],
   index: OperationIndex,
   edit found: List<Size>,
 ) {
-  proved require @is_queued(), index.covers(operations, :both)
-  claim @only_marked(old self) and every operation in operations { @has_spread(area, operation) }
+  proved require @is_queued(), index.covers_pairs(pairs)
+  claim @only_marked(old self) and every pair in pairs { @has_spread(area, pair) }
 
   index.find(area, edit found)
   for done, id in found {
-    invariant every i in 0..done {
-      found[i] < operations.size and @has_spread(area, operations[found[i]])
-    }
+    invariant every i in 0..done { found[i] < pairs.size and @has_spread(area, pairs[found[i]]) }
 
-    operation = operations[id]
-    if area.carried(operation.source, operation.target) is some(to) { @mark_in_use(to) }
-    if area.carried(operation.target, operation.source) is some(to) { @mark_in_use(to) }
+    pair = pairs[id]
+    if area.carried(pair.source, pair.target) is some(to) { @mark_in_use(to) }
+    if area.carried(pair.target, pair.source) is some(to) { @mark_in_use(to) }
   }
 }
 

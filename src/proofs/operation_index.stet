@@ -37,3 +37,9 @@ spec fn have_same_sides(a: [Entry], b: [Entry]) -> Bool {
     a[i].record == b[i].record and a[i].span == b[i].span and a[i].operation == b[i].operation
   }
 }
+
+spec fn keeps_sides(entries: [Entry], before: [Entry]) -> Bool {
+  every entry in before {
+    has_side(entries, Area { record: entry.record, span: entry.span }, entry.operation)
+  }
+}

@@ -24,11 +24,22 @@ spec fn Search.is_queued(self) -> Bool {
   }
 }
 
+spec fn pair_joins(pair: AreaPair, a: Byte, b: Byte) -> Bool {
+  lands_on(pair.source, pair.target, a, b) or lands_on(pair.source, pair.target, b, a)
+}
+
+// The pair joins no byte of the sets to one outside them.
+spec fn is_closed_pair(sets: [SpanSet], pair: AreaPair) -> Bool {
+  every from: Byte, to: Byte {
+    if lands_on(pair.source, pair.target, from, to) { from.is_in_sets(sets) == to.is_in_sets(sets) }
+  }
+}
+
 // No byte that the search is done with is joined to a spare one.
-spec fn Search.is_on_track(self, operations: [Operation]) -> Bool {
-  @is_queued() and every operation in operations {
+spec fn Search.is_on_track(self, pairs: [AreaPair]) -> Bool {
+  @is_queued() and every pair in pairs {
     every a: Byte, b: Byte {
-      if joins(operation, a, b) and @is_done_with(a) { not b.is_in_sets(@spare) }
+      if pair_joins(pair, a, b) and @is_done_with(a) { not b.is_in_sets(@spare) }
     }
   }
 }
@@ -40,10 +51,10 @@ spec fn Search.only_marked(self, before: Search) -> Bool {
     and every byte: Byte { @is_done_with(byte) == before.is_done_with(byte) }
 }
 
-// Each byte that the operation joins to the area is known to be in use.
-spec fn Search.has_spread(self, area: Area, operation: Operation) -> Bool {
+// Each byte that the pair joins to the area is known to be in use.
+spec fn Search.has_spread(self, area: Area, pair: AreaPair) -> Bool {
   every a: Byte, b: Byte {
-    if a.is_in(area) and joins(operation, a, b) { not b.is_in_sets(@spare) }
+    if a.is_in(area) and pair_joins(pair, a, b) { not b.is_in_sets(@spare) }
   }
 }
 
