@@ -5,12 +5,22 @@ import ./attention {
   slice_concern,
 }
 import ./buffers { lengthened_for, new_lengths }
-import ./inventory { Area, Inventory, Record, RecordId }
+import ./inventory { Area, BufferId, Inventory, Operation, ProgramId, Record, RecordId }
 import ./overlaps { Overlap }
 import ./resize { Resize }
 import ./scope { Scope }
 import ./spans { Span }
 import ./trace { Step, Trace, WholeCopy }
+
+// What the sections on the new layouts are written from.
+data Findings {
+  inventory: read Inventory,
+  trace: read Trace,
+  resizes: [Resize],
+  buffer_lengths: List<Size>,
+  longer_layouts: Map<RecordId, RecordId>,
+  scope: read Scope,
+}
 
 pub fn report(
   field: Str,
@@ -26,32 +36,64 @@ pub fn report(
   }
 
   add_places(edit out, inventory, trace, scope)
-  add_layouts(edit out, inventory, trace, resizes, scope)
 
-  fields = field_lines(inventory, trace, resizes, scope)
-  add_section(edit out, "Fields that need attention", fields)
   buffer_lengths = new_lengths(inventory, resizes)
-  operations = operation_lines(inventory, trace, resizes, buffer_lengths, scope)
-  add_section(edit out, "Moves and overlays that need attention", operations)
-  slices = slice_lines(inventory, trace, resizes, scope)
-  add_section(edit out, "Slices that need attention", slices)
-  add_section(edit out, "Files that need attention", file_lines(inventory, trace, resizes, scope))
-  if inventory.buffers.is_empty() and inventory.programs.is_empty() { return out }
+  longer_layouts = find_longer_layouts(inventory, trace)
+  add_findings(edit out, Findings {
+    inventory,
+    trace,
+    resizes,
+    buffer_lengths,
+    longer_layouts,
+    scope,
+  })
 
-  buffers = buffer_lines(inventory, resizes, buffer_lengths, scope)
-  add_section(edit out, "Buffers that need attention", buffers)
-  programs = program_lines(inventory, trace, resizes, buffer_lengths, scope)
-  add_section(edit out, "Programs that need attention", programs)
   out
+}
+
+fn add_findings(edit out: Text, found: Findings) {
+  Inventory { records, operations, slices, files, buffers, programs, .. } = found.inventory
+  add_section(edit out, "New layouts", records.size, id => found.layout_entry(id))
+  add_section(edit out, "Fields that need attention", records.size, id => found.fields_entry(id))
+  add_section(
+    edit out,
+    "Moves and overlays that need attention",
+    operations.size,
+    id => found.operation_entry(id),
+  )
+  add_section(edit out, "Slices that need attention", slices.size, id => found.slice_entry(id))
+  add_section(edit out, "Files that need attention", files.size, id => found.file_entry(id))
+  if buffers.is_empty() and programs.is_empty() { return }
+
+  add_section(edit out, "Buffers that need attention", buffers.size, id => found.buffer_entry(id))
+  add_section(
+    edit out,
+    "Programs that need attention",
+    programs.size,
+    id => found.program_entry(id),
+  )
+}
+
+// Goes through `count` items by their positions. `entry` returns an item's lines, as they're
+// printed, or none if there's nothing to show.
+fn add_section(edit out: Text, title: Str, count: Size, entry: fn(Size) -> Text?) {
+  out.add("\n{title}\n")
+  start = out.size
+  for id in 0..count {
+    if entry(id) is some(lines) { out.add(lines) }
+  }
+
+  if out.size == start { out.add("  none\n") }
 }
 
 pub fn refusal_report(field: Str, inventory: Inventory, trace: Trace, overlaps: [Overlap]) -> Text {
   var out = "{field} can't be widened, since copies of the number overlap.\n"
   add_places(edit out, inventory, trace, Scope.everything())
-  add_section(edit out, "Copies that overlap", overlaps.map(overlap => {
-    name = inventory.records[overlap.record].name
-    "{slice_text(name, overlap.first)} and {slice_text(name, overlap.second)}"
-  }))
+  add_section(edit out, "Copies that overlap", overlaps.size, id => {
+    Overlap { record, first, second } = overlaps[id]
+    name = inventory.records[record].name
+    "  {slice_text(name, first)} and {slice_text(name, second)}\n"
+  })
 
   out
 }
@@ -99,6 +141,9 @@ fn has_long_chain(trace: Trace, last: Size) -> Bool {
   true
 }
 
+// One line of a chain: the operation takes the number from one step of the trace to another.
+data Hop { from: Size, to: Size, operation: Size }
+
 // Rule 2. A long chain goes back to the nearest place that a printed chain reaches, as `has_chain`
 // records, or else to the original. In a full report, that's always the place before it.
 fn add_chain(
@@ -109,21 +154,21 @@ fn add_chain(
   last: Size,
 ) {
   is_long = has_long_chain(trace, last)
-  var backward = List<(Size, Size, Size)>(), at = last
+  var backward = List<Hop>(), at = last
   while trace.steps[at].cause is some(cause) {
     if is_long and has_chain[at] {
       out.add("      the chain of [{at + 1}], and then\n")
       break
     }
 
-    backward.push((cause.step, at, cause.operation))
+    backward.push(Hop { from: cause.step, to: at, operation: cause.operation })
     has_chain[at] = true
     at = cause.step
   }
 
-  for (from, to, id) in reverse backward {
-    operation = inventory.operations[id]
-    out.add("      [{from + 1}] -> [{to + 1}] by line {operation.line}: {operation.text}\n")
+  for hop in reverse backward {
+    Operation { line, text, .. } = inventory.operations[hop.operation]
+    out.add("      [{hop.from + 1}] -> [{hop.to + 1}] by line {line}: {text}\n")
   }
 }
 
@@ -131,27 +176,16 @@ fn change_text(before: Int, after: Int) -> Text {
   if before == after { "{before}" } else { "{before} -> {after}" }
 }
 
-fn add_layouts(
-  edit out: Text,
-  inventory: Inventory,
-  trace: Trace,
-  resizes: [Resize],
-  scope: Scope,
-) {
-  out.add("\nNew layouts\n")
-  start = out.size
-  for id, record in inventory.records {
-    if scope.has_record(id) and not resizes[id].is_unchanged() {
-      add_layout(edit out, id, record, trace, resizes[id])
-    }
-  }
-
-  if out.size == start { out.add("  none\n") }
+fn Findings.length_change(self, record: RecordId) -> Text {
+  size = @inventory.records[record].size
+  change_text(size, @resizes[record].moved(size))
 }
 
-fn add_layout(edit out: Text, id: RecordId, record: Record, trace: Trace, resize: Resize) {
-  out.add("  {record.name}, length {change_text(record.size, resize.moved(record.size))}\n")
+fn Findings.layout_entry(self, id: RecordId) -> Text? {
+  resize = @resizes[id]
+  if not @scope.has_record(id) or resize.is_unchanged() { return none }
 
+  record = @inventory.records[id]
   var rows: List<List<Text>> = [["    field", "position", "width"]], groups = record.groups[..]
   for field in record.fields {
     while groups is [group, ..] and group.span.start == field.span.start {
@@ -160,12 +194,12 @@ fn add_layout(edit out: Text, id: RecordId, record: Record, trace: Trace, resize
     }
 
     var row = layout_row(field.name else "filler", field.span, resize)
-    notes = field_notes(record.name, Area { record: id, span: field.span }, trace, resize)
+    notes = field_notes(record.name, Area { record: id, span: field.span }, @trace, resize)
     if not notes.is_empty() { row.push(notes.join(", ")) }
     rows.push(row)
   }
 
-  out.add(unicode.format_table(rows, []))
+  "  {record.name}, length {@length_change(id)}\n{unicode.format_table(rows, [])}"
 }
 
 fn layout_row(name: Str, span: Span, resize: Resize) -> List<Text> {
@@ -188,143 +222,90 @@ fn field_notes(record_name: Str, field: Area, trace: Trace, resize: Resize) -> L
   notes
 }
 
-fn add_section(edit out: Text, title: Str, lines: [Text]) {
-  out.add("\n{title}\n")
-  if lines.is_empty() { out.add("  none\n") }
-  for line in lines { out.add("  {line}\n") }
-}
+fn Findings.fields_entry(self, id: RecordId) -> Text? {
+  if not @scope.has_record(id) { return none }
 
-fn field_lines(inventory: Inventory, trace: Trace, resizes: [Resize], scope: Scope) -> List<Text> {
-  var lines = List<Text>()
-  for id, record in inventory.records {
-    if not scope.has_record(id) { continue }
-
-    for concern in field_concerns(record, trace.copies[id], resizes[id]) {
-      bytes = slice_text(record.name, concern.span())
-      names = field_names(record, concern.span())
-      lines.push(match concern {
-        :lies_across(_) => "{bytes} lies across {names}: choose which one grows"
-        :gives_up(_) =>
-          "{record.name}.{names} gives up {bytes}: check that those bytes are always blank"
-      })
+  record = @inventory.records[id]
+  lines = field_concerns(record, @trace.copies[id], @resizes[id]).map(concern => {
+    bytes = slice_text(record.name, concern.span())
+    names = field_names(record, concern.span())
+    match concern {
+      :lies_across(_) => "  {bytes} lies across {names}: choose which one grows\n"
+      :gives_up(_) =>
+        "  {record.name}.{names} gives up {bytes}: check that those bytes are always blank\n"
     }
-  }
+  })
 
-  lines
+  if lines.is_empty() { none } else { lines.join("") }
 }
 
-fn copy_text(inventory: Inventory, trace: Trace, whole: WholeCopy) -> Text {
-  record = inventory.records[trace.steps[whole.step].area.record]
+fn Findings.copy_text(self, whole: WholeCopy) -> Text {
+  record = @inventory.records[@trace.steps[whole.step].area.record]
   "the number at {slice_text(record.name, whole.span)}"
 }
 
-fn operation_lines(
-  inventory: Inventory,
-  trace: Trace,
-  resizes: [Resize],
-  buffer_lengths: [Size],
-  scope: Scope,
-) -> List<Text> {
-  var lines = List<Text>()
-  for id, operation in inventory.operations {
-    if not scope.has_operation(id) { continue }
+fn Findings.operation_entry(self, id: Size) -> Text? {
+  if not @scope.has_operation(id) { return none }
 
-    concern = operation_concern(operation, trace, resizes, buffer_lengths) else continue
-    reason = match concern {
-      :splits(whole) => "covers only part of {copy_text(inventory, trace, whole)}"
-      :feeds(whole) => "fills {copy_text(inventory, trace, whole)} from bytes that aren't widened"
-      :vanishes(side) => {
-        bytes = slice_text(inventory.records[side.record].name, side.span)
-        "names a group that shrinks to nothing, at {bytes}"
-      }
-      :no_longer_cut_at(length) => "would no longer be cut at {length} bytes"
+  operation = @inventory.operations[id]
+  reason = match try operation_concern(operation, @trace, @resizes, @buffer_lengths) {
+    :splits(whole) => "covers only part of {@copy_text(whole)}"
+    :feeds(whole) => "fills {@copy_text(whole)} from bytes that aren't widened"
+    :vanishes(side) => {
+      bytes = slice_text(@inventory.records[side.record].name, side.span)
+      "names a group that shrinks to nothing, at {bytes}"
     }
-
-    lines.push("line {operation.line}: {operation.text}: {reason}")
+    :no_longer_cut_at(length) => "would no longer be cut at {length} bytes"
   }
 
-  lines
+  "  line {operation.line}: {operation.text}: {reason}\n"
 }
 
-fn slice_lines(inventory: Inventory, trace: Trace, resizes: [Resize], scope: Scope) -> List<Text> {
-  var lines = List<Text>()
-  for id, slice in inventory.slices {
-    if not scope.has_slice(id) { continue }
+fn Findings.slice_entry(self, id: Size) -> Text? {
+  if not @scope.has_slice(id) { return none }
 
-    concern = slice_concern(slice, trace, resizes) else continue
-    advice = match concern {
-      :splits(whole) => "cuts {copy_text(inventory, trace, whole)}: choose its new bounds by hand"
-      :becomes(bounds) => "becomes {slice_text(slice.base_name, bounds)}"
-      :holds_part => "stays where it is, but holds part of the number"
-    }
-
-    lines.push("line {slice.line}: {slice_text(slice.base_name, slice.bounds())} {advice}")
+  slice = @inventory.slices[id]
+  advice = match try slice_concern(slice, @trace, @resizes) {
+    :splits(whole) => "cuts {@copy_text(whole)}: choose its new bounds by hand"
+    :becomes(bounds) => "becomes {slice_text(slice.base_name, bounds)}"
+    :holds_part => "stays where it is, but holds part of the number"
   }
 
-  lines
+  "  line {slice.line}: {slice_text(slice.base_name, slice.bounds())} {advice}\n"
 }
 
-fn file_lines(inventory: Inventory, trace: Trace, resizes: [Resize], scope: Scope) -> List<Text> {
-  longer_layouts = find_longer_layouts(inventory, trace)
-  inventory.files.filter_map(file => {
-    concern = try file_concern(file, trace, resizes, longer_layouts)
-    is_shown =
-      scope.has_record(file.record) or (concern is :may_hold(long) and scope.has_record(long))
-    if not is_shown { return none }
+fn Findings.file_entry(self, id: Size) -> Text? {
+  file = @inventory.files[id]
+  concern = try file_concern(file, @trace, @resizes, @longer_layouts)
+  if not @scope.has_file(file, concern) { return none }
 
-    record = inventory.records[file.record]
-    advice = match concern {
-      :new_layout => {
-        length = change_text(record.size, resizes[file.record].moved(record.size))
-        "convert to the new layout of {record.name}, length {length}"
-      }
-      :holds_part => "{record.name} keeps its layout, but holds part of the number"
-      :may_hold(other) => "check whether {inventory.records[other].name} is one of its layouts"
-    }
-
-    "{file.name}: {advice}"
-  })
-}
-
-fn buffer_lines(
-  inventory: Inventory,
-  resizes: [Resize],
-  buffer_lengths: [Size],
-  scope: Scope,
-) -> List<Text> {
-  var lines = List<Text>()
-  for id, buffer in inventory.buffers {
-    if not scope.has_buffer(id) { continue }
-
-    use = lengthened_for(buffer, buffer_lengths[id], resizes) else continue
-    name = inventory.records[use.record].name
-    lines.push(
-      "{buffer.name}: lengthen from {buffer.size} to {buffer_lengths[id]} bytes, for {name}"
-    )
+  name = @inventory.records[file.record].name
+  advice = match concern {
+    :new_layout => "convert to the new layout of {name}, length {@length_change(file.record)}"
+    :holds_part => "{name} keeps its layout, but holds part of the number"
+    :may_hold(other) => "check whether {@inventory.records[other].name} is one of its layouts"
   }
 
-  lines
+  "  {file.name}: {advice}\n"
 }
 
-fn program_lines(
-  inventory: Inventory,
-  trace: Trace,
-  resizes: [Resize],
-  buffer_lengths: [Size],
-  scope: Scope,
-) -> List<Text> {
-  var lines = List<Text>()
-  for id, program in inventory.programs {
-    if not scope.has_program(id) { continue }
+fn Findings.buffer_entry(self, id: BufferId) -> Text? {
+  if not @scope.has_buffer(id) { return none }
 
-    concern = program_concern(program, inventory, trace, resizes, buffer_lengths) else continue
-    advice = match concern {
-      :edit_at(edits) => "edit at " + edits.map(line => "line {line}").join(", ")
-      :rebuild => "rebuild"
-    }
+  buffer = @inventory.buffers[id]
+  use = try lengthened_for(buffer, @buffer_lengths[id], @resizes)
+  name = @inventory.records[use.record].name
+  "  {buffer.name}: lengthen from {buffer.size} to {@buffer_lengths[id]} bytes, for {name}\n"
+}
 
-    lines.push("{program.name}: {advice}")
+fn Findings.program_entry(self, id: ProgramId) -> Text? {
+  if not @scope.has_program(id) { return none }
+
+  program = @inventory.programs[id]
+  advice = match try program_concern(program, @inventory, @trace, @resizes, @buffer_lengths) {
+    :edit_at(edits) => "edit at " + edits.map(line => "line {line}").join(", ")
+    :rebuild => "rebuild"
   }
 
-  lines
+  "  {program.name}: {advice}\n"
 }

@@ -1,5 +1,6 @@
 // Decides what a report shows: everything, or only what concerns one program.
-import ./inventory { BufferId, Inventory, ProgramId, RecordId }
+import ./attention { FileConcern }
+import ./inventory { BufferId, DataFile, Inventory, ProgramId, RecordId }
 
 // The sets hold positions in the inventory's lists. With no program, they're empty and unused.
 pub type Scope {
@@ -79,3 +80,8 @@ pub fn Scope.has_operation(self, id: Size) -> Bool { @program is none or @operat
 pub fn Scope.has_slice(self, id: Size) -> Bool { @program is none or @slices.has(id) }
 pub fn Scope.has_buffer(self, id: BufferId) -> Bool { @program is none or @buffers.has(id) }
 pub fn Scope.has_program(self, id: ProgramId) -> Bool { @program is none or @program == id }
+
+// A file goes with its record. If it may have a longer layout, it goes with that record too.
+pub fn Scope.has_file(self, file: DataFile, concern: FileConcern) -> Bool {
+  @has_record(file.record) or (concern is :may_hold(long) and @has_record(long))
+}
