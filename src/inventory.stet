@@ -126,7 +126,7 @@ pub data DataFile { name: Str, record: RecordId }
 
 // What a buffer holds, from the line that fills or clears all of it until the next that does, or
 // the program's end.
-pub data Use { record: RecordId, line: Int, program: ProgramId }
+pub data Use { record: RecordId, program: ProgramId }
 
 // A work area. Its uses are in the order of their lines, and their records follow one another from
 // `first_record`.
@@ -150,7 +150,6 @@ pub data Inventory {
   programs: List<Program> = [],
   areas_by_name: Map<(Str, Str?), Area> = Map(),
   buffers_by_name: Map<Str, BufferId> = Map(),
-  uses_by_line: Map<Int, (BufferId, RecordId)> = Map(),  // By the line that begins each.
 }
 
 // The operations name only records that exist.

@@ -159,13 +159,11 @@ fn read_buffer(edit inventory: Inventory, line: Line, name: Str, length: Str, us
 
   check_new_name(inventory, line, name)
   size = line.read_count(length, "length")
-  id = inventory.buffers.size
-  inventory.buffers_by_name[name] = id
+  inventory.buffers_by_name[name] = inventory.buffers.size
   inventory.buffers.push(Buffer { name, size, first_record: inventory.records.size })
   for i, number in use_lines {
     // A use is still current on the line that ends it, since a move reads its source first.
     end = if use_lines.get(i + 1) is some(next) { next + 1 } else { Size.largest() }
-    inventory.uses_by_line[number] = (id, inventory.records.size)
     inventory.records.push(Record {
       name: "{name}@{number}",
       size,
@@ -180,12 +178,16 @@ fn Line.outside_program(self, buffer: Buffer) -> Mistake {
   @mistake("buffer {buffer.name} can only be named inside a program")
 }
 
-// If the line begins a use, makes that the current one and returns its buffer.
-fn begin_use(edit inventory: Inventory, program: ProgramId?, line: Line) -> BufferId? {
-  (id, record) = try inventory.uses_by_line.get(line.number)
+// If `name` is a buffer, and `find_use_lines` put the start of its next use on this line, makes
+// that use the current one and returns the buffer.
+fn begin_use(edit inventory: Inventory, program: ProgramId?, line: Line, name: Str) -> BufferId? {
+  id = try inventory.buffers_by_name.get(name)
   edit buffer = inventory.buffers[id]
+  record = buffer.first_record + buffer.uses.size
+  if inventory.records.get(record)?.lifetime?.start != line.number + 1 { return none }
+
   owner = program else fail line.outside_program(buffer)
-  buffer.uses.push(Use { record, line: line.number, program: owner })
+  buffer.uses.push(Use { record, program: owner })
   inventory.programs[owner].buffers.push(id)
   id
 }
@@ -251,7 +253,7 @@ fn read_operation(
 
   // The source comes first, since it may be the use that this move ends.
   source = read_place(edit inventory, program, line, first)
-  begins_use_of = begin_use(edit inventory, program, line)
+  begins_use_of = begin_use(edit inventory, program, line, second)
   target = read_place(edit inventory, program, line, second)
 
   // The view would spill onto bytes that the line doesn't name, and we'd miss what they share.
@@ -278,7 +280,7 @@ fn read_statement(edit inventory: Inventory, program: ProgramId?, line: Line) {
     ["overlay", view, "on", base] =>
       read_operation(edit inventory, program, line, :overlay, view, base)
     ["slice", place] if place.has('(') => _ = read_place(edit inventory, program, line, place)
-    ["clear", name] => if begin_use(edit inventory, program, line) is none {
+    ["clear", name] => if begin_use(edit inventory, program, line, name) is none {
       fail line.mistake("only a whole buffer can be cleared, not '{name}'")
     }
     ["record", ..] => fail line.mistake("expected 'record NAME'")

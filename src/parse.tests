@@ -225,7 +225,8 @@ test "just the records that are a buffer's uses have lifetimes" (seed: u32) {
     text = sample.text()
     inventory = parse(text)
     uses = inventory.buffers.flat_map(buffer => buffer.uses)
-    expect uses.map(use => use.line).sorted() == sample.uses.map(use => use.line)
+    expect Set.of(uses.map(use => copy inventory.records[use.record].name))
+      == Set.of(sample.uses.map(use => "W{use.buffer}@{use.line}"))
     for id, record in inventory.records {
       expect record.is_use() == uses.any(use => use.record == id)
     }
