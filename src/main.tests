@@ -5,6 +5,7 @@ import ./samples
 
 const bank: [u8] = embed "../examples/bank.txt"
 const bank_report: [u8] = embed "../examples/bank.out"
+const readme: [u8] = embed "../README.md"
 const examples = embed "../examples/"
 
 fn with_tool(scene: fn()) {
@@ -25,6 +26,23 @@ test "the bank example, from a file and from standard input" with scenarios {
 
 fn example_file(name: Str) -> Text {
   (examples.first_where(file => file.0 == name) else panic("no such example")).1.utf8_lossy()
+}
+
+fn indented(text: Str) -> Text {
+  text.lines().map(line => if line.is_empty() { "\n" } else { "    {line}\n" }).join("")
+}
+
+test "the README's first report runs as it's shown" with scenarios {
+  command = "examples/letter.txt CUSTOMER.NUMBER --to 10"
+  (inventory, output) = (example_file("letter.txt"), example_file("letter.out"))
+  for shown in [inventory, "out/widen {command}", output] {
+    expect readme.contains(indented(shown) + "\n")
+  }
+
+  with_tool(() => {
+    write_file("examples/letter.txt", inventory)
+    expect run_command(command) == CommandResult { stdout: output }
+  })
 }
 
 // Widens A.N to 10 bytes in examples/NAME.txt, which has to print examples/NAME.out.
