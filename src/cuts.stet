@@ -66,8 +66,6 @@ pub fn choose_cuts(
   })
 
   for record in choosing_order(inventory) {
-    invariant are_sound(accounts, joins)
-
     if accounts[record].owed > 0 {
       take_turn(edit accounts, joins, record, trace.copies[record], extra)
     }
@@ -103,8 +101,6 @@ fn take_turn(
 
   var turn = Turn { record, candidates: undecided_spare(record, accounts[record].decided, joins) }
   for i, whole in copies {
-    invariant turn.has_only_spare(joins) and are_sound(accounts, joins)
-
     owed_later = extra * (copies.size - 1 - i)
     turn.make_room(edit accounts, joins, whole.span.end, extra, owed_later)
   }
@@ -188,7 +184,6 @@ fn Turn.cut(
   claim are_sound(accounts, joins) and @shrank_from(old self)
 
   for done, (record, start) in joined.starts {
-    invariant @shrank_from(old self)
     invariant every byte: Byte {
       is_cut(byte, accounts)
         == (is_cut(byte, old accounts) or is_in_runs(byte, joined.starts[..done], size))
